@@ -1,0 +1,277 @@
+// Reads the novelist's family file. README.md describes its lines.
+import graph
+import unicode
+import ./blazon { Blazon }
+import ./family { Birth, House, Marriage, Origin, Person, Realm, Sex, name_key }
+
+pub data Mistake { line: Int, message: Text }
+
+// A name may be used before the line that introduces it, so the lines are all read first, and then
+// linked to each other.
+type Descent = of_house(Text) | of_marriage(Size) | unarmed
+data PersonLine { line: Int, name: Text, sex: Sex, descent: Descent, is_heiress: Bool? }
+data MarriageLine { line: Int, first: Text, second: Text }
+
+type Draft {
+  title: Text? = none,
+  houses: List<House> = [],
+  people: List<PersonLine> = [],
+  marriages: List<MarriageLine> = [],
+  house_by_name: Map<Text, Size> = Map(),
+  person_by_name: Map<Text, Size> = Map(),
+}
+
+pub fn parse(text: Str) -> Realm {
+  var draft = Draft {}
+  for index, line in text.trim_prefix("\u{feff}").lines() {
+    (content, _) = line.cut('#')
+    draft.read_line(index + 1, unicode.words(content).join(" "))
+  }
+
+  draft.link()
+}
+
+fn Draft.read_line(edit self, line: Int, text: Str) {
+  if text.is_empty() { return }
+  if text.chars.any(c => unicode.category(c).label == "Cc") {
+    fail Mistake { line, message: "the line has a control character in it" }
+  }
+
+  (keyword, after) = text.cut(' ')
+  rest = after else ""
+  match keyword.lower_ascii() {
+    "title" => @read_title(line, rest)
+    "house" => @read_house(line, rest)
+    "marriage" => @read_marriage(line, rest)
+    "man" => @read_person(line, rest, :man, :unarmed)
+    "woman" => @read_person(line, rest, :woman, :unarmed)
+    "son" => @read_person(line, rest, :man, @latest_marriage(line))
+    "daughter" => @read_person(line, rest, :woman, @latest_marriage(line))
+    else => fail Mistake {
+      line,
+      message: "expected title, house, man, woman, marriage, son or daughter, but found '{keyword}'",
+    }
+  }
+}
+
+fn read_name(line: Int, text: Str) -> Text {
+  name = text.trim()
+  if name.is_empty() { fail Mistake { line, message: "a name is missing" } }
+  name
+}
+
+fn Draft.read_title(edit self, line: Int, text: Str) {
+  if @title is not none {
+    fail Mistake { line, message: "the roll already has a title" }
+  }
+
+  @title = read_name(line, text)
+}
+
+fn Draft.read_house(edit self, line: Int, text: Str) {
+  (before, some(description)) = text.cut(':')
+    else fail Mistake { line, message: "expected a line such as 'house Varr: Azure, a lion or'" }
+  name = read_name(line, before)
+  if @house_by_name.has(name_key(name)) {
+    fail Mistake { line, message: "there is already a house called {name}" }
+  }
+
+  arms = blazon.parse(description) catch e { fail Mistake { line, message: e.message } }
+
+  // Otherwise the same arms could appear twice on one shield, under two names.
+  if @houses.first_where(house => house.blazon == arms) is some(other) {
+    fail Mistake { line, message: "house {other.name} already has these arms" }
+  }
+
+  @house_by_name[name_key(name)] = @houses.size
+  @houses.push(House { name, description: description.trim().trim_suffix("."), blazon: arms })
+}
+
+fn Draft.read_marriage(edit self, line: Int, text: Str) {
+  [first, second] = text.split('+').list()
+    else fail Mistake { line, message: "expected a line such as 'marriage Aldric + Maud'" }
+  @marriages.push(MarriageLine {
+    line,
+    first: read_name(line, first),
+    second: read_name(line, second),
+  })
+}
+
+fn Draft.latest_marriage(self, line: Int) -> Descent {
+  if @marriages.is_empty() {
+    fail Mistake { line, message: "a child has to come below a marriage" }
+  }
+
+  :of_marriage(@marriages.size - 1)
+}
+
+fn Draft.read_person(edit self, line: Int, text: Str, sex: Sex, descent: Descent) {
+  (before, details) = text.cut(':')
+  name = read_name(line, before)
+  if name.has('+') {
+    fail Mistake { line, message: "a person's name can't have a + in it" }
+  }
+
+  if @person_by_name.get(name_key(name)) is some(other) {
+    fail Mistake { line, message: "the name {name} is already used on line {@people[other].line}" }
+  }
+
+  var person = PersonLine { line, name, sex, descent, is_heiress: none }
+  if details is some(list) {
+    for detail in list.split(',') { person.read_detail(detail.trim()) }
+  }
+
+  @person_by_name[name_key(name)] = @people.size
+  @people.push(person)
+}
+
+fn PersonLine.read_detail(edit self, detail: Str) {
+  line = @line
+  words = detail.lower_ascii()
+  if words == "heiress" or words == "not heiress" {
+    if @sex is :man {
+      fail Mistake { line, message: "only a woman can be an heiress" }
+    }
+
+    if @is_heiress is not none { fail Mistake { line, message: "'heiress' is there twice" } }
+    @is_heiress = words == "heiress"
+  } else if words.starts_with("house ") {
+    if @descent is not :unarmed {
+      fail Mistake { line, message: "{@name} already has a house, or parents to inherit from" }
+    }
+
+    @descent = :of_house(detail["house ".size..])
+  } else {
+    fail Mistake {
+      line,
+      message: "expected 'house NAME', 'heiress' or 'not heiress', but found '{detail}'",
+    }
+  }
+}
+
+fn Draft.find_spouse(self, line: Int, name: Str) -> Size {
+  @person_by_name.get(name_key(name))
+    else fail Mistake { line, message: "no man, woman, son or daughter is called {name}" }
+}
+
+fn Draft.link_marriages(self) -> List<Marriage> {
+  var marriages = List<Marriage>(), couples = Set<(Int, Int)>()
+  for marriage in @marriages {
+    line = marriage.line
+    first = @find_spouse(line, marriage.first)
+    second = @find_spouse(line, marriage.second)
+    if first == second {
+      fail Mistake { line, message: "a marriage needs two people" }
+    }
+
+    if not couples.add((min(first, second), max(first, second))) {
+      fail Mistake { line, message: "{marriage.first} and {marriage.second} are already married" }
+    }
+
+    is_wife_first = @people[first].sex is :woman and @people[second].sex is :man
+    (dexter, sinister) = if is_wife_first { (second, first) } else { (first, second) }
+    marriages.push(Marriage { dexter, sinister })
+  }
+
+  marriages
+}
+
+fn Draft.link_origins(self, marriages: [Marriage]) -> List<Origin> {
+  var origins = List<Origin>(), child_counts = List.filled(@people.size, 0)
+  for person in @people {
+    line = person.line
+    match person.descent {
+      :unarmed => origins.push(:unarmed)
+      :of_house(name) => {
+        house = @house_by_name.get(name_key(name))
+          else fail Mistake { line, message: "no house is called {name}" }
+        origins.push(:founder(house))
+      }
+      :of_marriage(marriage) => {
+        father = marriages[marriage].dexter
+        mother = marriages[marriage].sinister
+        if @people[father].sex == @people[mother].sex {
+          fail Mistake { line, message: "a child needs a father and a mother to inherit from" }
+        }
+
+        child_counts[father] += 1
+        child_counts[mother] += 1
+        place_by_father = child_counts[father]
+        place_by_mother = child_counts[mother]
+        origins.push(:child(Birth { father, mother, place_by_father, place_by_mother }))
+      }
+    }
+  }
+
+  origins
+}
+
+// A child is one generation after the later of its parents.
+fn Draft.count_generations(self, origins: [Origin]) -> List<Int> {
+  parents = graph.Graph.of(origins, (edit edges, origin) => {
+    if origin is :child(birth) { edges.add_all([birth.father, birth.mother]) }
+  })
+
+  order = parents.reverse_toposort() catch cycle {
+    person = @people[cycle.nodes[0]]
+    fail Mistake { line: person.line, message: "{person.name} would be their own ancestor" }
+  }
+
+  var generations = List.filled(origins.size, 1)
+  for person in order {
+    if origins[person] is :child(birth) {
+      generations[person] = max(generations[birth.father], generations[birth.mother]) + 1
+    }
+  }
+
+  generations
+}
+
+// Unless the file says otherwise, an heiress is a daughter whose father has no son.
+fn Draft.find_heiresses(self, origins: [Origin]) -> List<Bool> {
+  var has_son = List.filled(@people.size, false)
+  for at, origin in origins {
+    if origin is :child(birth) and @people[at].sex is :man { has_son[birth.father] = true }
+  }
+
+  List.filled_by(@people.size, at => {
+    @people[at].is_heiress else (origins[at] is :child(birth) and not has_son[birth.father])
+  })
+}
+
+fn Draft.link(self) -> Realm {
+  marriages = @link_marriages()
+  origins = @link_origins(marriages)
+  generations = @count_generations(origins)
+  heiresses = @find_heiresses(origins)
+
+  order = List.filled_by(@people.size, at => at).sorted_by(at => generations[at])
+  var new_position = List.filled(order.size, 0)
+  for position, at in order { new_position[at] = position }
+
+  people = order.map(at => Person {
+    name: @people[at].name,
+    sex: @people[at].sex,
+    origin: if origins[at] is :child(birth) {
+      :child(Birth {
+        ..birth,
+        father: new_position[birth.father],
+        mother: new_position[birth.mother],
+      })
+    } else {
+      origins[at]
+    },
+    is_heiress: heiresses[at],
+    generation: generations[at],
+  })
+
+  Realm {
+    title: @title else "A Roll of Arms",
+    houses: @houses,
+    people,
+    marriages: marriages.map(marriage => Marriage {
+      dexter: new_position[marriage.dexter],
+      sinister: new_position[marriage.sinister],
+    }),
+  }
+}

@@ -1,0 +1,86 @@
+const couple = "house Varr: Azure\nman Aldric: house Varr\nwoman Maud\nmarriage Aldric + Maud\n"
+
+fn refusal(text: Str) -> Text {
+  _ = parse(text) catch e { return "{e.line}: {e.message}" }
+  "accepted"
+}
+
+fn heiresses(text: Str) -> List<Text> {
+  parse(text).people.filter(person => person.is_heiress).map(person => person.name)
+}
+
+test "lines may come in any order, and parents end up before their children" {
+  realm = parse("""
+    marriage Nan + Edric  # The wife is named first here.
+      son Hugh
+    marriage  ALDRIC + maud
+      daughter Isolde
+      son Edric
+    woman Nan
+    woman Maud
+    man Aldric: house varr
+    house Varr: Azure, a lion or.
+    title The Kings
+    """)
+  expect realm.title == "The Kings" and realm.houses[0].description == "Azure, a lion or"
+  expect realm.people.map(person => "{person.name} {person.generation}").join(", ")
+    == "Nan 1, Maud 1, Aldric 1, Isolde 2, Edric 2, Hugh 3"
+  expect realm.people[2].origin == :founder(0)
+  expect realm.people[4].origin
+    == :child(Birth { father: 2, mother: 1, place_by_father: 2, place_by_mother: 2 })
+  expect realm.marriages
+    == [Marriage { dexter: 4, sinister: 0 }, Marriage { dexter: 2, sinister: 1 }]
+  expect realm.find_person(" hugh ") == 5 and realm.find_person("Hug") is none
+}
+
+test "a byte-order mark and Windows line ends are ignored" {
+  expect parse("\u{feff}{couple.replace("\n", "\r\n")}") == parse(couple)
+}
+
+test "children are counted over all of a parent's marriages" {
+  realm = parse("{couple}son Edric\nwoman Nan\nmarriage Aldric + Nan\nson Hugh")
+  expect realm.people[4].origin
+    == :child(Birth { father: 0, mother: 2, place_by_father: 2, place_by_mother: 1 })
+}
+
+test "an heiress has no brother by her father, unless the file says otherwise" {
+  expect heiresses("{couple}daughter Ada\ndaughter Bea") == ["Ada", "Bea"]
+  expect heiresses("{couple}daughter Ada\nson Edric").is_empty()
+  expect heiresses("{couple}daughter Ada\nwoman Nan\nmarriage Aldric + Nan\nson Hugh").is_empty()
+  expect heiresses("{couple}daughter Ada\nman Wat\nmarriage Wat + Maud\nson Hugh") == ["Ada"]
+  expect heiresses("{couple}daughter Ada: heiress\nson Edric") == ["Ada"]
+  expect heiresses("{couple}daughter Ada: not heiress\ndaughter Bea") == ["Bea"]
+  expect heiresses("{couple}woman Ada: house Varr, heiress\nwoman Bea: house Varr") == ["Ada"]
+}
+
+table Slip       | lines: Str                                 | message: Str {
+  keyword        | "king Hugh"                                | "5: expected title, house, man, woman, marriage, son or daughter, but found 'king'"
+  control        | "man \u{1b}Hugh"                           | "5: the line has a control character in it"
+  two_titles     | "title A\ntitle B"                         | "6: the roll already has a title"
+  no_name        | "son"                                      | "5: a name is missing"
+  no_blazon      | "house Mor"                                | "5: expected a line such as 'house Varr: Azure, a lion or'"
+  bad_blazon     | "house Mor: Or, a fess or"                 | "5: the fess has the same tincture as the field"
+  same_house     | "house VARR: Or"                           | "5: there is already a house called VARR"
+  same_arms      | "house Mor: blue"                          | "5: house Varr already has these arms"
+  same_name      | "daughter maud"                            | "5: the name maud is already used on line 3"
+  plus           | "son A + B"                                | "5: a person's name can't have a + in it"
+  male_heiress   | "son Hugh: heiress"                        | "5: only a woman can be an heiress"
+  both_ways      | "daughter Ada: heiress, not heiress"       | "5: 'heiress' is there twice"
+  house_of_child | "son Hugh: house Varr"                     | "5: Hugh already has a house, or parents to inherit from"
+  detail         | "son Hugh: tall"                           | "5: expected 'house NAME', 'heiress' or 'not heiress', but found 'tall'"
+  unknown_house  | "man Hugh: house Mor"                      | "5: no house is called Mor"
+  one_spouse     | "marriage Maud"                            | "5: expected a line such as 'marriage Aldric + Maud'"
+  unknown_spouse | "marriage Hugh + Maud"                     | "5: no man, woman, son or daughter is called Hugh"
+  same_spouse    | "marriage Maud + Maud"                     | "5: a marriage needs two people"
+  married_twice  | "marriage Maud + Aldric"                   | "5: Maud and Aldric are already married"
+  two_mothers    | "woman Nan\nmarriage Nan + Maud\nson Hugh" | "7: a child needs a father and a mother to inherit from"
+  own_father     | "marriage Hugh + Maud\nson Hugh"           | "6: Hugh would be their own ancestor"
+}
+
+test "a mistake is explained, with its line" {
+  slip = each(Slip.all)
+  expect refusal("{couple}{slip.lines}") == slip.message
+}
+
+expect refusal("son Hugh") == "1: a child has to come below a marriage"
+expect refusal("{couple}woman Nan\nmarriage Nan + Maud") == "accepted"
