@@ -1,0 +1,119 @@
+// Works out which houses' arms each person inherits, and by what line of descent.
+import ./family { Person }
+
+// The realm's rule: a house's arms go from its founder to all of a man's children, and to a woman's
+// only if she is an heiress.
+spec fn has_right(people: [Person], at: Int, house: Int) -> Bool {
+  decreases at
+
+  if not 0 <= at < people.size { return false }
+  match people[at].origin {
+    :founder(own) => own == house
+    :unarmed => false
+    :child(birth) => {
+      if birth.father >= at or birth.mother >= at { return false }
+      has_right(people, birth.father, house)
+        or (people[birth.mother].is_heiress and has_right(people, birth.mother, house))
+    }
+  }
+}
+
+spec fn is_distinct(houses: [Size]) -> Bool {
+  every i in 0..houses.size {
+    every j in 0..i { houses[i] != houses[j] }
+  }
+}
+
+// The father's quarters come first, and then any others that an heiress mother brings, each in the
+// order that the parent has them.
+spec fn is_in_seniority(people: [Person], quarters: [List<Size>], at: Int) -> Bool {
+  :child(birth) = people[at].origin else return true
+  if birth.father >= at or birth.mother >= at { return false }
+  fathers = quarters[birth.father]
+  if not people[birth.mother].is_heiress { return quarters[at] == fathers }
+  quarters[at] == fathers + quarters[birth.mother].filter(house => not fathers.has(house))
+}
+
+spec fn is_settled(people: [Person], quarters: [List<Size>], at: Int) -> Bool {
+  is_distinct(quarters[at])
+    and is_in_seniority(people, quarters, at)
+    and every house: Size { quarters[at].has(house) == has_right(people, at, house) }
+}
+
+// Everyone's quarters, from the principal house to the most junior.
+pub type Inheritance { pub readonly people: List<Person>, pub readonly quarters: List<List<Size>> }
+  claim @quarters.size == @people.size
+  claim every at in 0..@people.size { is_settled(@people, @quarters, at) }
+
+fn quarter_together(senior: [Size], junior: [Size]) -> List<Size> {
+  claim result == senior + junior.filter(house => not senior.has(house))
+  claim if is_distinct(senior) and is_distinct(junior) { is_distinct(result) }
+
+  held = Set.of(senior)
+  var quarters = copy senior
+  for house in junior {
+    if not held.has(house) { quarters.push(house) }
+  }
+
+  quarters
+}
+
+pub fn Inheritance.new(people: [Person]) -> Inheritance {
+  require every at, person in people {
+    if person.origin is :child(birth) { birth.father < at and birth.mother < at }
+  }
+
+  claim result.people == people
+
+  var quarters = List<List<Size>>()
+  for at, person in people {
+    invariant quarters.size == at
+    invariant every earlier in 0..at { is_settled(people, quarters, earlier) }
+
+    quarters.push(match person.origin {
+      :founder(house) => [house]
+      :unarmed => []
+      :child(birth) if people[birth.mother].is_heiress =>
+        quarter_together(quarters[birth.father], quarters[birth.mother])
+      :child(birth) => quarters[birth.father]
+    })
+  }
+
+  Inheritance { people, quarters }
+}
+
+spec fn passes_arms(people: [Person], parent: Int, child: Int) -> Bool {
+  0 <= child < people.size
+    and 0 <= parent < people.size
+    and people[child].origin is :child(birth)
+    and (parent == birth.father or (parent == birth.mother and people[parent].is_heiress))
+}
+
+// Returns the people through whom a quarter came, from its bearer back to the house's founder.
+// Where both parents pass it on, this follows the father, whose quarter is the one that's kept.
+pub fn Inheritance.line_of_descent(self, bearer: Size, house: Size) -> List<Size> {
+  require bearer < @quarters.size and @quarters[bearer].has(house)
+  claim result.size > 0 and result[0] == bearer
+  claim every step in 1..result.size { passes_arms(@people, result[step], result[step - 1]) }
+  claim @people[result[result.size - 1]].origin == :founder(house)
+
+  var line: List<Size> = [bearer], at = bearer
+  while @people[at].origin is :child(birth) {
+    invariant has_right(@people, at, house)
+    invariant line.size > 0 and line[0] == bearer and line[line.size - 1] == at
+    invariant every step in 1..line.size { passes_arms(@people, line[step], line[step - 1]) }
+
+    at = if @quarters[birth.father].has(house) { birth.father } else { birth.mother }
+    line.push(at)
+  }
+
+  line
+}
+
+// Returns the houses that reach this person through both parents.
+pub fn Inheritance.inherited_twice(self, at: Size) -> List<Size> {
+  :child(birth) = @people[at].origin else return []
+  if not @people[birth.mother].is_heiress { return [] }
+  mothers = Set.of(@quarters[birth.mother])
+  @quarters[birth.father].filter(house => mothers.has(house))
+}
