@@ -1,0 +1,36 @@
+// Sets out one person's arms in full, as plain text.
+import ./family { Person, Realm }
+import ./inheritance { Inheritance }
+
+// Returns words such as "Hugh, son of the heiress Isolde, daughter of Tam".
+fn describe_line(people: [Person], line: [Size]) -> Text {
+  var text = people[line[0]].name
+  for step in 1..line.size {
+    relation = if people[line[step - 1]].sex is :man { "son" } else { "daughter" }
+    parent = people[line[step]]
+    text.add(
+      ", {relation} of {if parent.sex is :woman { "the heiress " } else { "" }}{parent.name}"
+    )
+  }
+
+  text
+}
+
+pub fn trace_person(realm: Realm, inheritance: Inheritance, at: Size) -> Text {
+  name = realm.people[at].name
+  quarters = inheritance.quarters[at]
+  if quarters.is_empty() { return "{name} has no arms.\n" }
+
+  twice = Set.of(inheritance.inherited_twice(at))
+  var text = "{name} has the arms of {quarters.size.with_noun("house", "houses")}.\n"
+  for index, house in quarters {
+    line = describe_line(realm.people, inheritance.line_of_descent(at, house))
+    text.add("\n{index + 1}. {realm.houses[house].name}: {realm.houses[house].description}\n")
+    text.add("   {line}, of house {realm.houses[house].name}.\n")
+    if twice.has(house) {
+      text.add("   Inherited from both parents, and counted once.\n")
+    }
+  }
+
+  text
+}
