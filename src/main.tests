@@ -29,6 +29,13 @@ test "trace follows each quarter back to its house" with scenarios {
   })
 }
 
+test "trace says who added each mark" with scenarios {
+  with_tool(() => {
+    expect run_command("trace family Isolde").stdout
+      .ends_with("\nMarks of younger children:\n   a crescent, added by Tam\n")
+  })
+}
+
 test "each kind of trouble has its message and exit code" with scenarios {
   with_tool(() => {
     expect run_command("trace - Wat", input: "\nman Wat: house Mor")

@@ -1,4 +1,5 @@
 // Sets out one person's arms in full, as plain text.
+import ./cadency
 import ./family { Person, Realm }
 import ./inheritance { Inheritance }
 
@@ -30,6 +31,12 @@ pub fn trace_person(realm: Realm, inheritance: Inheritance, at: Size) -> Text {
     if twice.has(house) {
       text.add("   Inherited from both parents, and counted once.\n")
     }
+  }
+
+  marks = cadency.marks_of(inheritance, at)
+  if not marks.is_empty() { text.add("\nMarks of younger children:\n") }
+  for mark in marks {
+    text.add("   {mark.describe()}, added by {realm.people[mark.added_by].name}\n")
   }
 
   text

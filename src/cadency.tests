@@ -1,0 +1,53 @@
+import ./family_file
+import ./sample_trees { Step, cousins, family_text }
+
+fn marks_in(text: Str, name: Str) -> Text {
+  realm = family_file.parse(text)
+  at = realm.find_person(name) else panic("the test names someone in its tree")
+  marks_of(Inheritance(realm.people), at).map(mark => mark.describe()).join(", ")
+}
+
+test "each younger child has a mark of their own, however many there are" {
+  text = cousins + List.filled_by(10, child => "\ndaughter D{child + 2}").join("")
+  expect marks_in(text, "Hugh") == ""
+  expect List.filled_by(10, child => marks_in(text, "D{child + 2}")).join(", ")
+    == "a crescent, a mullet, a martlet, an annulet, a fleur-de-lis, a rose, a cross moline, "
+      + "an octofoil, the number 10, the number 11"
+}
+
+test "marks pass down with the principal arms, and not with a mother's quarters" {
+  text = "{cousins}\nmarriage Tam + Joan\nson Ralf\nson Odo"
+  expect marks_in(text, "Isolde") == "a crescent"
+  expect marks_in(text, "Odo") == "a crescent, a mullet"
+  expect marks_in(text, "Hugh") == ""
+}
+
+test "where the arms come from the mother alone, so do the marks and the order of birth" {
+  text =
+    "{cousins}\nman Wat\nmarriage Wat + Joan\nson Tom\nson Ned\nmarriage Wat + Isolde\nson Dick"
+  expect marks_in(text, "Dick") == "a crescent, a crescent"
+  expect marks_in(text, "Ned") == ""
+}
+
+// What someone looking at the shield can see of its marks.
+fn seen(marks: [Mark]) -> (Int, List<Text>) {
+  row = MarkRow(marks)
+  (row.older_count, row.newest.map(mark => mark.describe()))
+}
+
+test "a second child differs from the eldest after any number of second children" {
+  count = each(0..8)
+  crescent = Mark { added_by: 0, place: 2 }
+  expect seen(List.filled(count, crescent)) != seen(List.filled(count + 1, crescent))
+}
+
+test "no two children of a marriage show the same marks" (steps: List<Step>) {
+  people = family_file.parse(family_text(steps)).people
+  inheritance = Inheritance(people)
+  var shields = Set<(Int, Int, (Int, List<Text>))>()
+  for at, person in people {
+    if person.origin is :child(birth) and not inheritance.quarters[at].is_empty() {
+      expect shields.add((birth.father, birth.mother, seen(marks_of(inheritance, at))))
+    }
+  }
+}
