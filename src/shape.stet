@@ -139,8 +139,28 @@ pub fn Shape.inner_radius(self) -> F64 {
   search(Span { low: 0.0, high: widest }, radius => not @inset(radius).is_empty())
 }
 
-// Returns the height of the level cut that has this fraction of the area above it.
-pub fn Shape.level_at(self, fraction: F64) -> F64 {
-  wanted = @area() * fraction
-  search(@span(down), level => @before(down, level).area() <= wanted)
+// Cuts the shape into parts that follow each other in a direction, with areas in these proportions.
+pub fn Shape.split(self, direction: Point, shares: [Int]) -> List<Shape> {
+  span = @span(direction)
+  area_per_share = @area() / F64(shares.sum())
+  var parts = List<Shape>(), low = span.low, shares_so_far = 0
+  for share in shares {
+    shares_so_far += share
+    wanted = area_per_share * F64(shares_so_far)
+    high = search(span, limit => @before(direction, limit).area() <= wanted)
+    parts.push(@between(direction, low, high))
+    low = high
+  }
+
+  parts
+}
+
+// Cuts the shape into cells of equal area, in reading order, with this many in each row.
+pub fn Shape.split_evenly(self, row_sizes: [Int]) -> List<Shape> {
+  var cells = List<Shape>()
+  for at, row in @split(down, row_sizes) {
+    cells.append(row.split(across, List.filled(row_sizes[at], 1)))
+  }
+
+  cells
 }

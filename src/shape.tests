@@ -5,7 +5,8 @@ const triangle = Shape { corners: [vec2(0.0, 0.0), vec2(40.0, 0.0), vec2(0.0, 30
 test "the measures of a 3-4-5 triangle" {
   expect is_near(triangle.area(), 600.0) and is_near(triangle.inner_radius(), 10.0)
   expect is_near(triangle.center().x, 40.0 / 3.0) and is_near(triangle.center().y, 10.0)
-  expect is_near(triangle.level_at(0.75), 15.0)
+  expect is_near(triangle.split(down, [3, 1])[0].span(down).high, 15.0)
+  expect triangle.split_evenly([3, 1]).all(cell => (cell.area() - 150.0).abs() < 0.05)
   expect is_near(triangle.inset(5.0).area(), 150.0) and triangle.inset(10.1).is_empty()
 }
 
