@@ -41,7 +41,7 @@ pub fn Shape.shield(width: F64) -> Shape {
 
 pub fn Shape.is_empty(self) -> Bool { @corners.size < 3 }
 
-pub fn Shape.edge(self, at: Size) -> (Point, Point) {
+fn Shape.edge(self, at: Size) -> (Point, Point) {
   (@corners[at], @corners[(at + 1) % @corners.size])
 }
 
@@ -108,17 +108,26 @@ pub fn Shape.center(self) -> Point {
   moment.scale(1.0 / area)
 }
 
-// Returns the part that's at least `margin` from every edge.
-pub fn Shape.inset(self, margin: F64) -> Shape {
-  var inner = Shape { corners: @corners }
+// The line along an edge. The shape reaches as far as `limit` in the outward direction.
+pub data Side { outward: Point, limit: F64 }
+
+pub fn Shape.sides(self) -> List<Side> {
+  var sides = List<Side>()
   for at in 0..@corners.size {
     (from, to) = @edge(at)
     length = (to - from).length()
     if length < negligible { continue }  // Its direction would be mostly rounding error.
     outward = vec2(to.y - from.y, from.x - to.x).scale(1.0 / length)
-    inner = inner.before(outward, from.dot(outward) - margin)
+    sides.push(Side { outward, limit: from.dot(outward) })
   }
 
+  sides
+}
+
+// Returns the part that's at least `margin` from every edge.
+pub fn Shape.inset(self, margin: F64) -> Shape {
+  var inner = Shape { corners: @corners }
+  for side in @sides() { inner = inner.before(side.outward, side.limit - margin) }
   inner
 }
 
