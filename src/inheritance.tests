@@ -25,11 +25,16 @@ test "the children of a man with no arms have only what an heiress gives them" {
   expect houses_of(text, "Tom") == ""
 }
 
-// Lists every line of descent that arms can take, with fathers before mothers.
-fn all_lines(people: [Person], at: Size) -> List<List<Size>> {
+// Searches upward through all who can pass on arms, with fathers before mothers, and returns the
+// first line that it finds to each ancestor who has no parents.
+fn first_lines(people: [Person], at: Size, edit visited: Set<Size>) -> List<List<Size>> {
+  if not visited.add(at) { return [] }
   :child(birth) = people[at].origin else return [[at]]
-  var lines = all_lines(people, birth.father)
-  if people[birth.mother].is_heiress { lines.append(all_lines(people, birth.mother)) }
+  var lines = first_lines(people, birth.father, edit visited)
+  if people[birth.mother].is_heiress {
+    lines.append(first_lines(people, birth.mother, edit visited))
+  }
+
   lines.map(line => [at] + line)
 }
 
@@ -37,8 +42,8 @@ test "quarters and their lines match a search of all the ancestors" (steps: List
   people = family_file.parse(family_text(steps)).people
   inheritance = Inheritance(people)
   for at in 0..people.size {
-    var houses = List<Size>()
-    for line in all_lines(people, at) {
+    var houses = List<Size>(), visited = Set<Size>()
+    for line in first_lines(people, at, edit visited) {
       if people[line[line.size - 1]].origin is :founder(house) and not houses.has(house) {
         houses.push(house)
         expect inheritance.line_of_descent(at, house) == line
