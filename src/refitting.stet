@@ -1,0 +1,194 @@
+// Redraws a house's shield to suit one compartment, and simplifies what would be too small to read.
+import vectors { vec2 }
+import ./bands
+import ./blazon { Blazon, Count, Emblem, Emblems, Field, Ordinary, Pattern, Stripes, Tincture }
+import ./quartering { share_out, smallest_radius }
+import ./shape { Point, Shape, Span, across, down }
+
+// The smallest sizes that can be read, in pixels.
+table min_stripe(pattern: Pattern) -> F64 {
+  :chequy                   => 9.0
+  :barry or :paly or :bendy => 6.0
+}
+
+table min_radius(emblem: Emblem) -> F64 {
+  :lion or :eagle or :dragon => 10.0
+  _                          => 6.5
+}
+
+// An emblem fills this much of the largest circle that would fit, which leaves it a margin.
+const fullness = 0.9
+
+// Shapes that are painted in one tincture, over the layers before them.
+pub data Layer { tincture: Tincture, shapes: List<Shape> }
+
+// An emblem lies inside an ellipse, which is `stretch` times as tall as it's wide.
+pub data Spot { center: Point, radius: F64, stretch: F64 }
+
+pub type Simplification =
+  | fewer_stripes(pattern: Pattern, from: Count, to: Int)
+  | fewer_emblems(emblem: Emblem, from: Count, to: Int)
+
+pub data Design { layers: List<Layer>, spots: List<Spot>, simplifications: List<Simplification> }
+
+// Marks reach this far down from the shield's top edge. It doesn't grow with the shield, since even
+// the smallest compartment has to have room for an emblem below them.
+pub const mark_depth = 16.0
+
+fn Spot.touches_marks(self, marks: Span) -> Bool {
+  @center.y - @radius * @stretch < mark_depth
+    and marks.low - @radius < @center.x < marks.high + @radius
+}
+
+fn stripe_direction(pattern: Pattern, cell: Shape) -> Point {
+  match pattern {
+    :barry => down
+    :paly | :chequy => across
+    :bendy => bands.across_bend(cell)
+  }
+}
+
+// Stripes are left out in pairs, so that the first and the last keep their tinctures.
+fn readable_count(stripes: Stripes, cell: Shape) -> Int {
+  length = cell.span(stripe_direction(stripes.pattern, cell)).length()
+  var count = Int(stripes.count)
+  while count > 3 and length / F64(count) < min_stripe(stripes.pattern) { count -= 2 }
+  count
+}
+
+fn slices(area: Shape, direction: Point, span: Span, count: Int) -> List<Shape> {
+  List.filled_by(
+    count,
+    at => area.between(direction, span.at(F64(at) / F64(count)), span.at(F64(at + 1) / F64(count))),
+  )
+}
+
+// Returns the parts of the field that have its second tincture.
+fn alternate_stripes(pattern: Pattern, count: Int, cell: Shape) -> List<Shape> {
+  direction = stripe_direction(pattern, cell)
+  if count == 2 and pattern is not :chequy {
+    return [cell.after(direction, cell.center().dot(direction))]
+  }
+
+  span = cell.span(direction)
+  height = cell.span(down)
+  squares_down =
+    (height.length() / span.length() * F64(count)).round().to_int() else panic("a cell has a width")
+  var shapes = List<Shape>()
+  for row, part in slices(
+    cell,
+    down,
+    height,
+    if pattern is :chequy { max(squares_down, 2) } else { 1 },
+  ) {
+    for at, stripe in slices(part, direction, span, count) {
+      if (row + at) % 2 == 1 and not stripe.is_empty() { shapes.push(stripe) }
+    }
+  }
+
+  shapes
+}
+
+fn Design.add_field(edit self, field: Field, cell: Shape) {
+  match field {
+    :plain(tincture) => @layers.push(Layer { tincture, shapes: [cell] })
+    :striped(stripes) => {
+      count = readable_count(stripes, cell)
+      @layers.push(Layer { tincture: stripes.first, shapes: [cell] })
+      @layers.push(Layer {
+        tincture: stripes.second,
+        shapes: alternate_stripes(stripes.pattern, count, cell),
+      })
+
+      if count < stripes.count {
+        @simplifications.push(:fewer_stripes(stripes.pattern, stripes.count, count))
+      }
+    }
+  }
+}
+
+// Returns a cell for each emblem, in the rows that let the emblems be largest. Another arrangement
+// has to be clearly better to replace one with fewer rows, or with its longer rows on top.
+fn arrange(region: Shape, count: Int) -> List<Shape> {
+  var best = List<Shape>(), best_radius = -1.0
+  for rows in 1..=count {
+    row_sizes = share_out(count, rows)
+    for cells in [region.split_evenly(row_sizes), region.split_evenly(row_sizes.reversed())] {
+      radius = smallest_radius(cells)
+      if radius > best_radius * 1.04 {
+        best = cells
+        best_radius = radius
+      }
+    }
+  }
+
+  best
+}
+
+// Returns spots of one size, with `shares` of them in each region. An ellipse fits a region just
+// where a circle fits a squashed copy of it.
+fn place(regions: [Shape], shares: [Int], stretch: F64) -> List<Spot> {
+  var cells = List<Shape>()
+  for at, region in regions {
+    squashed = Shape { corners: region.corners.map(corner => vec2(corner.x, corner.y / stretch)) }
+    cells.append(arrange(squashed, shares[at]))
+  }
+
+  radius = smallest_radius(cells) * fullness
+  cells.map(cell => {
+    center = cell.inset(radius).center()
+    Spot { center: vec2(center.x, center.y * stretch), radius, stretch }
+  })
+}
+
+fn place_largest(emblem: Emblem, regions: [Shape], shares: [Int]) -> List<Spot> {
+  stretches: List<F64> = if emblem.can_stretch { [1.0, 1.15, 1.35] } else { [1.0] }
+  stretches
+      .map(stretch => place(regions, shares, stretch))
+      .max_by(spots => spots[0].radius * spots[0].stretch.pow(0.4))
+    else panic("there is always a stretch to try")
+}
+
+// The two sides of a chevron always match, and the rest go below it.
+fn share_among(regions: [Shape], ordinary: Ordinary?, count: Int) -> List<Int> {
+  if ordinary != :chevron { return share_out(count, regions.size) }
+  each_side = (count + 1) / 3
+  [each_side, each_side, count - 2 * each_side]
+}
+
+// Returns spots for as many of the emblems as can be read, which may be none.
+fn readable_spots(emblems: Emblems, regions: [Shape], ordinary: Ordinary?) -> List<Spot> {
+  for count in reverse 1..emblems.count + 1 {
+    spots = place_largest(emblems.emblem, regions, share_among(regions, ordinary, count))
+    if spots[0].radius >= min_radius(emblems.emblem) { return spots }
+  }
+
+  []
+}
+
+// `marked` is the part of the shield's top edge that has marks, which emblems stay clear of.
+pub fn refit(blazon: Blazon, cell: Shape, marked: Span?) -> Design {
+  var design = Design { layers: [], spots: [], simplifications: [] }
+  design.add_field(blazon.field, cell)
+
+  var regions: List<Shape> = [cell]
+  if blazon.band is some(band) {
+    is_carrying = blazon.emblems?.is_on_band else false
+    fitted = bands.fit(band.ordinary, cell, is_carrying)
+    design.layers.push(Layer { tincture: band.tincture, shapes: fitted.pieces })
+    regions = if is_carrying { fitted.pieces } else { fitted.gaps }
+  }
+
+  emblems = blazon.emblems else return design
+  design.spots = readable_spots(emblems, regions, blazon.band?.ordinary)
+  if marked is some(marks) and design.spots.any(spot => spot.touches_marks(marks)) {
+    lowered = regions.map(region => region.after(down, mark_depth))
+    design.spots = readable_spots(emblems, lowered, blazon.band?.ordinary)
+  }
+
+  if design.spots.size < emblems.count {
+    design.simplifications.push(:fewer_emblems(emblems.emblem, emblems.count, design.spots.size))
+  }
+
+  design
+}

@@ -1,0 +1,122 @@
+import ./blazon { Band }
+import ./measuring { depth_in, is_near, is_within }
+
+fn rectangle(width: F64, height: F64) -> Shape {
+  Shape { corners: [vec2(0.0, 0.0), vec2(width, 0.0), vec2(width, height), vec2(0.0, height)] }
+}
+
+fn design_of(description: Str, cell: Shape) -> Design {
+  refit(blazon.parse(description), cell, none)
+}
+
+// Returns the number of emblems in each row.
+fn rows_of(design: Design) -> List<Int> {
+  var rows = Map<Text, Int>()
+  for spot in design.spots { rows.increment(spot.center.y.to_fixed(0)) }
+  rows.values()
+}
+
+test "three emblems are two and one on a shield, and in a line where it's narrow or low" {
+  expect rows_of(design_of("Or, three roses gules", Shape.shield(180.0))) == [2, 1]
+  expect rows_of(design_of("Or, three roses gules", rectangle(50.0, 160.0))) == [1, 1, 1]
+  expect rows_of(design_of("Or, three roses gules", rectangle(160.0, 50.0))) == [3]
+}
+
+test "a lion grows taller in a narrow compartment, and a roundel stays round" {
+  expect design_of("Or, a lion gules", rectangle(50.0, 160.0)).spots[0].stretch == 1.35
+  expect design_of("Or, a lion gules", rectangle(160.0, 50.0)).spots[0].stretch == 1.0
+  expect design_of("Or, a roundel gules", rectangle(50.0, 160.0)).spots[0].stretch == 1.0
+}
+
+test "stripes are spaced to fill the compartment, and thinned out if they're too fine" {
+  roomy = design_of("Barry of ten or and vert", rectangle(40.0, 100.0))
+  expect roomy.simplifications.is_empty()
+  expect roomy.layers[1].shapes.map(stripe => stripe.span(down).low.round())
+    == [10.0, 30.0, 50.0, 70.0, 90.0]
+
+  cramped = design_of("Barry of ten or and vert", rectangle(100.0, 40.0))
+  expect cramped.simplifications == [:fewer_stripes(:barry, 10, 6)]
+  expect cramped.layers[1].shapes.size == 3
+
+  checks = design_of("Chequy of eight or and vert", rectangle(40.0, 60.0))
+  expect checks.simplifications == [:fewer_stripes(:chequy, 8, 4)]
+  expect checks.layers[1].shapes.size == 12
+    and checks.layers[1].shapes.all(check => is_near(check.area(), 100.0))
+}
+
+test "emblems that are too small become fewer, or leave the band to stand alone" {
+  square = rectangle(40.0, 40.0)
+  expect design_of("Or, nine roundels gules", square).simplifications
+    == [:fewer_emblems(:roundel, 9, 4)]
+  expect design_of("Or, a cross vert between four lions gules", square).simplifications
+    == [:fewer_emblems(:lion, 4, 0)]
+}
+
+test "marks leave room for an emblem in the smallest compartment" {
+  arms = blazon.parse("Or, {each(Emblem.all).counted(1)} gules")
+  expect refit(arms, rectangle(40.0, 40.0), Span { low: 0.0, high: 40.0 }).spots.size == 1
+}
+
+type Width = Int where 90 <= it <= 400
+type Cells = Int where 1 <= it <= 12
+
+fn rim(spot: Spot) -> List<Point> {
+  List.filled_by(24, step => {
+    angle = F64(step * 15).to_radians()
+    spot.center + vec2(angle.cos(), angle.sin() * spot.stretch).scale(spot.radius)
+  })
+}
+
+test "emblems are readable and accounted for, and clear of the edges, the marks and each other" (
+  emblems: Emblems,
+  ordinary: Ordinary?,
+  width: Width,
+  is_half: Bool,
+  wanted_cells: Cells,
+  which: u8,
+  has_marks: Bool,
+) {
+  shield = Shape.shield(F64(width))
+  area = if is_half { shield.before(across, F64(width) / 2.0) } else { shield }
+  cells = quartering.compartments(area, min(wanted_cells, quartering.room_in(area, wanted_cells)))
+  cell = cells[Int(which) % cells.size]
+  is_on_band = emblems.is_on_band and (ordinary?.can_carry else false)
+  band = ordinary.map(kind => Band { ordinary: kind, tincture: :vert })
+  marks = Span { low: 0.0, high: F64(width) / 2.0 }
+  arms = Blazon { field: :plain(:gold), band, emblems: Emblems { ..emblems, is_on_band } }
+  design = refit(arms, cell, if has_marks { marks } else { none })
+
+  drawn = design.spots.size
+  expect design.simplifications
+    == if drawn == emblems.count {
+      []
+    } else {
+      [:fewer_emblems(emblems.emblem, emblems.count, drawn)]
+    }
+
+  expect drawn > 0 or band is not none
+  for at, spot in design.spots {
+    expect spot.radius >= 6.5
+    for point in rim(spot) {
+      expect depth_in(cell, point) > 0.0
+      expect not (has_marks and point.y < mark_depth and point.x < marks.high)
+      if band is not none {
+        expect design.layers[1].shapes.any(piece => depth_in(piece, point) > 0.0) == is_on_band
+      }
+    }
+
+    for other in design.spots[..at] {
+      apart = spot.center - other.center
+      expect vec2(apart.x, apart.y / spot.stretch).length() > spot.radius + other.radius
+    }
+  }
+}
+
+test "stripes stay in their compartment, and both tinctures show" (stripes: Stripes, count: Cells) {
+  arms = Blazon { field: :striped(Stripes { ..stripes, count: max(stripes.count, 2) }) }
+  for cell in quartering.compartments(Shape.shield(180.0), count) {
+    shapes = refit(arms, cell, none).layers[1].shapes
+    expect shapes.all(stripe => is_within(stripe, cell))
+    expect 0.25 < shapes.sum(stripe => stripe.area()) / cell.area() < 0.75
+  }
+}
