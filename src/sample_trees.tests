@@ -1,4 +1,5 @@
 // Builds family files from generated values, for the tests of several modules.
+import ./blazon { Emblem }
 
 pub type Pick = Int where 0 <= it <= 7
 
@@ -83,3 +84,17 @@ pub const cousins = """
   marriage Piers + Isolde
     son Hugh
   """
+
+// Each lord marries the heiress of another house, so Lord N has houses 0 to N, in that order.
+pub fn heiress_line(houses: Int) -> Text {
+  var text = "man Lord 0: house H0\n"
+  for house in 0..houses {
+    text.add("house H{house}: Azure, {Emblem.all[house % 20].counted(house / 20 + 1)} or\n")
+    if house > 0 {
+      text.add("woman Lady {house}: house H{house}, heiress\n")
+      text.add("marriage Lord {house - 1} + Lady {house}\nson Lord {house}\n")
+    }
+  }
+
+  text
+}

@@ -1,0 +1,41 @@
+import ./family_file
+import ./measuring { is_near, is_within }
+import ./sample_trees { cousins, heiress_line }
+
+fn bearing_in(text: Str, name: Str, part: Part, width: Width) -> Bearing {
+  realm = family_file.parse(text)
+  Herald(realm, width).bearing(realm.find_person(name) else panic("the name is in the tree"), part)
+}
+
+test "a spouse's quarters and marks keep to their own half" {
+  (part, low) = each((Part.dexter, 0.0), (Part.sinister, 90.0))
+  bearing = bearing_in(cousins, "Isolde", part, 180)
+  expect is_near(bearing.area.span(across).low, low)
+    and is_near(bearing.area.span(across).length(), 90.0)
+  expect bearing.panels.map(panel => panel.house) == [0, 1, 2]
+  expect bearing.panels.all(panel => is_within(panel.cell, bearing.area))
+  expect bearing.marked is some(span) and is_near(span.at(0.5), low + 45.0)
+}
+
+test "a smaller space keeps fewer quarters, and always the most senior" {
+  (part, width, kept) = each(
+    (Part.whole, 300, 20),
+    (Part.whole, 180, 14),
+    (Part.sinister, 180, 7),
+    (Part.dexter, 90, 2),
+  )
+  bearing = bearing_in(heiress_line(20), "Lord 19", part, width)
+  expect bearing.panels.map(panel => panel.house) == List.filled_by(kept, house => house)
+  expect bearing.quartering.dropped == List.filled_by(20 - kept, house => kept + house)
+}
+
+test "a full row of marks fits on half of the smallest shield" {
+  marks = MarkRow(List.filled(9, cadency.Mark { added_by: 0, place: 2 }))
+  expect marked_span(area_of(:dexter, 90.0), marks, 90) is some(span)
+    and 0.0 < span.low
+    and span.high < 45.0
+}
+
+test "someone with no arms has no panels" {
+  expect bearing_in("man Wat", "Wat", :whole, 180).panels.is_empty()
+}
