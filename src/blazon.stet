@@ -32,27 +32,29 @@ pub table Ordinary | can_carry: Bool | is_at_edge: Bool {
 }
 
 // A figure can be drawn taller to fill a narrow compartment, where a round emblem would look wrong.
-pub table Emblem | singular: Str  | plural: Str     | can_stretch: Bool {
-  anchor         | "anchor"       | "anchors"       | true
-  annulet        | "annulet"      | "annulets"      | false
-  crescent       | "crescent"     | "crescents"     | false
-  crown          | "crown"        | "crowns"        | false
-  dragon         | "dragon"       | "dragons"       | true
-  eagle          | "eagle"        | "eagles"        | true
-  fish           | "fish"         | "fishes"        | false
-  fleur          | "fleur-de-lis" | "fleurs-de-lis" | true
-  heart          | "heart"        | "hearts"        | false
-  key            | "key"          | "keys"          | true
-  lion           | "lion"         | "lions"         | true
-  lozenge        | "lozenge"      | "lozenges"      | true
-  martlet        | "martlet"      | "martlets"      | false
-  mullet         | "mullet"       | "mullets"       | false
-  rose           | "rose"         | "roses"         | false
-  roundel        | "roundel"      | "roundels"      | false
-  sun            | "sun"          | "suns"          | false
-  sword          | "sword"        | "swords"        | true
-  tower          | "tower"        | "towers"        | true
-  tree           | "tree"         | "trees"         | true
+pub table Emblem | singular: Str  | plural: Str      | can_stretch: Bool {
+  anchor         | "anchor"       | "anchors"        | true
+  annulet        | "annulet"      | "annulets"       | false
+  crescent       | "crescent"     | "crescents"      | false
+  crown          | "crown"        | "crowns"         | false
+  dragon         | "dragon"       | "dragons"        | true
+  eagle          | "eagle"        | "eagles"         | true
+  fish           | "fish"         | "fishes"         | false
+  fleur          | "fleur-de-lis" | "fleurs-de-lis"  | true
+  heart          | "heart"        | "hearts"         | false
+  key            | "key"          | "keys"           | true
+  lion           | "lion"         | "lions"          | true
+  lozenge        | "lozenge"      | "lozenges"       | true
+  martlet        | "martlet"      | "martlets"       | false
+  moline         | "cross-moline" | "crosses-moline" | false
+  mullet         | "mullet"       | "mullets"        | false
+  octofoil       | "octofoil"     | "octofoils"      | false
+  rose           | "rose"         | "roses"          | false
+  roundel        | "roundel"      | "roundels"       | false
+  sun            | "sun"          | "suns"           | false
+  sword          | "sword"        | "swords"         | true
+  tower          | "tower"        | "towers"         | true
+  tree           | "tree"         | "trees"          | true
 }
 
 const number_words: List<Text> = [

@@ -1,20 +1,28 @@
 // The marks that younger children add. They pass down with the principal arms.
+import ./blazon { Emblem }
 import ./inheritance { Inheritance }
 
 // The marks of the second child to the ninth.
-const mark_names: List<Text> = [
-  "crescent", "mullet", "martlet", "annulet", "fleur-de-lis", "rose", "cross moline", "octofoil",
+const pictures: List<Emblem> = [
+  :crescent,
+  :mullet,
+  :martlet,
+  :annulet,
+  :fleur,
+  :rose,
+  :moline,
+  :octofoil,
 ]
 
 pub type YoungerPlace = Int where it >= 2
 pub data Mark { added_by: Size, place: YoungerPlace }
 
 // Returns none after the ninth child, whose mark is the last that heralds have a picture for.
-pub fn Mark.picture(self) -> Str? { mark_names.get(@place - 2) }
+pub fn Mark.picture(self) -> Emblem? { pictures.get(@place - 2) }
 
 pub fn Mark.describe(self) -> Text {
   picture = @picture() else return "the number {@place}"
-  "{if picture[0] is 'a' | 'o' { "an" } else { "a" }} {picture}"
+  "{if picture.singular[0] is 'a' | 'o' { "an" } else { "a" }} {picture.singular}"
 }
 
 // The parent who passes on the principal arms, and a child's place among that parent's children.

@@ -98,3 +98,8 @@ pub fn heiress_line(houses: Int) -> Text {
 
   text
 }
+
+// Returns the names of the houses that some SVG draws, in order.
+pub fn titles_in(svg: Str) -> List<Text> {
+  svg.split_text("<g><title>").list()[1..].map(rest => "{rest.cut('<').0}")
+}

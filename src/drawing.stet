@@ -1,0 +1,122 @@
+// Draws shields as SVG, with the top left corner of each at the origin.
+import markup
+import ./blazon { Emblem, Tincture }
+import ./marshalling { Bearing, Herald, Panel }
+import ./refitting { Spot, mark_depth }
+import ./shape { Shape, Span }
+
+// The pictures that shields refer to. A document has to include these once.
+pub const emblem_pictures: Html = embed "emblems.svg"
+const picture_radius = 50.0
+
+pub const ink = "#2b2118"
+const blank = "#e4d9bd"
+const mark_ground = "#fffaf0"
+
+pub fn number(value: F64) -> Text { "{value.round_to(2)}" }
+
+// The shapes share a path, so that no seam shows where they meet.
+fn path_data(shapes: [Shape]) -> Text {
+  var text = ""
+  for shape in shapes {
+    for at, corner in shape.corners {
+      text.add("{if at == 0 { "M" } else { " " }}{number(corner.x)} {number(corner.y)}")
+    }
+
+    if not shape.is_empty() { text.add("Z") }
+  }
+
+  text
+}
+
+fn outline(shapes: [Shape], thickness: F64) -> Html {
+  """
+    <path d="{path_data(shapes)}" fill="none" stroke="{ink}" stroke-width="{number(thickness)}"/>
+    """
+}
+
+fn draw_picture(emblem: Emblem, spot: Spot, tincture: Tincture) -> Html {
+  scale = spot.radius / picture_radius
+  transform = "translate({number(spot.center.x)} {number(spot.center.y)}) scale({scale.to_fixed(3)} {(scale * spot.stretch).to_fixed(3)})"
+
+  // Lines thicken more slowly than the picture grows, and are pale where ink wouldn't show.
+  thickness = (0.25 + spot.radius / 70.0) / scale
+  line = if tincture is :sable { "#a39c94" } else { ink }
+  """
+    <use href="#{emblem}" transform="{transform}" fill="{tincture.paint}" stroke="{line}" stroke-width="{number(thickness)}"/>
+    """
+}
+
+// The title is shown when the pointer rests on the panel.
+fn draw_panel(herald: Herald, panel: Panel) -> Html {
+  house = herald.realm.houses[panel.house]
+  var parts = List<Html>()
+  for layer in panel.design.layers {
+    parts.push("<path d=\"{path_data(layer.shapes)}\" fill=\"{layer.tincture.paint}\"/>")
+  }
+
+  if house.blazon.emblems is some(emblems) {
+    for spot in panel.design.spots {
+      parts.push(draw_picture(emblems.emblem, spot, emblems.tincture))
+    }
+  }
+
+  "<g><title>{house.name}</title>{parts}</g>\n"
+}
+
+fn draw_mark_label(label: Str, spot: Spot) -> Html {
+  size = spot.radius * min(1.4, 3.2 / F64(label.size))
+  """
+    <text x="{number(spot.center.x)}" y="{number(spot.center.y + 0.34 * size)}" font-size="{number(size)}" font-weight="bold" text-anchor="middle">{label}</text>
+    """
+}
+
+// Each mark is on a pale disk, so that it shows against any quarter.
+fn draw_marks(bearing: Bearing, marked: Span) -> Html {
+  slots = bearing.marks.slots_used()
+  radius = marked.length() / F64(slots) / 2.0 - 0.5
+  var parts = List<Html>()
+  for slot in 0..slots {
+    x = marked.at((F64(slot) + 0.5) / F64(slots))
+    y = min(mark_depth - radius, radius / 2.0)
+    parts.push("""
+      <circle cx="{number(x)}" cy="{number(y)}" r="{number(radius)}" fill="{mark_ground}" stroke="{ink}"/>
+      """)
+
+    spot = Spot { center: shape.Point { x, y }, radius: radius * 0.78, stretch: 1.0 }
+    mark = bearing.marks.newest.get(slot - (slots - bearing.marks.newest.size)) else {
+      parts.push(draw_mark_label("+{bearing.marks.older_count}", spot))
+      continue
+    }
+
+    parts.push(match mark.picture() {
+      some(emblem) => draw_picture(emblem, spot, :gules)
+      none => draw_mark_label("{mark.place}", spot)
+    })
+  }
+
+  "{parts}\n"
+}
+
+// Draws one whole bearing, or two halves. The line between halves is heavier than those between
+// quarters.
+pub fn draw_shield(herald: Herald, bearings: [Bearing]) -> Html {
+  var parts = List<Html>()
+  for bearing in bearings {
+    if bearing.panels.is_empty() {
+      parts.push("<path d=\"{path_data([bearing.area])}\" fill=\"{blank}\"/>")
+    }
+
+    for panel in bearing.panels { parts.push(draw_panel(herald, panel)) }
+    if bearing.panels.size > 1 {
+      parts.push(outline(bearing.panels.map(panel => panel.cell), 0.9))
+    }
+  }
+
+  parts.push(outline(bearings.map(bearing => bearing.area), 2.6))
+  for bearing in bearings {
+    if bearing.marked is some(marked) { parts.push(draw_marks(bearing, marked)) }
+  }
+
+  Html.join(parts)
+}
