@@ -1,0 +1,215 @@
+// The words that go beside each shield on the roll.
+import ./cadency { MarkRow }
+import ./family { Birth, Marriage, Person }
+import ./marshalling { Bearing, Herald }
+import ./refitting { Simplification }
+
+// `lead` is the start of the sentence, which is set in bold. A loss is something that the shield
+// leaves out.
+pub data Note { lead: Text = "", text: Text, is_loss: Bool = false }
+pub data Caption { title: Text, subtitle: Text, notes: List<Note> }
+
+// Returns words such as "Varr, Thorne and Mor".
+pub fn listed(items: [Text]) -> Text {
+  if items.size < 2 { return items.join("") }
+  "{items[..items.size - 1].join(", ")} and {items[items.size - 1]}"
+}
+
+const ordinals: List<Text> = [
+  "First", "Second", "Third", "Fourth", "Fifth", "Sixth", "Seventh", "Eighth", "Ninth", "Tenth",
+]
+
+pub fn ordinal(number: Int) -> Text {
+  if ordinals.get(number - 1) is some(word) { return word }
+  ending = match if number % 100 is 11..=13 { 0 } else { number % 10 } {
+    1 => "st"
+    2 => "nd"
+    3 => "rd"
+    else => "th"
+  }
+
+  "{number}{ending}"
+}
+
+fn name_of(herald: Herald, person: Size) -> Text { herald.realm.people[person].name }
+
+fn house_names(herald: Herald, houses: [Size]) -> Text {
+  listed(houses.map(house => herald.realm.houses[house].name))
+}
+
+fn describe(simplification: Simplification) -> Text {
+  match simplification {
+    :fewer_stripes(pattern, from, to) => "{to} of its {from} {pattern.noun}"
+    :fewer_emblems(emblem, 1, _) => "no {emblem.singular}"
+    :fewer_emblems(emblem, _, 0) => "no {emblem.plural}"
+    :fewer_emblems(emblem, from, to) => "{to} of its {from} {emblem.plural}"
+  }
+}
+
+fn simplified_panels(herald: Herald, bearing: Bearing) -> List<Text> {
+  is_crosswise = bearing.panels.size > bearing.quartering.shown.size
+  var texts = List<Text>()
+  for at, panel in bearing.panels {
+    if panel.design.simplifications.is_empty() { continue }
+    row = if not is_crosswise { "" } else if at < 2 { "upper " } else { "lower " }
+    changes = listed(panel.design.simplifications.map(change => describe(change)))
+    texts.push("{row}{herald.realm.houses[panel.house].name} shows {changes}")
+  }
+
+  texts
+}
+
+fn losses(herald: Herald, bearing: Bearing) -> List<Note> {
+  var notes = List<Note>()
+  simplified = simplified_panels(herald, bearing)
+  if not simplified.is_empty() {
+    notes.push(Note { lead: "Simplified:", text: "{simplified.join("; ")}.", is_loss: true })
+  }
+
+  if not bearing.quartering.dropped.is_empty() {
+    text = "{house_names(herald, bearing.quartering.dropped)}."
+    notes.push(Note { lead: "Dropped for lack of room:", text, is_loss: true })
+  }
+
+  notes
+}
+
+// Names the ancestor that a quarter comes from, and each heiress who took it to another family.
+fn source_of(herald: Herald, bearer: Size, house: Size) -> Text {
+  people = herald.realm.people
+  line = herald.inheritance.line_of_descent(bearer, house)
+  founder = people[line[line.size - 1]]
+  heiresses = line[1..line.size - 1].reversed()
+    .filter(at => people[at].sex is :woman)
+    .map(at => people[at].name)
+  source = "from {if founder.sex is :woman { "the heiress " } else { "" }}{founder.name}"
+  if heiresses.is_empty() { return "{source}." }
+  "{source}, through the {if heiresses.size == 1 { "heiress" } else { "heiresses" }} {listed(heiresses)}."
+}
+
+// Says which of the realm's rules gave a child their arms.
+fn rule_for(herald: Herald, child: Size, birth: Birth) -> Text {
+  quarters = herald.inheritance.quarters
+  their = if herald.realm.people[child].sex is :man { "his" } else { "her" }
+  has_mother_arms = not quarters[birth.mother].is_empty()
+  is_mother_heiress = has_mother_arms and herald.realm.people[birth.mother].is_heiress
+  if quarters[birth.father].is_empty() {
+    if is_mother_heiress {
+      return "Bears {their} mother's arms, as she is an heiress and {their} father has none."
+    }
+
+    if has_mother_arms {
+      return "Has no arms, as {their} father has none and {their} mother is no heiress."
+    }
+
+    return "Has no arms, as neither parent has any."
+  }
+
+  if quarters[child].size > quarters[birth.father].size {
+    return "Quarters {their} father's arms with those of {their} mother, an heiress."
+  }
+
+  if is_mother_heiress {
+    return "Bears {their} father's arms, which include all of {their} mother's."
+  }
+
+  if has_mother_arms {
+    return "Bears {their} father's arms alone, as {their} mother is no heiress."
+  }
+
+  "Bears {their} father's arms."
+}
+
+fn mark_notes(herald: Herald, bearer: Size, marks: MarkRow) -> List<Note> {
+  if marks.newest.is_empty() { return [] }
+  var texts = marks.newest.map(mark => {
+    if mark.added_by != bearer {
+      return "{mark.describe()} from {name_of(herald, mark.added_by)}"
+    }
+
+    link = cadency.succession(herald.inheritance, bearer) else panic("only a child adds a mark")
+    "{mark.describe()} as {name_of(herald, link.parent)}'s {ordinal(mark.place).lower_ascii()} child"
+  })
+
+  if marks.older_count > 0 {
+    texts.insert(0, "{marks.older_count} older ones (only counted)")
+  }
+
+  [Note { lead: if texts.size == 1 { "Mark:" } else { "Marks:" }, text: "{listed(texts)}." }]
+}
+
+pub fn explain_child(herald: Herald, child: Size, birth: Birth, bearing: Bearing) -> Caption {
+  person = herald.realm.people[child]
+  var notes: List<Note> = [Note { text: rule_for(herald, child, birth) }]
+  for at, house in bearing.quartering.shown {
+    lead = "{at + 1}. {herald.realm.houses[house].name},"
+    notes.push(Note { lead, text: source_of(herald, child, house) })
+  }
+
+  twice = herald.inheritance.inherited_twice(child)
+  if not twice.is_empty() {
+    notes.push(Note {
+      lead: "Inherited twice, counted once:",
+      text: "{house_names(herald, twice)}.",
+    })
+  }
+
+  relation = if person.sex is :man { "Son" } else { "Daughter" }
+  parents = "{name_of(herald, birth.father)} and {name_of(herald, birth.mother)}"
+  standing = if person.is_heiress and not bearing.panels.is_empty() {
+    ", and an heiress"
+  } else {
+    ""
+  }
+
+  Caption {
+    title: person.name,
+    subtitle: "{relation} of {parents}{standing}",
+    notes: notes + mark_notes(herald, child, bearing.marks) + losses(herald, bearing),
+  }
+}
+
+fn explain_half(herald: Herald, side: Str, spouse: Size, bearing: Bearing) -> List<Note> {
+  houses = if bearing.panels.is_empty() {
+    "no arms"
+  } else {
+    house_names(herald, bearing.quartering.shown)
+  }
+
+  [Note { lead: "{side}, {name_of(herald, spouse)}:", text: "{houses}." }]
+    + mark_notes(herald, spouse, bearing.marks)
+    + losses(herald, bearing)
+}
+
+pub fn explain_marriage(
+  herald: Herald,
+  marriage: Marriage,
+  dexter: Bearing,
+  sinister: Bearing,
+) -> Caption {
+  Caption {
+    title: "{name_of(herald, marriage.dexter)} and {name_of(herald, marriage.sinister)}",
+    subtitle: "Married, with their arms side by side",
+    notes: explain_half(herald, "Left", marriage.dexter, dexter)
+      + explain_half(herald, "Right", marriage.sinister, sinister),
+  }
+}
+
+fn founder_name(person: Person) -> Text {
+  if person.is_heiress { "the heiress {person.name}" } else { person.name }
+}
+
+pub fn explain_house(herald: Herald, house: Size, bearing: Bearing) -> Caption {
+  founders = herald.realm.people.filter(person => person.origin == :founder(house))
+  text = if founders.is_empty() {
+    "Borne by nobody in this tree."
+  } else {
+    "Borne by {listed(founders.map(person => founder_name(person)))}."
+  }
+
+  Caption {
+    title: herald.realm.houses[house].name,
+    subtitle: herald.realm.houses[house].description,
+    notes: [Note { text }] + losses(herald, bearing),
+  }
+}

@@ -1,0 +1,73 @@
+import ./family_file
+import ./marshalling { Width }
+import ./sample_trees { cousins, heiress_line }
+
+fn lines_of(caption: Caption) -> List<Text> {
+  [caption.title, caption.subtitle]
+    + caption.notes.map(note => "{"{note.lead} {note.text}".trim()}")
+}
+
+fn child_lines(text: Str, name: Str, width: Width = 180) -> List<Text> {
+  herald = Herald(family_file.parse(text), width)
+  child = herald.realm.find_person(name) else panic("the name is in the tree")
+  :child(birth) = herald.realm.people[child].origin else panic("the test names a child")
+  lines_of(explain_child(herald, child, birth, herald.bearing(child, :whole)))
+}
+
+test "each quarter is traced, and those inherited twice are named" {
+  expect child_lines(cousins, "Hugh") == [
+    "Hugh",
+    "Son of Piers and Isolde",
+    "Quarters his father's arms with those of his mother, an heiress.",
+    "1. Varr, from Aldric.",
+    "2. Thorne, from the heiress Maud.",
+    "3. Mor, from the heiress Nan, through the heiress Isolde.",
+    "Inherited twice, counted once: Varr and Thorne.",
+  ]
+}
+
+test "marks are credited to whoever added them" {
+  expect child_lines(cousins, "Tam").last() == "Mark: a crescent as Aldric's second child."
+  expect child_lines(cousins, "Isolde").last() == "Mark: a crescent from Tam."
+  expect child_lines(cousins, "Isolde")[1] == "Daughter of Tam and Nan, and an heiress"
+}
+
+test "the rule that applied is given" {
+  (parents, rule) = each(
+    ("Aldric + Joan", "Bears her father's arms alone, as her mother is no heiress."),
+    ("Aldric + Meg", "Bears her father's arms."),
+    ("Hugh + Nan", "Bears her father's arms, which include all of her mother's."),
+    ("Wat + Nan", "Bears her mother's arms, as she is an heiress and her father has none."),
+    ("Wat + Joan", "Has no arms, as her father has none and her mother is no heiress."),
+    ("Wat + Meg", "Has no arms, as neither parent has any."),
+  )
+  expect child_lines("{cousins}\nman Wat\nwoman Meg\nmarriage {parents}\ndaughter Ada", "Ada")[2]
+    == rule
+}
+
+test "what is simplified or dropped is listed" {
+  expect child_lines(heiress_line(7), "Lord 6", 90).last()
+    == "Dropped for lack of room: H4, H5 and H6."
+  expect child_lines(cousins.replace("Barry", "Barry of twelve"), "Hugh", 90).last()
+    == "Simplified: Mor shows 6 of its 12 stripes."
+  expect child_lines(cousins.replace("three roses", "nine lions"), "Edric", 90).last()
+    == "Simplified: upper Thorne shows 4 of its 9 lions; lower Thorne shows 2 of its 9 lions."
+}
+
+test "each half of a marriage lists its own losses" {
+  herald = Herald(family_file.parse("{heiress_line(4)}woman Meg\nmarriage Meg + Lord 3"), 90)
+  marriage = herald.realm.marriages[3]
+  dexter = herald.bearing(marriage.dexter, :dexter)
+  sinister = herald.bearing(marriage.sinister, :sinister)
+  expect lines_of(explain_marriage(herald, marriage, dexter, sinister))[2..]
+    == ["Left, Lord 3: H0 and H1.", "Dropped for lack of room: H2 and H3.", "Right, Meg: no arms."]
+}
+
+test "a house names those who first bear it" {
+  herald = Herald(family_file.parse("{cousins}\nman Odo: house Thorne"), 180)
+  expect lines_of(explain_house(herald, 1, herald.house_bearing(1)))
+    == ["Thorne", "Argent, three roses gules", "Borne by the heiress Maud and Odo."]
+}
+
+expect [2, 11, 13, 21, 22, 103, 112].map(number => ordinal(number))
+  == ["Second", "11th", "13th", "21st", "22nd", "103rd", "112th"]
