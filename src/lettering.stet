@@ -1,0 +1,97 @@
+// Sets text in SVG, which doesn't wrap lines by itself.
+import markup
+import unicode
+import unicode/wrapping
+import ./drawing { number }
+
+// These fonts have the same widths, which `em_width` estimates.
+pub const font_family = "'Times New Roman', 'Liberation Serif', Times, serif"
+
+pub data Style {
+  size: F64,
+  color: Str = drawing.ink,
+  is_bold: Bool = false,
+  is_italic: Bool = false,
+  is_centered: Bool = false,
+}
+
+// Some SVG whose top left corner is at the origin.
+pub data Block { svg: Html, height: F64 }
+
+pub fn Block.empty() -> Block { Block { svg: "", height: 0.0 } }
+
+// Puts another block at a position in this one, which grows to hold it.
+pub fn Block.place(edit self, block: Block, x: F64, y: F64) {
+  @svg.add("<g transform=\"translate({number(x)} {number(y)})\">{block.svg}</g>\n")
+  @height = max(@height, y + block.height)
+}
+
+pub fn Block.append(edit self, block: Block, gap: F64) { @place(block, 0.0, @height + gap) }
+
+// This errs on the wide side, so that it will do for bold type too.
+fn em_width(c: Char) -> F64 {
+  match c {
+    ' ' | '.' | ',' | '\'' | 'i' | 'j' | 'l' => 0.28
+    'f' | 't' | ':' | ';' | '(' | ')' | '-' => 0.34
+    'a' | 'c' | 'e' | 'r' | 's' | 'z' => 0.46
+    'm' | 'w' => 0.8
+    'M' | 'W' | '@' | '%' | '&' => 1.0
+    'a'..='z' | '0'..='9' => 0.54
+    else => if unicode.char_width(c) > 1 { 1.25 } else { 0.76 * F64(unicode.char_width(c)) }
+  }
+}
+
+fn width_of(text: Str, size: F64) -> F64 {
+  var width = 0.0
+  for c in text.chars { width += em_width(c) * size }
+  width
+}
+
+// Puts spaces into any word that's wider than a line.
+fn break_long_words(text: Str, size: F64, width: F64) -> Text {
+  var broken = "", used = 0.0
+  for letter in unicode.graphemes(text) {
+    used = if letter == " " { 0.0 } else { used + width_of(letter, size) }
+    if used > width {
+      broken.add(" ")
+      used = width_of(letter, size)
+    }
+
+    broken.add(letter)
+  }
+
+  broken
+}
+
+// Returns the bold part and the plain part of each line.
+fn wrap(lead: Str, text: Str, size: F64, width: F64) -> List<(Text, Text)> {
+  bold = break_long_words(lead, size, width)
+  whole = "{bold} {break_long_words(text, size, width)}"
+  var lines = List<(Text, Text)>(), bold_left = bold.size
+  for line in wrapping.at_spaces(whole.trim(), width, word => width_of(word, size)) {
+    cut = bold_left.clamp(0, line.size)
+    lines.push((line[..cut], line[cut..]))
+    bold_left -= line.size + 1
+  }
+
+  lines
+}
+
+// The lead is in bold, and the text follows it on the same line.
+pub fn paragraph(text: Str, style: Style, width: F64, lead: Str = "") -> Block {
+  x = number(if style.is_centered { width / 2.0 } else { 0.0 })
+  var lines = List<Html>(), height = 0.0
+  for (bold, plain) in wrap(lead, text, style.size, width) {
+    start: Html = if bold.is_empty() { "" } else { "<tspan font-weight=\"bold\">{bold}</tspan>" }
+    lines.push("<text x=\"{x}\" y=\"{number(height + 0.9 * style.size)}\">{start}{plain}</text>")
+    height += 1.25 * style.size
+  }
+
+  weight = if style.is_bold { "bold" } else { "normal" }
+  slant = if style.is_italic { "italic" } else { "normal" }
+  anchor = if style.is_centered { "middle" } else { "start" }
+  svg: Html = """
+    <g font-size="{number(style.size)}" fill="{style.color}" font-weight="{weight}" font-style="{slant}" text-anchor="{anchor}">{lines}</g>
+    """
+  Block { svg, height }
+}

@@ -1,0 +1,19 @@
+test "a lead stays bold when it runs over a line" {
+  expect wrap("Dropped for room:", "Varr and Mor.", 10.0, 60.0)
+    == [("Dropped for", ""), ("room:", " Varr"), ("", "and Mor.")]
+}
+
+test "text is escaped, and a paragraph is as tall as its lines" {
+  block = paragraph("<b> & more", Style { size: 10.0 }, 40.0)
+  expect block.svg.xml().contains(">&lt;b&gt; &amp;</text>") and block.height == 25.0
+}
+
+test "no line is too wide, and no letter is lost" (lead: Text, text: Text) {
+  // The family file's reader leaves single spaces between words.
+  bold = unicode.words(lead).join(" ")
+  plain = unicode.words(text + "W".repeat(40)).join(" ")
+  lines = wrap(bold, plain, 10.0, 200.0)
+  expect lines.all(line => width_of(line.0 + line.1, 10.0) <= 200.01)
+  expect lines.map(line => line.0).join("").replace(" ", "") == bold.replace(" ", "")
+  expect lines.map(line => line.1).join("").replace(" ", "") == plain.replace(" ", "")
+}
