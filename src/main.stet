@@ -5,15 +5,24 @@ import system
 import ./family { Realm }
 import ./family_file
 import ./inheritance { Inheritance }
+import ./marshalling { Herald, Width }
+import ./roll
 import ./tracing
 
 // Works out the arms of a dynasty from its family file.
 data Options { command: Command }
 
 type Command =
+  | roll(file: cli.FileOrDash, RollOptions)  // draw everyone's arms, with explanations, as SVG
   | trace(file: cli.FileOrDash, name: Text)  // print how each quarter came down to one person
 
+data RollOptions {
+  out: cli.File?,     // save the roll here, in place of printing it
+  size: Width = 180,  // the width of a shield in pixels; a larger one has room for more quarters
+}
+
 Options is cli.Cli { command as "COMMAND" }
+RollOptions is cli.Cli { out as "-o --out FILE", size as "--size PIXELS" }
 
 table Trouble  | exit_code: u8 {
   bad_family   | 1
@@ -35,21 +44,38 @@ fn read_realm(file: cli.FileOrDash) -> Realm {
   }
 }
 
-fn write_output(text: Str) {
-  io.with_stdout(add => add(text)) catch e {
+fn write_output(out: Path?, text: Str) {
+  io.save_or_print(out, add => add(text)) catch e {
     fail Failure { trouble: :lost_output, message: "{e}" }
   }
+}
+
+fn write_roll(file: cli.FileOrDash, options: RollOptions) {
+  realm = read_realm(file)
+  out = options.out?.path()
+  if file.path() is some(input) and out is some(output) {
+    is_same = io.is_same_file(input, output) catch e {
+      fail Failure { trouble: :lost_output, message: "{e}" }
+    }
+
+    if is_same {
+      fail Failure { trouble: :bad_argument, message: "--out would replace the family file" }
+    }
+  }
+
+  write_output(out, roll.draw_roll(Herald(realm, options.size)))
 }
 
 fn print_trace(file: cli.FileOrDash, name: Str) {
   realm = read_realm(file)
   at = realm.find_person(name)
     else fail Failure { trouble: :bad_argument, message: "nobody is called {name}" }
-  write_output(tracing.trace_person(realm, Inheritance(realm.people), at))
+  write_output(none, tracing.trace_person(realm, Inheritance(realm.people), at))
 }
 
 fn run(command: Command) {
   match command {
+    :roll(file, options) => write_roll(file, options)
     :trace(file, name) => print_trace(file, name)
   }
 }

@@ -1,5 +1,5 @@
 // These tests run the real main on a simulated machine.
-import server/scenarios { CommandResult, run_command, write_file }
+import server/scenarios { CommandResult, read_file, run_command, write_file }
 import ./sample_trees { cousins }
 
 fn with_tool(scene: fn()) {
@@ -47,5 +47,31 @@ test "each kind of trouble has its message and exit code" with scenarios {
       == CommandResult { exit_code: 2, stderr: "arms: nobody is called Wat\n" }
     expect run_command("trace x Wat")
       == CommandResult { exit_code: 2, stderr: "arms: \"x\": no such file or folder\n" }
+  })
+}
+
+test "roll prints the SVG, or saves it" with scenarios {
+  with_tool(() => {
+    printed = run_command("roll family")
+    expect printed.exit_code == 0
+      and printed.stdout.starts_with("<svg ")
+      and printed.stdout.ends_with("</svg>\n")
+    expect run_command("roll - -o roll.svg", input: cousins) == CommandResult {}
+    expect read_file("roll.svg") == printed.stdout
+    expect run_command("roll family --size 90").stdout.contains("Dropped")
+      and not printed.stdout.contains("Dropped")
+  })
+}
+
+test "a roll that fails replaces nothing" with scenarios {
+  with_tool(() => {
+    write_file("roll.svg", "old")
+    expect run_command("roll - -o roll.svg", input: "king Wat").exit_code == 1
+    expect run_command("roll family -o roll.svg --size 89")
+      == CommandResult { exit_code: 2, stderr: "arms: --size must be 90 to 1000 (see --help)\n" }
+    expect run_command("roll family -o ./family")
+      == CommandResult { exit_code: 2, stderr: "arms: --out would replace the family file\n" }
+    expect run_command("roll family -o missing/roll.svg").exit_code == 3
+    expect read_file("roll.svg") == "old" and read_file("family") == cousins
   })
 }

@@ -1,0 +1,183 @@
+// Lays out the roll: the founding houses, and then each generation's children and marriages.
+import markup
+import ./drawing { draw_shield, number }
+import ./explaining { Caption }
+import ./family { Marriage }
+import ./lettering { Block, Style, paragraph }
+import ./marshalling { Bearing, Herald }
+import ./shape
+
+const margin = 48.0
+const gap = 20.0
+const text_width = 340.0
+const min_house_width = 190.0
+
+const parchment = "#f3ead3"
+const child_ground = "#fbf6e7"
+const marriage_ground = "#ecdfbf"
+const rule_color = "#c4ad79"
+const faded = "#6d5b43"
+const rubric = "#93231f"
+
+// Cards are set in rows, and those in a row are all made as tall as the tallest.
+data Card { content: Block, ground: Text }
+
+fn card_width(herald: Herald) -> F64 { F64(herald.width) + text_width + 3.0 * gap }
+fn content_width(herald: Herald) -> F64 { 2.0 * card_width(herald) + gap }
+
+fn shield_block(herald: Herald, bearings: [Bearing]) -> Block {
+  Block {
+    svg: draw_shield(herald, bearings),
+    height: F64(herald.width) * shape.shield_height_ratio,
+  }
+}
+
+fn caption_block(caption: Caption, width: F64, is_centered: Bool) -> Block {
+  var block = paragraph(caption.title, Style { size: 21.0, is_bold: true, is_centered }, width)
+  subtitle_style = Style { size: 14.5, color: faded, is_italic: true, is_centered }
+  block.append(paragraph(caption.subtitle, subtitle_style, width), 0.0)
+  block.height += 5.0
+  for note in caption.notes {
+    style = Style {
+      size: 14.0,
+      color: if note.is_loss { rubric } else { drawing.ink },
+      is_centered,
+    }
+
+    block.append(paragraph(note.text, style, width, lead: note.lead), 2.0)
+  }
+
+  block
+}
+
+fn side_by_side(herald: Herald, bearings: [Bearing], caption: Caption, ground: Str) -> Card {
+  var content = Block.empty()
+  content.place(shield_block(herald, bearings), gap, gap)
+  content.place(
+    caption_block(caption, text_width, is_centered: false),
+    F64(herald.width) + 2.0 * gap,
+    gap,
+  )
+  Card { content, ground }
+}
+
+// Returns none for someone whose parents aren't in the tree. They're named with the houses instead.
+fn child_card(herald: Herald, person: Size) -> Card? {
+  :child(birth) = herald.realm.people[person].origin else return none
+  bearing = herald.bearing(person, :whole)
+  side_by_side(
+    herald,
+    [bearing],
+    explaining.explain_child(herald, person, birth, bearing),
+    child_ground,
+  )
+}
+
+fn marriage_card(herald: Herald, marriage: Marriage) -> Card {
+  dexter = herald.bearing(marriage.dexter, :dexter)
+  sinister = herald.bearing(marriage.sinister, :sinister)
+  caption = explaining.explain_marriage(herald, marriage, dexter, sinister)
+  side_by_side(herald, [dexter, sinister], caption, marriage_ground)
+}
+
+fn house_card(herald: Herald, house: Size, width: F64) -> Card {
+  bearing = herald.house_bearing(house)
+  caption = explaining.explain_house(herald, house, bearing)
+  var content = Block.empty()
+  content.place(shield_block(herald, [bearing]), (width - F64(herald.width)) / 2.0, gap)
+  content.place(
+    caption_block(caption, width - gap, is_centered: true),
+    gap / 2.0,
+    content.height + 10.0,
+  )
+  Card { content, ground: child_ground }
+}
+
+// A row that isn't full is centered.
+fn add_cards(edit page: Block, cards: [Card], columns: Int, width: F64) {
+  for row in cards.chunks(columns) {
+    top = page.height + gap
+    height = (row.map(card => card.content.height).max_by(height => height) else 0.0) + gap
+    indent = F64(columns - row.size) / 2.0
+    for column, card in row {
+      svg: Html = """
+        <rect width="{number(width)}" height="{number(height)}" rx="6" fill="{card.ground}" stroke="{rule_color}"/>{card.content.svg}
+        """
+      page.place(Block { svg, height }, (indent + F64(column)) * (width + gap), top)
+    }
+  }
+}
+
+fn add_heading(edit page: Block, text: Str, width: F64) {
+  page.append(
+    Block { svg: "<path d=\"M0 0H{number(width)}\" stroke=\"{rule_color}\"/>", height: 0.0 },
+    36.0,
+  )
+  page.append(paragraph(text, Style { size: 27.0, color: rubric, is_centered: true }, width), 16.0)
+}
+
+fn add_remark(edit page: Block, text: Str, width: F64) {
+  style = Style { size: 16.0, color: faded, is_italic: true, is_centered: true }
+  page.append(paragraph(text, style, width), 10.0)
+}
+
+fn add_houses(edit page: Block, herald: Herald) {
+  width = content_width(herald)
+  add_heading(edit page, "The Founding Houses", width)
+  unarmed =
+    herald.realm.people.filter(person => person.origin is :unarmed).map(person => person.name)
+  if not unarmed.is_empty() {
+    add_remark(edit page, "Of no house: {explaining.listed(unarmed)}.", width)
+  }
+
+  narrowest = max(F64(herald.width) + 2.0 * gap, min_house_width)
+  columns = ((width + gap) / (narrowest + gap)).floor().to_int() else panic("the widths are finite")
+  house_width = (width + gap) / F64(columns) - gap
+  cards = List.filled_by(herald.realm.houses.size, house => house_card(herald, house, house_width))
+  add_cards(edit page, cards, columns, house_width)
+}
+
+// A marriage comes after the children of the later spouse's generation.
+fn add_generations(edit page: Block, herald: Herald) {
+  people = herald.realm.people
+  var generations = List.filled(people.last()?.generation else 0, List<Card>())
+  for at, person in people {
+    if child_card(herald, at) is some(card) { generations[person.generation - 1].push(card) }
+  }
+
+  for marriage in herald.realm.marriages {
+    generation = max(people[marriage.dexter].generation, people[marriage.sinister].generation)
+    generations[generation - 1].push(marriage_card(herald, marriage))
+  }
+
+  for at, cards in generations {
+    if cards.is_empty() { continue }
+    add_heading(edit page, "The {explaining.ordinal(at + 1)} Generation", content_width(herald))
+    add_cards(edit page, cards, 2, card_width(herald))
+  }
+}
+
+pub fn draw_roll(herald: Herald) -> Text {
+  title = herald.realm.title
+  var page = paragraph(title, Style { size: 44.0, is_centered: true }, content_width(herald))
+  add_remark(
+    edit page,
+    "Quarters run from left to right and from top to bottom, with the most senior first. Two houses fill four quarters crosswise.",
+    content_width(herald),
+  )
+  add_houses(edit page, herald)
+  add_generations(edit page, herald)
+
+  width = number(content_width(herald) + 2.0 * margin)
+  height = number((page.height + 2.0 * margin).ceil())
+  document: Html = """
+    <svg xmlns="http://www.w3.org/2000/svg" width="{width}" height="{height}" viewBox="0 0 {width} {height}" font-family="{lettering.font_family}" stroke-linejoin="round">
+    <title>{title}</title>
+    {drawing.emblem_pictures}<rect width="{width}" height="{height}" fill="{parchment}"/>
+    <g transform="translate({number(margin)} {number(margin)})">
+    {page.svg}</g>
+    </svg>
+
+    """
+  document.xml()
+}
