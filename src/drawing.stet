@@ -83,7 +83,7 @@ fn draw_marks(bearing: Bearing, marked: Span) -> Html {
       <circle cx="{number(x)}" cy="{number(y)}" r="{number(radius)}" fill="{mark_ground}" stroke="{ink}"/>
       """)
 
-    spot = Spot { center: shape.Point { x, y }, radius: radius * 0.78, stretch: 1.0 }
+    spot = Spot { center: shape.Point { x, y }, radius: radius * 0.72, stretch: 1.0 }
     mark = bearing.marks.newest.get(slot - (slots - bearing.marks.newest.size)) else {
       parts.push(draw_mark_label("+{bearing.marks.older_count}", spot))
       continue

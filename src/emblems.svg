@@ -82,8 +82,8 @@
 <g id="rose">
 <path d="M7.7 -26.9 28.8 -39.6 23.2 -15.7ZM28 -1 46.6 15.1 22.1 17.2ZM9.6 26.3 0 49 -9.6 26.3ZM-22.1 17.2 -46.6 15.1 -28 -1.0ZM-23.2 -15.7 -28.8 -39.6 -7.7 -26.9Z"/>
 <path d="M0 0 -18.2 -25.1C-26.1 -40.3 -10.6 -49.9 0 -41.0C10.6 -49.9 26.1 -40.3 18.2 -25.1ZM0 0 18.2 -25.1C30.2 -37.3 44.2 -25.5 39 -12.7C50.7 -5.3 46.4 12.4 29.5 9.6ZM0 0 29.5 9.6C44.8 17.2 37.9 34.1 24.1 33.2C20.7 46.6 2.5 47.9 0 31.0ZM0 0 0 31.0C-2.5 47.9 -20.7 46.6 -24.1 33.2C-37.9 34.1 -44.8 17.2 -29.5 9.6ZM0 0 -29.5 9.6C-46.4 12.4 -50.7 -5.3 -39 -12.7C-44.2 -25.5 -30.2 -37.3 -18.2 -25.1Z"/>
-<path d="M0 0 0 -18.0C1.5 -27.8 12 -27 14 -19.2C22 -19.8 26 -10 17.1 -5.6ZM0 0 17.1 -5.6C26.9 -7.2 29.4 3.1 22.6 7.3C25.6 14.8 17.5 21.6 10.6 14.5ZM0 0 10.6 14.5C15.2 23.3 6.2 28.9 0 23.8C-6.2 28.9 -15.2 23.3 -10.6 14.5ZM0 0 -10.6 14.5C-17.5 21.6 -25.6 14.8 -22.6 7.3C-29.4 3.1 -26.9 -7.2 -17.1 -5.6ZM0 0 -17.1 -5.6C-26 -10 -22 -19.8 -14 -19.2C-12 -27 -1.5 -27.8 0 -18.0Z"/>
-<circle r="9"/>
+<circle r="15"/>
+<circle r="7"/>
 </g>
 <circle id="roundel" r="43"/>
 <g id="sun">

@@ -51,7 +51,7 @@ test "what is simplified or dropped is listed" {
   expect child_lines(cousins.replace("Barry", "Barry of twelve"), "Hugh", 90).last()
     == "Simplified: Mor shows 6 of its 12 stripes."
   expect child_lines(cousins.replace("three roses", "nine lions"), "Edric", 90).last()
-    == "Simplified: upper Thorne shows 4 of its 9 lions; lower Thorne shows 2 of its 9 lions."
+    == "Simplified: upper Thorne shows 4 of its 9 lions; lower Thorne shows 3 of its 9 lions."
 }
 
 test "each half of a marriage lists its own losses" {

@@ -108,12 +108,18 @@ fn Design.add_field(edit self, field: Field, cell: Shape) {
 }
 
 // Returns a cell for each emblem, in the rows that let the emblems be largest. Another arrangement
-// has to be clearly better to replace one with fewer rows, or with its longer rows on top.
+// has to be clearly better to replace one with fewer rows, with rows of equal area, or with its
+// longer rows on top.
 fn arrange(region: Shape, count: Int) -> List<Shape> {
   var best = List<Shape>(), best_radius = -1.0
   for rows in 1..=count {
     row_sizes = share_out(count, rows)
-    for cells in [region.split_evenly(row_sizes), region.split_evenly(row_sizes.reversed())] {
+    layouts = [
+      shape.split_rows(region.split(down, List.filled(rows, 1)), row_sizes),
+      region.split_evenly(row_sizes),
+      region.split_evenly(row_sizes.reversed()),
+    ]
+    for cells in layouts {
       radius = smallest_radius(cells)
       if radius > best_radius * 1.04 {
         best = cells

@@ -164,12 +164,17 @@ pub fn Shape.split(self, direction: Point, shares: [Int]) -> List<Shape> {
   parts
 }
 
-// Cuts the shape into cells of equal area, in reading order, with this many in each row.
-pub fn Shape.split_evenly(self, row_sizes: [Int]) -> List<Shape> {
+// Cuts each row into that row's number of cells, of equal area. They're returned in reading order.
+pub fn split_rows(rows: [Shape], row_sizes: [Int]) -> List<Shape> {
   var cells = List<Shape>()
-  for at, row in @split(down, row_sizes) {
+  for at, row in rows {
     cells.append(row.split(across, List.filled(row_sizes[at], 1)))
   }
 
   cells
+}
+
+// Cuts the shape into cells that all have the same area, with this many in each row.
+pub fn Shape.split_evenly(self, row_sizes: [Int]) -> List<Shape> {
+  split_rows(@split(down, row_sizes), row_sizes)
 }
