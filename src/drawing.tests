@@ -2,9 +2,10 @@ import ./family_file
 import ./sample_trees { cousins, titles_in }
 
 fn drawn(text: Str, name: Str) -> Text {
-  herald = Herald(family_file.parse(text), 180)
+  var herald = Herald(family_file.parse(text), 180)
   person = herald.realm.find_person(name) else panic("the name is in the tree")
-  draw_shield(herald, [herald.bearing(person, :whole)]).xml()
+  bearing = herald.bearing(person, :whole)
+  draw_shield(herald, [bearing]).xml()
 }
 
 test "every emblem has a picture" {

@@ -8,10 +8,11 @@ fn lines_of(caption: Caption) -> List<Text> {
 }
 
 fn child_lines(text: Str, name: Str, width: Width = 180) -> List<Text> {
-  herald = Herald(family_file.parse(text), width)
+  var herald = Herald(family_file.parse(text), width)
   child = herald.realm.find_person(name) else panic("the name is in the tree")
   :child(birth) = herald.realm.people[child].origin else panic("the test names a child")
-  lines_of(explain_child(herald, child, birth, herald.bearing(child, :whole)))
+  bearing = herald.bearing(child, :whole)
+  lines_of(explain_child(herald, child, birth, bearing))
 }
 
 test "each quarter is traced, and those inherited twice are named" {
@@ -55,7 +56,7 @@ test "what is simplified or dropped is listed" {
 }
 
 test "each half of a marriage lists its own losses" {
-  herald = Herald(family_file.parse("{heiress_line(4)}woman Meg\nmarriage Meg + Lord 3"), 90)
+  var herald = Herald(family_file.parse("{heiress_line(4)}woman Meg\nmarriage Meg + Lord 3"), 90)
   marriage = herald.realm.marriages[3]
   dexter = herald.bearing(marriage.dexter, :dexter)
   sinister = herald.bearing(marriage.sinister, :sinister)
@@ -64,8 +65,9 @@ test "each half of a marriage lists its own losses" {
 }
 
 test "a house names those who first bear it" {
-  herald = Herald(family_file.parse("{cousins}\nman Odo: house Thorne"), 180)
-  expect lines_of(explain_house(herald, 1, herald.house_bearing(1)))
+  var herald = Herald(family_file.parse("{cousins}\nman Odo: house Thorne"), 180)
+  bearing = herald.house_bearing(1)
+  expect lines_of(explain_house(herald, 1, bearing))
     == ["Thorne", "Argent, three roses gules", "Borne by the heiress Maud and Odo."]
 }
 

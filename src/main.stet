@@ -5,7 +5,7 @@ import system
 import ./family { Realm }
 import ./family_file
 import ./inheritance { Inheritance }
-import ./marshalling { Herald, Width }
+import ./marshalling { Width }
 import ./roll
 import ./tracing
 
@@ -63,7 +63,7 @@ fn write_roll(file: cli.FileOrDash, options: RollOptions) {
     }
   }
 
-  write_output(out, roll.draw_roll(Herald(realm, options.size)))
+  write_output(out, roll.draw_roll(realm, options.size))
 }
 
 fn print_trace(file: cli.FileOrDash, name: Str) {

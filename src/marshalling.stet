@@ -22,13 +22,19 @@ pub data Bearing {
   marked: Span?,
 }
 
-data Space { area: Shape, room: Room }
+// `layouts[n]` has n compartments, for each n up to the room.
+data Space { area: Shape, room: Room, layouts: List<List<Shape>> }
+
+// All that a panel's design depends on. Relatives share most of their panels, and fitting emblems
+// is most of the work, so each design is only made once.
+data PanelKey { house: Size, part: Part, compartments: Size, position: Size, mark_slots: Int }
 
 pub type Herald {
   pub readonly realm: Realm,
   pub readonly inheritance: Inheritance,
   pub readonly width: Width,
   spaces: Map<Part, Space>,
+  designs: Map<PanelKey, Design> = Map(),
 }
 
 fn area_of(part: Part, width: F64) -> Shape {
@@ -43,7 +49,14 @@ fn area_of(part: Part, width: F64) -> Shape {
 pub fn Herald.new(take realm: Realm, width: Width) -> Herald {
   spaces = Map.of(Part.all, part => {
     area = area_of(part, F64(width))
-    (part, Space { area, room: quartering.room_in(area, realm.houses.size) })
+    room = quartering.room_in(area, realm.houses.size)
+    layouts = List.filled_by(room + 1, count => if count == 0 {
+      List<Shape>()
+    } else {
+      quartering.compartments(area, count)
+    })
+
+    (part, Space { area, room, layouts })
   })
 
   Herald { inheritance: Inheritance(realm.people), realm, width, spaces }
@@ -57,29 +70,29 @@ fn marked_span(area: Shape, marks: MarkRow, width: Width) -> Span? {
   Span { low: middle - length / 2.0, high: middle + length / 2.0 }
 }
 
-fn Herald.bearing_of(self, quarters: [Size], marks: MarkRow, part: Part) -> Bearing {
+fn Herald.bearing_of(edit self, quarters: [Size], marks: MarkRow, part: Part) -> Bearing {
   space = @spaces.get(part) else panic("there is a space for every part")
   chosen = Quartering(quarters, space.room)
   marked = marked_span(space.area, marks, @width)
   var panels = List<Panel>()
-  if not chosen.placed.is_empty() {
-    for at, cell in quartering.compartments(space.area, chosen.placed.size) {
-      house = chosen.placed[at]
-      panels.push(Panel {
-        house,
-        cell,
-        design: refitting.refit(@realm.houses[house].blazon, cell, marked),
-      })
-    }
+  compartments = chosen.placed.size
+  for position, house in chosen.placed {
+    cell = space.layouts[compartments][position]
+    blazon = @realm.houses[house].blazon
+    key = PanelKey { house, part, compartments, position, mark_slots: marks.slots_used() }
+    design = @designs.get_or_insert_by(key, () => refitting.refit(blazon, cell, marked))
+    panels.push(Panel { house, cell, design })
   }
 
   Bearing { area: space.area, quartering: chosen, panels, marks, marked }
 }
 
-pub fn Herald.house_bearing(self, house: Size) -> Bearing {
+pub fn Herald.house_bearing(edit self, house: Size) -> Bearing {
   @bearing_of([house], MarkRow([]), :whole)
 }
 
-pub fn Herald.bearing(self, person: Size, part: Part) -> Bearing {
-  @bearing_of(@inheritance.quarters[person], MarkRow(cadency.marks_of(@inheritance, person)), part)
+pub fn Herald.bearing(edit self, person: Size, part: Part) -> Bearing {
+  quarters = copy @inheritance.quarters[person]
+  marks = MarkRow(cadency.marks_of(@inheritance, person))
+  @bearing_of(quarters, marks, part)
 }

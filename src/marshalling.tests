@@ -1,10 +1,11 @@
 import ./family_file
 import ./measuring { is_near, is_within }
-import ./sample_trees { cousins, heiress_line }
+import ./sample_trees { Step, cousins, family_text, heiress_line }
 
 fn bearing_in(text: Str, name: Str, part: Part, width: Width) -> Bearing {
   realm = family_file.parse(text)
-  Herald(realm, width).bearing(realm.find_person(name) else panic("the name is in the tree"), part)
+  var herald = Herald(realm, width)
+  herald.bearing(realm.find_person(name) else panic("the name is in the tree"), part)
 }
 
 test "a spouse's quarters and marks keep to their own half" {
@@ -38,4 +39,19 @@ test "a full row of marks fits on half of the smallest shield" {
 
 test "someone with no arms has no panels" {
   expect bearing_in("man Wat", "Wat", :whole, 180).panels.is_empty()
+}
+
+type FewSteps = List<Step> where it.size <= 12
+
+test "a design that's used again is the one that would have been made afresh" (steps: FewSteps) {
+  var herald = Herald(family_file.parse(family_text(steps)), 180)
+  for person in 0..herald.realm.people.size {
+    for part in Part.all {
+      bearing = herald.bearing(person, part)
+      for panel in bearing.panels {
+        blazon = herald.realm.houses[panel.house].blazon
+        expect panel.design == refitting.refit(blazon, panel.cell, bearing.marked)
+      }
+    }
+  }
 }

@@ -64,7 +64,11 @@ fn cut_grid(area: Shape, row_sizes: [Int]) -> List<Shape> {
 
 pub fn smallest_radius(shapes: [Shape]) -> F64 {
   var smallest = F64.infinity()
-  for shape in shapes { smallest = min(smallest, shape.inner_radius()) }
+  for shape in shapes {
+    // Most cells are alike, and one test is far quicker than a search.
+    if not shape.holds_circle(smallest) { smallest = min(smallest, shape.inner_radius()) }
+  }
+
   smallest
 }
 

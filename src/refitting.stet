@@ -111,7 +111,7 @@ fn Design.add_field(edit self, field: Field, cell: Shape) {
 // has to be clearly better to replace one with fewer rows, with rows of equal area, or with its
 // longer rows on top.
 fn arrange(region: Shape, count: Int) -> List<Shape> {
-  var best = List<Shape>(), best_radius = -1.0
+  var best = List<Shape>(), best_radius = 0.0
   for rows in 1..=count {
     row_sizes = share_out(count, rows)
     layouts = [
@@ -120,10 +120,9 @@ fn arrange(region: Shape, count: Int) -> List<Shape> {
       region.split_evenly(row_sizes.reversed()),
     ]
     for cells in layouts {
-      radius = smallest_radius(cells)
-      if radius > best_radius * 1.04 {
+      if best.is_empty() or cells.all(cell => cell.holds_circle(best_radius * 1.04)) {
         best = cells
-        best_radius = radius
+        best_radius = smallest_radius(cells)
       }
     }
   }

@@ -2,9 +2,9 @@
 import markup
 import ./drawing { draw_shield, number }
 import ./explaining { Caption }
-import ./family { Marriage }
+import ./family { Marriage, Realm }
 import ./lettering { Block, Style, paragraph }
-import ./marshalling { Bearing, Herald }
+import ./marshalling { Bearing, Herald, Width }
 import ./shape
 
 const margin = 48.0
@@ -62,7 +62,7 @@ fn side_by_side(herald: Herald, bearings: [Bearing], caption: Caption, ground: S
 }
 
 // Returns none for someone whose parents aren't in the tree. They're named with the houses instead.
-fn child_card(herald: Herald, person: Size) -> Card? {
+fn child_card(edit herald: Herald, person: Size) -> Card? {
   :child(birth) = herald.realm.people[person].origin else return none
   bearing = herald.bearing(person, :whole)
   side_by_side(
@@ -73,14 +73,14 @@ fn child_card(herald: Herald, person: Size) -> Card? {
   )
 }
 
-fn marriage_card(herald: Herald, marriage: Marriage) -> Card {
+fn marriage_card(edit herald: Herald, marriage: Marriage) -> Card {
   dexter = herald.bearing(marriage.dexter, :dexter)
   sinister = herald.bearing(marriage.sinister, :sinister)
   caption = explaining.explain_marriage(herald, marriage, dexter, sinister)
   side_by_side(herald, [dexter, sinister], caption, marriage_ground)
 }
 
-fn house_card(herald: Herald, house: Size, width: F64) -> Card {
+fn house_card(edit herald: Herald, house: Size, width: F64) -> Card {
   bearing = herald.house_bearing(house)
   caption = explaining.explain_house(herald, house, bearing)
   var content = Block.empty()
@@ -121,7 +121,7 @@ fn add_remark(edit page: Block, text: Str, width: F64) {
   page.append(paragraph(text, style, width), 10.0)
 }
 
-fn add_houses(edit page: Block, herald: Herald) {
+fn add_houses(edit page: Block, edit herald: Herald) {
   width = content_width(herald)
   add_heading(edit page, "The Founding Houses", width)
   unarmed =
@@ -133,21 +133,22 @@ fn add_houses(edit page: Block, herald: Herald) {
   narrowest = max(F64(herald.width) + 2.0 * gap, min_house_width)
   columns = ((width + gap) / (narrowest + gap)).floor().to_int() else panic("the widths are finite")
   house_width = (width + gap) / F64(columns) - gap
-  cards = List.filled_by(herald.realm.houses.size, house => house_card(herald, house, house_width))
+  cards =
+    List.filled_by(herald.realm.houses.size, house => house_card(edit herald, house, house_width))
   add_cards(edit page, cards, columns, house_width)
 }
 
 // A marriage comes after the children of the later spouse's generation.
-fn add_generations(edit page: Block, herald: Herald) {
+fn add_generations(edit page: Block, edit herald: Herald) {
   people = herald.realm.people
   var generations = List.filled(people.last()?.generation else 0, List<Card>())
   for at, person in people {
-    if child_card(herald, at) is some(card) { generations[person.generation - 1].push(card) }
+    if child_card(edit herald, at) is some(card) { generations[person.generation - 1].push(card) }
   }
 
-  for marriage in herald.realm.marriages {
+  for marriage in copy herald.realm.marriages {
     generation = max(people[marriage.dexter].generation, people[marriage.sinister].generation)
-    generations[generation - 1].push(marriage_card(herald, marriage))
+    generations[generation - 1].push(marriage_card(edit herald, marriage))
   }
 
   for at, cards in generations {
@@ -157,7 +158,8 @@ fn add_generations(edit page: Block, herald: Herald) {
   }
 }
 
-pub fn draw_roll(herald: Herald) -> Text {
+pub fn draw_roll(take realm: Realm, shield_width: Width) -> Text {
+  var herald = Herald(realm, shield_width)
   title = herald.realm.title
   var page = paragraph(title, Style { size: 44.0, is_centered: true }, content_width(herald))
   add_remark(
@@ -165,8 +167,8 @@ pub fn draw_roll(herald: Herald) -> Text {
     "Quarters run from left to right and from top to bottom, with the most senior first. Two houses fill four quarters crosswise.",
     content_width(herald),
   )
-  add_houses(edit page, herald)
-  add_generations(edit page, herald)
+  add_houses(edit page, edit herald)
+  add_generations(edit page, edit herald)
 
   width = number(content_width(herald) + 2.0 * margin)
   height = number((page.height + 2.0 * margin).ceil())

@@ -20,7 +20,7 @@ fn cards_in(svg: Str) -> List<Seen> {
 }
 
 test "the roll has the houses, and then each generation's children and marriages" {
-  svg = draw_roll(Herald(family_file.parse("{cousins}\nman Wat"), 180))
+  svg = draw_roll(family_file.parse("{cousins}\nman Wat"), 180)
   expect cards_in(svg).map(card => card.houses.join(" ")) == [
     "Varr",
     "Thorne",
@@ -41,7 +41,7 @@ test "the roll has the houses, and then each generation's children and marriages
 }
 
 test "an empty family file makes an empty roll" {
-  expect cards_in(draw_roll(Herald(family_file.parse(""), 180))).is_empty()
+  expect cards_in(draw_roll(family_file.parse(""), 180)).is_empty()
 }
 
 // Expects the words to list all that there's no room for, and returns the houses that are drawn.
@@ -59,7 +59,7 @@ fn expect_all_drawn_or_listed(text: Str) {
   herald = Herald(family_file.parse(text), 90)
   people = herald.realm.people
   quarters = herald.inheritance.quarters
-  cards = cards_in(draw_roll(herald))
+  cards = cards_in(draw_roll(herald.realm, 90))
   for at, person in people {
     if person.origin is not :child(_) { continue }
     start = "{person.name} {if person.sex is :man { "Son" } else { "Daughter" }} of "

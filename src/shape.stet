@@ -142,6 +142,11 @@ fn search(span: Span, holds: fn(F64) -> Bool) -> F64 {
   range.low
 }
 
+pub fn Shape.holds_circle(self, radius: F64) -> Bool {
+  2.0 * radius <= min(@span(across).length(), @span(down).length())
+    and not @inset(radius).is_empty()
+}
+
 // Returns the radius of the largest circle that fits inside.
 pub fn Shape.inner_radius(self) -> F64 {
   widest = min(@span(across).length(), @span(down).length()) / 2.0
