@@ -22,6 +22,17 @@ pub data Bearing {
   marked: Span?,
 }
 
+// The panels start with the principal house, and hold just the houses that are shown. Those are the
+// most senior, and all the rest are listed as dropped.
+spec fn Bearing.accounts_for(self, quarters: [Size]) -> Bool {
+  houses = @panels.map(panel => panel.house)
+  shown = @quartering.shown
+  shown + @quartering.dropped == quarters
+    and (quarters.size == 0 or (houses.size > 0 and houses[0] == quarters[0]))
+    and (houses == shown
+      or (shown.size == 2 and houses == [shown[0], shown[1], shown[1], shown[0]]))
+}
+
 // `layouts[n]` has n compartments, for each n up to the room.
 data Space { area: Shape, room: Room, layouts: List<List<Shape>> }
 
@@ -71,6 +82,8 @@ fn marked_span(area: Shape, marks: MarkRow, width: Width) -> Span? {
 }
 
 fn Herald.bearing_of(edit self, quarters: [Size], marks: MarkRow, part: Part) -> Bearing {
+  claim result.accounts_for(quarters)
+
   space = @spaces.get(part) else panic("there is a space for every part")
   chosen = Quartering(quarters, space.room)
   marked = marked_span(space.area, marks, @width)
@@ -92,6 +105,8 @@ pub fn Herald.house_bearing(edit self, house: Size) -> Bearing {
 }
 
 pub fn Herald.bearing(edit self, person: Size, part: Part) -> Bearing {
+  claim result.accounts_for((old self).inheritance.quarters[person])
+
   quarters = copy @inheritance.quarters[person]
   marks = MarkRow(cadency.marks_of(@inheritance, person))
   @bearing_of(quarters, marks, part)
