@@ -86,3 +86,14 @@ test "every quarter of every shield is drawn or listed as dropped" (steps: FewSt
 }
 
 test "the same holds down a long line of heiresses" { expect_all_drawn_or_listed(heiress_line(12)) }
+
+test "a damaged family file is refused or drawn, and never crashes" (
+  position: u16,
+  new_char: Char?,
+) {
+  var chars = "title Kings\n{cousins}\ndaughter Ada: not heiress # Her line ends.".char_list()
+  at = Int(position) % chars.size
+  if new_char is some(c) { chars[at] = c } else { chars.truncate(at) }
+  realm = family_file.parse(chars.map(c => "{c}").join("")) catch _ { return }
+  expect draw_roll(realm, 90).ends_with("</svg>\n")
+}
