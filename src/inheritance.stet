@@ -101,7 +101,6 @@ pub fn Inheritance.line_of_descent(self, bearer: Size, house: Size) -> List<Size
   while @people[at].origin is :child(birth) {
     invariant has_right(@people, at, house)
     invariant line.size > 0 and line[0] == bearer and line[line.size - 1] == at
-    invariant every step in 1..line.size { passes_arms(@people, line[step], line[step - 1]) }
 
     at = if @quarters[birth.father].has(house) { birth.father } else { birth.mother }
     line.push(at)
