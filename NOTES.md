@@ -19,6 +19,25 @@
 3. When space runs out, the most junior quarters go first, and every one that goes is listed.
 4. The principal house is never dropped, even from half of the smallest shield.
 5. Spouses share a shield side by side, and younger siblings add marks, so that no two children of
-   a marriage have the same shield.
+   a marriage bear the same arms.
 6. Stripes and emblems stay inside their own compartment, and no emblem covers another. What is too
    small to read is simplified, and the roll says so.
+
+## Other rules
+- A man without arms passes on none. If his wife is an heiress, her principal house is their
+  children's, and so are her marks. Otherwise a mother's marks don't pass on with her quarters.
+- A child's place is counted over all the marriages of the parent who gives the principal arms, in
+  the order of the file.
+- A shield shows up to three marks, on its top edge. With more, it shows the newest two and a count
+  of the rest, which `trace` lists.
+- Two men or two women can marry, and the first named is on the left. They can't be given children,
+  since the rules need a father and a mother.
+- Names match whatever their case or spacing.
+- Two houses can't have the same arms. A band or an emblem can't have the tincture of a plain ground.
+- A compartment has to hold a circle 40 pixels wide. Stripes are at least 6 pixels wide, checks 9,
+  and emblems 13, or 20 for a lion, an eagle or a dragon. Beside a band, all the emblems may go.
+- Two houses are set one above the other where there's no room for four quarters.
+- Emblems are rearranged in whichever rows let them be largest, so three may stand in a line.
+- Someone whose parents aren't in the tree is named under their house, and has no card of their own.
+- A child is one generation after the later parent, and a marriage is in the later spouse's.
+- `--out` refuses to replace the family file that the command names.
