@@ -14,9 +14,10 @@ fn words_in(svg: Str) -> Text {
 }
 
 fn cards_in(svg: Str) -> List<Seen> {
-  svg.split_text(" rx=\"6\" ")
-    .list()[1..]
-    .map(card => Seen { houses: titles_in(card), words: words_in(card) })
+  svg.split_text(" rx=\"6\" ").list()[1..].map(card => {
+    (shield, some(caption)) = card.cut_text("<g font-size=") else panic("a card has a caption")
+    Seen { houses: titles_in(shield), words: words_in(caption) }
+  })
 }
 
 test "the roll has the houses, and then each generation's children and marriages" {
@@ -96,4 +97,11 @@ test "a damaged family file is refused or drawn, and never crashes" (
   if new_char is some(c) { chars[at] = c } else { chars.truncate(at) }
   realm = family_file.parse(chars.map(c => "{c}").join("")) catch _ { return }
   expect draw_roll(realm, 90).ends_with("</svg>\n")
+}
+
+test "a shield that counts its older marks is accounted for too" {
+  son: Step = :child(0, 0, false, none)
+  daughter: Step = :child(0, 0, true, none)
+  steps = [son, :outsider(false), son, daughter, son, son, :child(1, 0, false, none), daughter, son]
+  expect_all_drawn_or_listed(family_text(steps))
 }
