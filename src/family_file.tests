@@ -1,3 +1,5 @@
+import ./sample_trees { Step, Tree }
+
 const couple = "house Varr: Azure\nman Aldric: house Varr\nwoman Maud\nmarriage Aldric + Maud\n"
 
 fn refusal(text: Str) -> Text {
@@ -51,6 +53,43 @@ test "an heiress has no brother by her father, unless the file says otherwise" {
   expect heiresses("{couple}daughter Ada: heiress\nson Edric") == ["Ada"]
   expect heiresses("{couple}daughter Ada: not heiress\ndaughter Bea") == ["Bea"]
   expect heiresses("{couple}woman Ada: house Varr, heiress\nwoman Bea: house Varr") == ["Ada"]
+}
+
+test "a tree is read as it was written, in whatever order" (steps: List<Step>, seed: u64) {
+  tree = Tree(steps).shuffled(seed)
+  realm = parse(tree.scattered_text(seed))
+  positions = tree.people.map(relative => {
+    realm.people.find_where(person => person.name == relative.name) else panic("nobody is lost")
+  })
+
+  expect realm.people.size == tree.people.size
+  expect realm.people.map(person => person.generation).is_sorted()
+  generations = tree.generations()
+  for at, relative in tree.people {
+    person = realm.people[positions[at]]
+    expect (person.sex is :woman) == relative.is_woman
+    expect person.is_heiress == tree.is_heiress(at)
+    expect person.generation == generations[at]
+    if relative.parents is some(parents) {
+      expect person.origin == :child(Birth {
+        father: positions[parents.father],
+        mother: positions[parents.mother],
+        place_by_father: tree.place_of(at, parents.father),
+        place_by_mother: tree.place_of(at, parents.mother),
+      })
+    } else if relative.house is some(own) {
+      expect person.origin is :founder(house)
+        and realm.houses[house].name == "H{own}"
+        and realm.houses[house].blazon == blazon.parse(tree.blazons[own])
+    } else {
+      expect person.origin is :unarmed
+    }
+  }
+
+  expect realm.marriages == tree.couples.map(pair => {
+    (left, right) = tree.sides_of(pair)
+    Marriage { dexter: positions[left], sinister: positions[right] }
+  })
 }
 
 table Slip       | lines: Str                                 | message: Str {

@@ -1,14 +1,17 @@
-// Builds family files from generated values, for the tests of several modules.
+// Builds family trees and their files from generated values, for the tests of several modules. A
+// Tree applies the realm's rules in its own plain way, and never asks the program for an answer.
+import random
 import ./blazon { Emblem }
 
 pub type Pick = Int where 0 <= it <= 7
 
-// A step either brings in an outsider, or gives a child to two of the latest men and women. So
-// cousins marry, people remarry and generations cross.
+// A step brings in an outsider, gives a child to two of the latest men and women, or marries any
+// two of the latest people. So cousins marry, people remarry and generations cross.
 pub type Step =
   | founder(house: Pick, is_heiress: Bool, is_woman: Bool)
   | outsider(is_woman: Bool)
   | child(father: Pick, mother: Pick, is_woman: Bool, is_heiress: Bool?)
+  | wedding(first: Pick, second: Pick)
 
 const blazons: List<Text> = [
   "Azure, a lion or",
@@ -21,46 +24,156 @@ const blazons: List<Text> = [
   "Or, on a chief purpure three crowns or",
 ]
 
-fn heiress_detail(is_woman: Bool, is_heiress: Bool?) -> List<Text> {
-  if not is_woman { return [] }
-  match is_heiress {
-    some(true) => ["heiress"]
-    some(false) => ["not heiress"]
-    none => []
+pub data Parents { father: Size, mother: Size }
+
+// `stated_heiress` is what the file says, which only counts for a woman.
+pub data Relative {
+  name: Text,
+  is_woman: Bool,
+  house: Size? = none,
+  parents: Parents? = none,
+  stated_heiress: Bool? = none,
+}
+
+pub data Couple { first: Size, second: Size, children: List<Size> = [] }
+
+// House N is called HN. Parents come before their children, and couples are in the file's order.
+pub data Tree { blazons: List<Text>, people: List<Relative>, couples: List<Couple> = [] }
+
+fn latest(people: [Size], pick: Pick) -> Size { people[people.size - 1 - pick % people.size] }
+
+pub fn Tree.new(steps: [Step]) -> Tree {
+  var tree = Tree {
+    blazons,
+    people: [
+      Relative { name: "Adam", is_woman: false, house: 0 },
+      Relative { name: "Eve", is_woman: true, house: 1, stated_heiress: true },
+    ],
   }
+
+  for at, step in steps { tree.take_step(step, "P{at}") }
+  tree
 }
 
-fn person_line(keyword: Str, name: Str, details: [Text]) -> Text {
-  if details.is_empty() { "{keyword} {name}" } else { "{keyword} {name}: {details.join(", ")}" }
-}
-
-pub fn family_text(steps: [Step]) -> Text {
-  var lines = List.filled_by(blazons.size, house => "house H{house}: {blazons[house]}")
-  lines.append(["man Adam: house H0", "woman Eve: house H1, heiress"])
-  var men: List<Text> = ["Adam"], women: List<Text> = ["Eve"], children = Map<Text, List<Text>>()
-  for at, step in steps {
-    name = "P{at}"
-    match step {
-      :founder(house, is_heiress, is_woman) => {
-        details = ["house H{house}"] + heiress_detail(is_woman, is_heiress)
-        lines.push(person_line(if is_woman { "woman" } else { "man" }, name, details))
-      }
-      :outsider(is_woman) =>
-        lines.push(person_line(if is_woman { "woman" } else { "man" }, name, []))
-      :child(father, mother, is_woman, is_heiress) => {
-        couple = "{men[father % men.size]} + {women[mother % women.size]}"
-        keyword = if is_woman { "daughter" } else { "son" }
-        children.get_or_insert(couple, [])
-          .push(person_line(keyword, name, heiress_detail(is_woman, is_heiress)))
-      }
+fn Tree.take_step(edit self, step: Step, name: Str) {
+  everyone = @everyone()
+  match step {
+    :founder(house, is_heiress, is_woman) =>
+      @people.push(Relative { name, is_woman, house, stated_heiress: is_heiress })
+    :outsider(is_woman) => @people.push(Relative { name, is_woman })
+    :child(man, woman, is_woman, stated_heiress) => {
+      father = latest(everyone.filter(at => not @people[at].is_woman), man)
+      mother = latest(everyone.filter(at => @people[at].is_woman), woman)
+      couple = @marry(father, mother)
+      @couples[couple].children.push(@people.size)
+      @people.push(Relative { name, is_woman, parents: Parents { father, mother }, stated_heiress })
     }
+    :wedding(first, second) => if latest(everyone, first) != latest(everyone, second) {
+      _ = @marry(latest(everyone, first), latest(everyone, second))
+    }
+  }
+}
 
-    is_woman = step is :founder(_, _, true) | :outsider(true) | :child(_, _, true, _)
-    if is_woman { women.insert(0, name) } else { men.insert(0, name) }
+fn Couple.has(self, spouse: Size) -> Bool { @first == spouse or @second == spouse }
+
+// Returns the couple's position, whether or not they were married already.
+fn Tree.marry(edit self, first: Size, second: Size) -> Size {
+  if @couples.find_where(couple => couple.has(first) and couple.has(second)) is some(at) {
+    return at
   }
 
-  for couple, child_lines in children { lines.append(["marriage {couple}"] + child_lines) }
+  @couples.push(Couple { first, second })
+  @couples.size - 1
+}
+
+// Lists the marriages in another order, and names either spouse first.
+pub fn Tree.shuffled(self, seed: u64) -> Tree {
+  var rng = random.new(seed), couples = copy @couples
+  rng.shuffle(edit couples)
+  for edit couple in couples {
+    if rng.chance(0.5) { swap(edit couple.first, edit couple.second) }
+  }
+
+  Tree { ..self, couples }
+}
+
+fn Relative.line(self) -> Text {
+  keywords = if @parents is none { ["man", "woman"] } else { ["son", "daughter"] }
+  var details = List<Text>()
+  if @house is some(house) { details.push("house H{house}") }
+  if @is_woman and @stated_heiress is some(is_heiress) {
+    details.push(if is_heiress { "heiress" } else { "not heiress" })
+  }
+
+  start = "{keywords[if @is_woman { 1 } else { 0 }]} {@name}"
+  if details.is_empty() { start } else { "{start}: {details.join(", ")}" }
+}
+
+fn Tree.house_lines(self) -> List<Text> {
+  List.filled_by(@blazons.size, house => "house H{house}: {@blazons[house]}")
+}
+
+fn Tree.outsider_lines(self) -> List<Text> {
+  @people.filter(person => person.parents is none).map(person => person.line())
+}
+
+fn Tree.marriage_lines(self) -> List<Text> {
+  @couples.flat_map(couple => {
+    ["marriage {@people[couple.first].name} + {@people[couple.second].name}"]
+      + couple.children.map(child => @people[child].line())
+  })
+}
+
+pub fn Tree.text(self) -> Text {
+  (@house_lines() + @outsider_lines() + @marriage_lines()).join("\n")
+}
+
+// The same tree, with its houses and outsiders anywhere among the marriages and children.
+pub fn Tree.scattered_text(self, seed: u64) -> Text {
+  var rng = random.new(seed), lines = @marriage_lines()
+  for line in @house_lines() + @outsider_lines() { lines.insert(rng.below(lines.size + 1), line) }
   lines.join("\n")
+}
+
+pub fn family_text(steps: [Step]) -> Text { Tree(steps).text() }
+
+pub fn Tree.everyone(self) -> List<Size> { List.filled_by(@people.size, at => at) }
+
+pub fn Tree.children_of(self, parent: Size) -> List<Size> {
+  @couples.filter(couple => couple.has(parent)).flat_map(couple => couple.children)
+}
+
+pub fn Tree.place_of(self, child: Size, parent: Size) -> Int {
+  (@children_of(parent).find(child) else panic("the child is this parent's")) + 1
+}
+
+pub fn Tree.is_heiress(self, at: Size) -> Bool {
+  person = @people[at]
+  if not person.is_woman { return false }
+  if person.stated_heiress is some(stated) { return stated }
+  person.parents is some(parents)
+    and @children_of(parents.father).all(child => @people[child].is_woman)
+}
+
+pub fn Tree.generations(self) -> List<Int> {
+  var generations = List<Int>()
+  for person in @people {
+    generations.push(match person.parents {
+      some(parents) => max(generations[parents.father], generations[parents.mother]) + 1
+      none => 1
+    })
+  }
+
+  generations
+}
+
+// Returns the spouse on the viewer's left, and then the other.
+pub fn Tree.sides_of(self, couple: Couple) -> (Size, Size) {
+  if @people[couple.first].is_woman and not @people[couple.second].is_woman {
+    (couple.second, couple.first)
+  } else {
+    (couple.first, couple.second)
+  }
 }
 
 // Hugh's parents are first cousins, and his mother is an heiress, so Varr and Thorne reach him
