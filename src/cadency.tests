@@ -1,5 +1,5 @@
 import ./family_file
-import ./sample_trees { Step, cousins, family_text }
+import ./sample_trees { Step, Tree, cousins, family_text }
 
 fn marks_in(text: Str, name: Str) -> Text {
   realm = family_file.parse(text)
@@ -27,6 +27,18 @@ test "where the arms come from the mother alone, so do the marks and the order o
     "{cousins}\nman Wat\nmarriage Wat + Joan\nson Tom\nson Ned\nmarriage Wat + Isolde\nson Dick"
   expect marks_in(text, "Dick") == "a crescent, a crescent"
   expect marks_in(text, "Ned") == ""
+}
+
+test "the marks are those of the younger children on the principal line" (seed: u64) {
+  tree = Tree.dynasty(seed, 40)
+  realm = family_file.parse(tree.text())
+  inheritance = Inheritance(realm.people)
+  for relative in tree.everyone() {
+    at = realm.find_person(tree.people[relative].name) else panic("nobody is lost")
+    expect marks_of(inheritance, at)
+        .map(mark => (realm.people[mark.added_by].name, Int(mark.place)))
+      == tree.marks_of(relative).map(mark => (tree.people[mark.child].name, mark.place))
+  }
 }
 
 // What someone looking at the shield can see of its marks.

@@ -1,5 +1,5 @@
 import ./family_file
-import ./sample_trees { Step, cousins, family_text }
+import ./sample_trees { Step, Tree, cousins }
 
 fn houses_of(text: Str, name: Str) -> Text {
   realm = family_file.parse(text)
@@ -25,31 +25,24 @@ test "the children of a man with no arms have only what an heiress gives them" {
   expect houses_of(text, "Tom") == ""
 }
 
-// Searches upward through all who can pass on arms, with fathers before mothers, and returns the
-// first line that it finds to each ancestor who has no parents.
-fn first_lines(people: [Person], at: Size, edit visited: Set<Size>) -> List<List<Size>> {
-  if not visited.add(at) { return [] }
-  :child(birth) = people[at].origin else return [[at]]
-  var lines = first_lines(people, birth.father, edit visited)
-  if people[birth.mother].is_heiress {
-    lines.append(first_lines(people, birth.mother, edit visited))
+fn expect_quarters_as_in(tree: Tree) {
+  realm = family_file.parse(tree.text())
+  inheritance = Inheritance(realm.people)
+  for relative in tree.everyone() {
+    at = realm.find_person(tree.people[relative].name) else panic("nobody is lost")
+    expect inheritance.quarters[at] == tree.houses_of(relative)
+    expect inheritance.inherited_twice(at) == tree.inherited_twice(relative)
+    for quarter in tree.quarters_of(relative) {
+      line = inheritance.line_of_descent(at, quarter.house)
+      expect line.map(person => realm.people[person].name) == tree.names(quarter.line)
+    }
   }
-
-  lines.map(line => [at] + line)
 }
 
 test "quarters and their lines match a search of all the ancestors" (steps: List<Step>) {
-  people = family_file.parse(family_text(steps)).people
-  inheritance = Inheritance(people)
-  for at in 0..people.size {
-    var houses = List<Size>(), visited = Set<Size>()
-    for line in first_lines(people, at, edit visited) {
-      if people[line[line.size - 1]].origin is :founder(house) and not houses.has(house) {
-        houses.push(house)
-        expect inheritance.line_of_descent(at, house) == line
-      }
-    }
+  expect_quarters_as_in(Tree(steps))
+}
 
-    expect inheritance.quarters[at] == houses
-  }
+test "the same holds in a dynasty that marries its cousins" (seed: u64) {
+  expect_quarters_as_in(Tree.dynasty(seed, 40))
 }

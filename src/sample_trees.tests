@@ -86,6 +86,25 @@ fn Tree.marry(edit self, first: Size, second: Size) -> Size {
   @couples.size - 1
 }
 
+// Generated steps seldom gather many quarters. Here most people are children of the last few, and
+// most women are heiresses, so a late child has several houses and marks, and some houses twice.
+pub fn Tree.dynasty(seed: u64, step_count: Size) -> Tree {
+  var rng = random.new(seed)
+  steps = List.filled_by(step_count, _ => match rng.below(12) {
+    0..=3 => Step.founder(rng.below(8), rng.chance(0.9), rng.chance(0.8))
+    4 => Step.outsider(rng.chance(0.5))
+    5 => Step.wedding(rng.below(8), rng.below(8))
+    else => Step.child(
+      rng.below(2),
+      rng.below(2),
+      rng.chance(0.4),
+      if rng.chance(0.6) { rng.chance(0.9) } else { none },
+    )
+  })
+
+  Tree(steps).shuffled(seed)
+}
+
 // Lists the marriages in another order, and names either spouse first.
 pub fn Tree.shuffled(self, seed: u64) -> Tree {
   var rng = random.new(seed), couples = copy @couples
@@ -174,6 +193,59 @@ pub fn Tree.sides_of(self, couple: Couple) -> (Size, Size) {
   } else {
     (couple.first, couple.second)
   }
+}
+
+pub fn Tree.names(self, people: [Size]) -> List<Text> { people.map(at => @people[at].name) }
+
+// Searches upward through all who can pass on arms, with fathers before mothers, and returns the
+// first line that it finds to each ancestor who has no parents.
+fn Tree.first_lines(self, at: Size, edit visited: Set<Size>) -> List<List<Size>> {
+  if not visited.add(at) { return [] }
+  parents = @people[at].parents else return [[at]]
+  var lines = @first_lines(parents.father, edit visited)
+  if @is_heiress(parents.mother) { lines.append(@first_lines(parents.mother, edit visited)) }
+  lines.map(line => [at] + line)
+}
+
+// The line runs from the bearer back to the house's founder.
+pub data Quarter { house: Size, line: List<Size> }
+
+pub fn Tree.quarters_of(self, at: Size) -> List<Quarter> {
+  var quarters = List<Quarter>(), visited = Set<Size>()
+  for line in @first_lines(at, edit visited) {
+    house = @people[line[line.size - 1]].house else continue
+    if not quarters.any(quarter => quarter.house == house) {
+      quarters.push(Quarter { house, line })
+    }
+  }
+
+  quarters
+}
+
+pub fn Tree.houses_of(self, at: Size) -> List<Size> {
+  @quarters_of(at).map(quarter => quarter.house)
+}
+
+pub fn Tree.inherited_twice(self, at: Size) -> List<Size> {
+  parents = @people[at].parents else return []
+  brought: List<Size> = if @is_heiress(parents.mother) { @houses_of(parents.mother) } else { [] }
+  @houses_of(parents.father).filter(house => brought.has(house))
+}
+
+pub data YoungerChild { child: Size, parent: Size, place: Int }
+
+// Returns the younger children on the line of the principal arms, from the founder down.
+pub fn Tree.marks_of(self, at: Size) -> List<YoungerChild> {
+  principal = @quarters_of(at).first() else return []
+  line = principal.line.reversed()
+  var marks = List<YoungerChild>()
+  for step in 1..line.size {
+    (parent, child) = (line[step - 1], line[step])
+    place = @place_of(child, parent)
+    if place > 1 { marks.push(YoungerChild { child, parent, place }) }
+  }
+
+  marks
 }
 
 // Hugh's parents are first cousins, and his mother is an heiress, so Varr and Thorne reach him
