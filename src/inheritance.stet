@@ -89,13 +89,22 @@ spec fn passes_arms(people: [Person], parent: Int, child: Int) -> Bool {
     and (parent == birth.father or (parent == birth.mother and people[parent].is_heiress))
 }
 
+// Where both parents pass on a house, the quarter that's kept is the father's.
+spec fn is_senior_source(people: [Person], parent: Int, child: Int, house: Int) -> Bool {
+  0 <= child < people.size
+    and people[child].origin is :child(birth)
+    and parent == if has_right(people, birth.father, house) { birth.father } else { birth.mother }
+}
+
 // Returns the people through whom a quarter came, from its bearer back to the house's founder.
-// Where both parents pass it on, this follows the father, whose quarter is the one that's kept.
 pub fn Inheritance.line_of_descent(self, bearer: Size, house: Size) -> List<Size> {
   require bearer < @quarters.size and @quarters[bearer].has(house)
   claim result.size > 0 and result[0] == bearer
   claim every step in 1..result.size { passes_arms(@people, result[step], result[step - 1]) }
   claim @people[result[result.size - 1]].origin == :founder(house)
+  claim every step in 1..result.size {
+    is_senior_source(@people, result[step], result[step - 1], house)
+  }
 
   var line: List<Size> = [bearer], at = bearer
   while @people[at].origin is :child(birth) {
@@ -111,6 +120,15 @@ pub fn Inheritance.line_of_descent(self, bearer: Size, house: Size) -> List<Size
 
 // Returns the houses that reach this person through both parents.
 pub fn Inheritance.inherited_twice(self, at: Size) -> List<Size> {
+  claim is_distinct(result)
+  claim every house: Size {
+    result.has(house)
+      == (@people[at].origin is :child(birth)
+        and has_right(@people, birth.father, house)
+        and has_right(@people, birth.mother, house)
+        and @people[birth.mother].is_heiress)
+  }
+
   :child(birth) = @people[at].origin else return []
   if not @people[birth.mother].is_heiress { return [] }
   mothers = Set.of(@quarters[birth.mother])
