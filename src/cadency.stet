@@ -1,6 +1,6 @@
 // The marks that younger children add. They pass down with the principal arms.
 import ./blazon { Emblem }
-import ./inheritance { Inheritance }
+import ./inheritance { Inheritance, has_right }
 
 // The marks of the second child to the ninth.
 const pictures: List<Emblem> = [
@@ -38,10 +38,28 @@ pub fn succession(inheritance: Inheritance, at: Size) -> Succession? {
   }
 }
 
+// The realm's rule: a child has the marks of the parent that the principal house came from, and one
+// more unless they're that parent's eldest. Someone with no arms has no marks.
+pub spec fn marks_due(inheritance: Inheritance, at: Size) -> [Mark] {
+  decreases at
+
+  if at >= inheritance.people.size or inheritance.quarters[at].size == 0 { return [] }
+  :child(birth) = inheritance.people[at].origin else return []
+  if birth.father >= at or birth.mother >= at { return [] }
+  is_fathers = has_right(inheritance.people, birth.father, inheritance.quarters[at][0])
+  inherited = marks_due(inheritance, if is_fathers { birth.father } else { birth.mother })
+  place = if is_fathers { birth.place_by_father } else { birth.place_by_mother }
+  if place < 2 { inherited } else { inherited + [Mark { added_by: at, place }] }
+}
+
 // Returns all of a person's marks, from the oldest to the newest.
 pub fn marks_of(inheritance: Inheritance, person: Size) -> List<Mark> {
+  claim result == marks_due(inheritance, person)
+
   var marks = List<Mark>(), at = person
   while succession(inheritance, at) is some(link) {
+    invariant marks_due(inheritance, person) == marks_due(inheritance, at) + marks.reversed()
+
     if link.place >= 2 { marks.push(Mark { added_by: at, place: link.place }) }
     at = link.parent
   }
@@ -68,4 +86,31 @@ pub fn MarkRow.new(marks: [Mark]) -> MarkRow {
 
 pub fn MarkRow.slots_used(self) -> Int {
   @newest.size + if @older_count > 0 { 1 } else { 0 }
+}
+
+// Someone looking at a shield sees each mark's picture or number, but not who added it.
+spec fn look_alike(a: MarkRow, b: MarkRow) -> Bool {
+  a.older_count == b.older_count
+    and a.newest.size == b.newest.size
+    and every at in 0..a.newest.size {
+      a.newest[at].picture() == b.newest[at].picture()
+        and (a.newest[at].picture() is not none or a.newest[at].place == b.newest[at].place)
+    }
+}
+
+// No two children of a marriage show the same marks, however many they inherit.
+pub proof fn siblings_differ(inheritance: Inheritance, elder: Size, younger: Size) {
+  require elder < inheritance.people.size, younger < inheritance.people.size
+  require inheritance.quarters[elder].size > 0
+  require inheritance.people[elder].origin is :child(first)
+    and inheritance.people[younger].origin is :child(second)
+    and first.father == second.father
+    and first.mother == second.mother
+    and 1 <= first.place_by_father < second.place_by_father
+    and 1 <= first.place_by_mother < second.place_by_mother
+
+  claim if marks_of(inheritance, elder) returns elders
+      and marks_of(inheritance, younger) returns youngers {
+    not look_alike(MarkRow(elders), MarkRow(youngers))
+  }
 }

@@ -3,7 +3,7 @@ import ./family { Person }
 
 // The realm's rule: a house's arms go from its founder to all of a man's children, and to a woman's
 // only if she is an heiress.
-spec fn has_right(people: [Person], at: Int, house: Int) -> Bool {
+pub spec fn has_right(people: [Person], at: Int, house: Int) -> Bool {
   decreases at
 
   if not 0 <= at < people.size { return false }
