@@ -20,6 +20,9 @@ type Draft {
   house_by_name: Map<Text, Size> = Map(),
   person_by_name: Map<Text, Size> = Map(),
 }
+  claim every key, at in @house_by_name { at < @houses.size and name_key(@houses[at].name) == key }
+  claim every key, at in @person_by_name { at < @people.size and name_key(@people[at].name) == key }
+  claim every person in @people { person.sex is :woman or person.is_heiress is none }
 
 pub fn parse(text: Str) -> Realm {
   var draft = Draft {}
@@ -154,7 +157,30 @@ fn Draft.find_spouse(self, line: Int, name: Str) -> Size {
     else fail Mistake { line, message: "no man, woman, son or daughter is called {name}" }
 }
 
+spec fn Draft.is_called(self, at: Int, name: Text) -> Bool {
+  0 <= at < @people.size and name_key(@people[at].name) == name_key(name)
+}
+
+// A marriage is between the two people that its line names. A husband is on the left of his wife,
+// and otherwise the first named is.
+spec fn Draft.is_marriage_of(self, marriage: Marriage, line: MarriageLine) -> Bool {
+  (left, right) = (marriage.dexter, marriage.sinister)
+  if @is_called(left, line.first) and @is_called(right, line.second) {
+    return @people[left].sex is :man or @people[right].sex is :woman
+  }
+
+  @is_called(left, line.second)
+    and @is_called(right, line.first)
+    and @people[left].sex is :man
+    and @people[right].sex is :woman
+}
+
 fn Draft.link_marriages(self) -> List<Marriage> {
+  claim if succeeds { result.size == @marriages.size }
+  claim if succeeds {
+    every at in 0..result.size { @is_marriage_of(result[at], @marriages[at]) }
+  }
+
   var marriages = List<Marriage>(), couples = Set<(Int, Int)>()
   for marriage in @marriages {
     line = marriage.line
@@ -176,9 +202,52 @@ fn Draft.link_marriages(self) -> List<Marriage> {
   marriages
 }
 
+spec fn is_child_of(person: PersonLine, marriages: [Marriage], parent: Int) -> Bool {
+  person.descent is :of_marriage(at)
+    and at < marriages.size
+    and (marriages[at].dexter == parent or marriages[at].sinister == parent)
+}
+
+// Counts a parent's children, by any marriage, among the first `count` people in the file.
+spec fn Draft.children_among(self, count: Int, marriages: [Marriage], parent: Int) -> Int {
+  if not 0 <= count <= @people.size { return 0 }
+  @people[..count].count(person => is_child_of(person, marriages, parent))
+}
+
+// A child's parents are the spouses of its marriage, and its place follows the order of the file.
+spec fn Draft.is_origin_of(self, origin: Origin, at: Int, marriages: [Marriage]) -> Bool {
+  if not 0 <= at < @people.size { return false }
+  match @people[at].descent {
+    :unarmed => origin is :unarmed
+    :of_house(name) => origin is :founder(house)
+      and house < @houses.size
+      and name_key(@houses[house].name) == name_key(name)
+    :of_marriage(marriage) => origin is :child(birth)
+      and marriage < marriages.size
+      and birth.father == marriages[marriage].dexter
+      and birth.mother == marriages[marriage].sinister
+      and birth.father < @people.size
+      and birth.mother < @people.size
+      and @people[birth.father].sex != @people[birth.mother].sex
+      and birth.place_by_father == @children_among(at, marriages, birth.father) + 1
+      and birth.place_by_mother == @children_among(at, marriages, birth.mother) + 1
+  }
+}
+
 fn Draft.link_origins(self, marriages: [Marriage]) -> List<Origin> {
+  claim if succeeds { result.size == @people.size }
+  claim if succeeds {
+    every at in 0..result.size { @is_origin_of(result[at], at, marriages) }
+  }
+
   var origins = List<Origin>(), child_counts = List.filled(@people.size, 0)
-  for person in @people {
+  for at, person in @people {
+    invariant origins.size == at and child_counts.size == @people.size
+    invariant every earlier in 0..at { @is_origin_of(origins[earlier], earlier, marriages) }
+    invariant every parent in 0..@people.size {
+      child_counts[parent] == @children_among(at, marriages, parent)
+    }
+
     line = person.line
     match person.descent {
       :unarmed => origins.push(:unarmed)
@@ -228,9 +297,30 @@ fn Draft.count_generations(self, origins: [Origin]) -> List<Int> {
 }
 
 // Unless the file says otherwise, an heiress is a daughter whose father has no son.
+spec fn Draft.is_heiress(self, at: Int, origins: [Origin]) -> Bool {
+  if not (0 <= at < @people.size == origins.size) or @people[at].sex is :man { return false }
+  if @people[at].is_heiress is some(stated) { return stated }
+  origins[at] is :child(birth) and every other in 0..origins.size {
+    if origins[other] is :child(sibling) and sibling.father == birth.father {
+      @people[other].sex is :woman
+    }
+  }
+}
+
 fn Draft.find_heiresses(self, origins: [Origin]) -> List<Bool> {
+  require origins.size == @people.size
+  claim result.size == @people.size
+  claim every at in 0..result.size { result[at] == @is_heiress(at, origins) }
+
   var has_son = List.filled(@people.size, false)
   for at, origin in origins {
+    invariant has_son.size == @people.size
+    invariant every father in 0..has_son.size {
+      has_son[father] == any son in 0..at {
+        origins[son] is :child(birth) and birth.father == father and @people[son].sex is :man
+      }
+    }
+
     if origin is :child(birth) and @people[at].sex is :man { has_son[birth.father] = true }
   }
 
