@@ -1,5 +1,6 @@
 // The marks that younger children add. They pass down with the principal arms.
 import ./blazon { Emblem }
+import ./family { are_siblings, has_sound_births }
 import ./inheritance { Inheritance, has_right }
 
 // The marks of the second child to the ninth.
@@ -99,18 +100,13 @@ spec fn look_alike(a: MarkRow, b: MarkRow) -> Bool {
 }
 
 // No two children of a marriage show the same marks, however many they inherit.
-pub proof fn siblings_differ(inheritance: Inheritance, elder: Size, younger: Size) {
-  require elder < inheritance.people.size, younger < inheritance.people.size
-  require inheritance.quarters[elder].size > 0
-  require inheritance.people[elder].origin is :child(first)
-    and inheritance.people[younger].origin is :child(second)
-    and first.father == second.father
-    and first.mother == second.mother
-    and 1 <= first.place_by_father < second.place_by_father
-    and 1 <= first.place_by_mother < second.place_by_mother
+pub proof fn siblings_differ(inheritance: Inheritance, one: Size, other: Size) {
+  require has_sound_births(inheritance.people)
+  require one < inheritance.people.size, other < inheritance.people.size, one != other
+  require are_siblings(inheritance.people[one], inheritance.people[other])
+  require inheritance.quarters[one].size > 0
 
-  claim if marks_of(inheritance, elder) returns elders
-      and marks_of(inheritance, younger) returns youngers {
-    not look_alike(MarkRow(elders), MarkRow(youngers))
+  claim if marks_of(inheritance, one) returns ones and marks_of(inheritance, other) returns others {
+    not look_alike(MarkRow(ones), MarkRow(others))
   }
 }

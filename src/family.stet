@@ -20,6 +20,104 @@ pub data Marriage { dexter: Size, sinister: Size }
 // People are in order of generation, so parents come before their children.
 pub data Realm { title: Text, houses: List<House>, people: List<Person>, marriages: List<Marriage> }
 
+// A child's father is a man and its mother is a woman, and the children of a marriage are in one
+// order of birth, without ties. Marks depend on that to tell them apart.
+pub spec fn has_sound_births(people: [Person]) -> Bool {
+  (every person in people { is_born_to_couple(people, person) }) and every a in 0..people.size {
+    every b in 0..people.size {
+      if a != b and are_siblings(people[a], people[b]) {
+        is_elder_sibling(people[a], people[b]) or is_elder_sibling(people[b], people[a])
+      }
+    }
+  }
+}
+
+spec fn is_born_to_couple(people: [Person], person: Person) -> Bool {
+  :child(birth) = person.origin else return true
+  birth.father < people.size
+    and birth.mother < people.size
+    and people[birth.father].sex is :man
+    and people[birth.mother].sex is :woman
+}
+
+pub spec fn are_siblings(a: Person, b: Person) -> Bool {
+  a.origin is :child(first)
+    and b.origin is :child(second)
+    and first.father == second.father
+    and first.mother == second.mother
+}
+
+pub spec fn is_elder_sibling(a: Person, b: Person) -> Bool {
+  a.origin is :child(first)
+    and b.origin is :child(second)
+    and 1 <= first.place_by_father < second.place_by_father
+    and 1 <= first.place_by_mother < second.place_by_mother
+}
+
+// `order` has each position below `count` exactly once.
+pub spec fn is_reordering(order: [Size], count: Int) -> Bool {
+  order.size == count
+    and (every at in 0..count { order[at] < count and order.has(at) })
+    and every a in 0..count {
+      every b in 0..a { order[a] != order[b] }
+    }
+}
+
+spec fn is_moved_to(order: [Size], now: Int, before: Int) -> Bool {
+  0 <= now < order.size and order[now] == before
+}
+
+spec fn is_same_person(order: [Size], now: Person, before: Person) -> Bool {
+  now == Person { ..before, origin: now.origin }
+    and if before.origin is :child(birth) {
+      now.origin is :child(moved)
+        and is_moved_to(order, moved.father, birth.father)
+        and is_moved_to(order, moved.mother, birth.mother)
+        and moved == Birth { ..birth, father: moved.father, mother: moved.mother }
+    } else {
+      now.origin == before.origin
+    }
+}
+
+// Returns the same realm with its people in another order. Everyone keeps their parents and
+// spouses.
+pub fn Realm.reordered(self, order: [Size]) -> Realm {
+  proved require is_reordering(order, @people.size)
+  claim result.title == @title and result.houses == @houses
+  claim result.people.size == @people.size and result.marriages.size == @marriages.size
+  claim every at in 0..order.size { is_same_person(order, result.people[at], @people[order[at]]) }
+  claim every at, marriage in result.marriages {
+    is_moved_to(order, marriage.dexter, @marriages[at].dexter)
+      and is_moved_to(order, marriage.sinister, @marriages[at].sinister)
+  }
+
+  claim if has_sound_births(@people) { has_sound_births(result.people) }
+
+  var new_position: List<Size> = List.filled(order.size, 0)
+  for position, at in order {
+    invariant new_position.size == order.size
+    invariant every earlier in 0..position { new_position[order[earlier]] == earlier }
+
+    new_position[at] = position
+  }
+
+  prove every at in 0..order.size { is_moved_to(order, new_position[at], at) }
+
+  people = order.map(at => {
+    :child(birth) = @people[at].origin else return @people[at]
+    father = new_position[birth.father]
+    mother = new_position[birth.mother]
+    Person { ..@people[at], origin: :child(Birth { ..birth, father, mother }) }
+  })
+
+  marriages = @marriages.map(marriage => Marriage {
+    dexter: new_position[marriage.dexter],
+    sinister: new_position[marriage.sinister],
+  })
+
+  Realm { title: @title, houses: @houses, people, marriages }
+}
+
 pub fn Realm.find_person(self, name: Str) -> Size? {
   key = name_key(name)
   @people.find_where(person => name_key(person.name) == key)

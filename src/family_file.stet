@@ -2,7 +2,7 @@
 import graph
 import unicode
 import ./blazon { Blazon }
-import ./family { Birth, House, Marriage, Origin, Person, Realm, Sex, name_key }
+import ./family { Birth, House, Marriage, Origin, Person, Realm, Sex, has_sound_births, name_key }
 
 pub data Mistake { line: Int, message: Text }
 
@@ -25,13 +25,16 @@ type Draft {
   claim every person in @people { person.sex is :woman or person.is_heiress is none }
 
 pub fn parse(text: Str) -> Realm {
+  claim if succeeds { has_sound_births(result.people) }
+
   var draft = Draft {}
   for index, line in text.trim_prefix("\u{feff}").lines() {
     (content, _) = line.cut('#')
     draft.read_line(index + 1, unicode.words(content).join(" "))
   }
 
-  draft.link()
+  realm = draft.link()
+  realm.reordered(by_generation(realm.people))
 }
 
 fn Draft.read_line(edit self, line: Int, text: Str) {
@@ -214,6 +217,23 @@ spec fn Draft.children_among(self, count: Int, marriages: [Marriage], parent: In
   @people[..count].count(person => is_child_of(person, marriages, parent))
 }
 
+proof fn elder_is_counted(
+  draft: Draft,
+  marriages: [Marriage],
+  parent: Int,
+  elder: Int,
+  younger: Int,
+) {
+  about draft.children_among(elder, marriages, parent),
+    draft.children_among(younger, marriages, parent)
+
+  require 0 <= elder < younger <= draft.people.size
+  require is_child_of(draft.people[elder], marriages, parent)
+
+  claim draft.children_among(elder, marriages, parent)
+    < draft.children_among(younger, marriages, parent)
+}
+
 // A child's parents are the spouses of its marriage, and its place follows the order of the file.
 spec fn Draft.is_origin_of(self, origin: Origin, at: Int, marriages: [Marriage]) -> Bool {
   if not 0 <= at < @people.size { return false }
@@ -329,39 +349,45 @@ fn Draft.find_heiresses(self, origins: [Origin]) -> List<Bool> {
   })
 }
 
+// Returns the realm with its people in the order of the file.
 fn Draft.link(self) -> Realm {
+  claim if succeeds { @is_linked_as(result) }
+  claim if succeeds { has_sound_births(result.people) }
+
   marriages = @link_marriages()
   origins = @link_origins(marriages)
   generations = @count_generations(origins)
   heiresses = @find_heiresses(origins)
-
-  order = List.filled_by(@people.size, at => at).sorted_by(at => generations[at])
-  var new_position = List.filled(order.size, 0)
-  for position, at in order { new_position[at] = position }
-
-  people = order.map(at => Person {
+  people = List.filled_by(@people.size, at => Person {
     name: @people[at].name,
     sex: @people[at].sex,
-    origin: if origins[at] is :child(birth) {
-      :child(Birth {
-        ..birth,
-        father: new_position[birth.father],
-        mother: new_position[birth.mother],
-      })
-    } else {
-      origins[at]
-    },
+    origin: origins[at],
     is_heiress: heiresses[at],
     generation: generations[at],
   })
 
-  Realm {
-    title: @title else "A Roll of Arms",
-    houses: @houses,
-    people,
-    marriages: marriages.map(marriage => Marriage {
-      dexter: new_position[marriage.dexter],
-      sinister: new_position[marriage.sinister],
-    }),
-  }
+  prove people.map(person => person.origin) == origins
+
+  Realm { title: @title else "A Roll of Arms", houses: @houses, people, marriages }
+}
+
+spec fn Draft.is_linked_as(self, realm: Realm) -> Bool {
+  origins = realm.people.map(person => person.origin)
+  realm.houses == @houses
+    and realm.people.size == @people.size
+    and realm.marriages.size == @marriages.size
+    and (every at, marriage in realm.marriages { @is_marriage_of(marriage, @marriages[at]) })
+    and every at, person in realm.people {
+      person.name == @people[at].name
+        and person.sex == @people[at].sex
+        and @is_origin_of(person.origin, at, realm.marriages)
+        and person.is_heiress == @is_heiress(at, origins)
+    }
+}
+
+fn by_generation(people: [Person]) -> List<Size> {
+  claim family.is_reordering(result, people.size)
+
+  positions: List<Size> = List.filled_by(people.size, at => at)
+  positions.sorted_by(at => people[at].generation)
 }
