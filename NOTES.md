@@ -36,6 +36,8 @@
 - Two houses can't have the same arms. A band or an emblem can't have the tincture of a plain ground.
 - A compartment has to hold a circle 40 pixels wide. Stripes are at least 6 pixels wide, checks 9,
   and emblems 13, or 20 for a lion, an eagle or a dragon. Beside a band, all the emblems may go.
+- Compartments have about the same area, unless that would make the last row too small to read. Then
+  they take the rows of a fuller shield, so the most junior may be the largest.
 - Two houses are set one above the other where there's no room for four quarters.
 - Emblems are rearranged in whichever rows let them be largest, so three may stand in a line.
 - Someone whose parents aren't in the tree is named under their house, and has no card of their own.

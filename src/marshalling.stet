@@ -48,7 +48,7 @@ pub type Herald {
   designs: Map<PanelKey, Design> = Map(),
 }
 
-fn area_of(part: Part, width: F64) -> Shape {
+pub fn area_of(part: Part, width: F64) -> Shape {
   shield = Shape.shield(width)
   match part {
     :whole => shield

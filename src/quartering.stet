@@ -1,5 +1,5 @@
 // Decides which quarters a shield has room for, and where each of them goes.
-import ./shape { Shape, across, down }
+import ./shape { Shape, across, down, split_rows }
 
 // A compartment has to hold a circle this many pixels wide, or its arms couldn't be read.
 const min_compartment = 40.0
@@ -88,16 +88,37 @@ fn roomiest(layouts: [List<Shape>]) -> List<Shape> {
   layouts.max_by(cells => smallest_radius(cells)) else panic("there is always a layout to try")
 }
 
+fn row_plans(area: Shape, count: Room) -> List<List<Int>> {
+  row_counts(area, count).map(rows => share_out(count, rows))
+}
+
+// A short last row can be too small to read where a full one isn't, so six compartments may fit
+// though five of equal area don't. This looks up to a row ahead for a number that fits, and puts
+// fewer compartments in the same rows.
+fn in_fuller_rows(area: Shape, count: Room) -> List<Shape>? {
+  row_length = (area.span(across).length() / min_compartment).floor().to_int()
+    else panic("an area has a width")
+  for fuller in count + 1..=count + row_length {
+    for row_sizes in row_plans(area, fuller) {
+      if row_sizes.size > count { continue }
+      rows = area.split(down, row_sizes)
+      if are_readable(cut_grid(area, row_sizes)) or are_readable(split_rows(rows, row_sizes)) {
+        return split_rows(rows, share_out(count, rows.size))
+      }
+    }
+  }
+
+  none
+}
+
 // Returns compartments in reading order. Their columns line up, unless that would leave the corners
 // of the base too small.
 pub fn compartments(area: Shape, count: Room) -> List<Shape> {
-  plans = row_counts(area, count).map(rows => share_out(count, rows))
+  plans = row_plans(area, count)
   grid = roomiest(plans.map(row_sizes => cut_grid(area, row_sizes)))
-  if are_readable(grid) {
-    grid
-  } else {
-    roomiest(plans.map(row_sizes => area.split_evenly(row_sizes)))
-  }
+  if are_readable(grid) { return grid }
+  even = roomiest(plans.map(row_sizes => area.split_evenly(row_sizes)))
+  if are_readable(even) { even } else { in_fuller_rows(area, count) else even }
 }
 
 // Returns how many compartments the area can have, counting no further than is needed to show

@@ -22,7 +22,7 @@ fn shield_or_half(width: F64) -> Shape {
 }
 
 test "compartments fill the area, in reading order, and each can be read" {
-  area = shield_or_half(each(90.0, 180.0, 250.0))
+  area = shield_or_half(each(90.0, 113.0, 153.0, 180.0, 207.0, 250.0))
   for count in 1..=room_in(area, 99) {
     cells = compartments(area, count)
     expect cells.size == count
@@ -44,4 +44,12 @@ test "a larger shield has more room, and a half has less" {
   expect [90.0, 180.0].map(width => room_in(Shape.shield(width).before(across, width / 2.0), 99))
     == [2, 7]
   expect room_in(Shape.shield(10.0), 99) == 1
+}
+
+// Five compartments of equal area don't fit on a shield of 113, though six do.
+test "one awkward number of quarters doesn't use up the room" {
+  expect [113.0, 125.0, 153.0, 300.0].map(width => room_in(Shape.shield(width), 99))
+    == [6, 8, 11, 39]
+  expect room_in(Shape.shield(113.0), 5) == 5
+  expect room_in(Shape.shield(207.0).before(across, 103.5), 99) == 9
 }
