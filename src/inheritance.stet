@@ -82,6 +82,28 @@ pub fn Inheritance.new(people: [Person]) -> Inheritance {
   Inheritance { people, quarters }
 }
 
+pub fn has_houses_below(people: [Person], houses: Int) -> Bool {
+  not people.any(person => person.origin is :founder(house) and house >= houses)
+}
+
+proof fn right_is_to_a_house(people: [Person], at: Int, house: Int, houses: Int) {
+  require has_houses_below(people, houses)
+  claim if has_right(people, at, house) { house < houses }
+}
+
+// Nobody has more quarters than there are houses.
+pub proof fn quarters_are_few(inheritance: Inheritance, at: Size, houses: Size) {
+  require at < inheritance.people.size, has_houses_below(inheritance.people, houses)
+  claim inheritance.quarters[at].size <= houses
+
+  spec quarters = inheritance.quarters[at]
+  prove every i in 0..quarters.size { quarters[i] < houses } by {
+    right_is_to_a_house(inheritance.people, at, quarters[i], houses)
+  }
+
+  pigeonhole_in_range(quarters, house => house, 0, houses)
+}
+
 spec fn passes_arms(people: [Person], parent: Int, child: Int) -> Bool {
   0 <= child < people.size
     and 0 <= parent < people.size

@@ -1,8 +1,8 @@
 // Puts together what one person shows on a shield, or on their half of a marriage's shield.
 import ./cadency { MarkRow }
 import ./family { Realm }
-import ./inheritance { Inheritance }
-import ./quartering { Quartering, Room }
+import ./inheritance { Inheritance, has_houses_below }
+import ./quartering { Quartering, Room, are_readable, compartments }
 import ./refitting { Design }
 import ./shape { Shape, Span, across }
 
@@ -23,14 +23,19 @@ pub data Bearing {
 }
 
 // The panels start with the principal house, and hold just the houses that are shown. Those are the
-// most senior, and all the rest are listed as dropped.
-spec fn Bearing.accounts_for(self, quarters: [Size]) -> Bool {
+// most senior, as many as there's room for, and all the rest are listed as dropped.
+spec fn Bearing.accounts_for(self, quarters: [Size], room: Room) -> Bool {
   houses = @panels.map(panel => panel.house)
   shown = @quartering.shown
   shown + @quartering.dropped == quarters
+    and shown.size == min(quarters.size, room)
     and (quarters.size == 0 or (houses.size > 0 and houses[0] == quarters[0]))
-    and (houses == shown
-      or (shown.size == 2 and houses == [shown[0], shown[1], shown[1], shown[0]]))
+    and houses
+      == if quarters.size == 2 and room >= 4 {
+        [shown[0], shown[1], shown[1], shown[0]]
+      } else {
+        shown
+      }
 }
 
 // `layouts[n]` has n compartments, for each n up to the room.
@@ -47,6 +52,8 @@ pub type Herald {
   spaces: Map<Part, Space>,
   designs: Map<PanelKey, Design> = Map(),
 }
+  claim @inheritance.people == @realm.people and has_houses_below(@realm.people, @realm.houses.size)
+  claim every part, space in @spaces { space.room == room_for(part, @width, @realm.houses.size) }
 
 pub fn area_of(part: Part, width: F64) -> Shape {
   shield = Shape.shield(width)
@@ -57,14 +64,21 @@ pub fn area_of(part: Part, width: F64) -> Shape {
   }
 }
 
+fn room_for(part: Part, width: Width, houses: Size) -> Room {
+  quartering.room_in(area_of(part, F64(width)), houses)
+}
+
 pub fn Herald.new(take realm: Realm, width: Width) -> Herald {
+  require has_houses_below(realm.people, realm.houses.size)
+  claim result.realm == old realm and result.width == width
+
   spaces = Map.of(Part.all, part => {
     area = area_of(part, F64(width))
-    room = quartering.room_in(area, realm.houses.size)
+    room = room_for(part, width, realm.houses.size)
     layouts = List.filled_by(room + 1, count => if count == 0 {
       List<Shape>()
     } else {
-      quartering.compartments(area, count)
+      compartments(area, count)
     })
 
     (part, Space { area, room, layouts })
@@ -82,17 +96,19 @@ fn marked_span(area: Shape, marks: MarkRow, width: Width) -> Span? {
 }
 
 fn Herald.bearing_of(edit self, quarters: [Size], marks: MarkRow, part: Part) -> Bearing {
-  claim result.accounts_for(quarters)
+  claim result.accounts_for(quarters, room_for(part, @width, @realm.houses.size))
+  claim result.marks == marks
+  claim identical(self, Herald { ..old self, designs: @designs })
 
   space = @spaces.get(part) else panic("there is a space for every part")
   chosen = Quartering(quarters, space.room)
   marked = marked_span(space.area, marks, @width)
   var panels = List<Panel>()
-  compartments = chosen.placed.size
+  count = chosen.placed.size
   for position, house in chosen.placed {
-    cell = space.layouts[compartments][position]
+    cell = space.layouts[count][position]
     blazon = @realm.houses[house].blazon
-    key = PanelKey { house, part, compartments, position, mark_slots: marks.slots_used() }
+    key = PanelKey { house, part, compartments: count, position, mark_slots: marks.slots_used() }
     design = @designs.get_or_insert_by(key, () => refitting.refit(blazon, cell, marked))
     panels.push(Panel { house, cell, design })
   }
@@ -105,9 +121,19 @@ pub fn Herald.house_bearing(edit self, house: Size) -> Bearing {
 }
 
 pub fn Herald.bearing(edit self, person: Size, part: Part) -> Bearing {
-  claim result.accounts_for((old self).inheritance.quarters[person])
+  claim result.accounts_for(
+    @inheritance.quarters[person],
+    room_for(part, @width, @realm.houses.size),
+  )
+  claim result.marks == MarkRow(cadency.marks_of(@inheritance, person))
+  claim identical(self, Herald { ..old self, designs: @designs })
+
+  // Nothing is dropped while one more compartment could be read.
+  claim result.quartering.dropped.is_empty()
+    or not are_readable(compartments(area_of(part, F64(@width)), result.panels.size + 1))
 
   quarters = copy @inheritance.quarters[person]
+  proof inheritance.quarters_are_few(@inheritance, person, @realm.houses.size)
   marks = MarkRow(cadency.marks_of(@inheritance, person))
   @bearing_of(quarters, marks, part)
 }

@@ -72,7 +72,7 @@ pub fn smallest_radius(shapes: [Shape]) -> F64 {
   smallest
 }
 
-fn are_readable(cells: [Shape]) -> Bool { 2.0 * smallest_radius(cells) >= min_compartment }
+pub fn are_readable(cells: [Shape]) -> Bool { 2.0 * smallest_radius(cells) >= min_compartment }
 
 // Returns the numbers of rows that give roughly square compartments. There is never a single row of
 // several, which would look like a marriage.
@@ -124,6 +124,12 @@ pub fn compartments(area: Shape, count: Room) -> List<Shape> {
 // Returns how many compartments the area can have, counting no further than is needed to show
 // `most_houses`.
 pub fn room_in(area: Shape, most_houses: Int) -> Room {
+  claim every count: Room {
+    if 2 <= count <= result { are_readable(compartments(area, count)) }
+  }
+
+  claim result >= max(most_houses, 4) or not are_readable(compartments(area, result + 1))
+
   var room: Room = 1
   while room < max(most_houses, 4) and are_readable(compartments(area, room + 1)) { room += 1 }
 
