@@ -1,6 +1,6 @@
 // Puts together what one person shows on a shield, or on their half of a marriage's shield.
 import ./cadency { MarkRow }
-import ./family { Realm }
+import ./family { House, Realm }
 import ./inheritance { Inheritance, has_houses_below }
 import ./quartering { Quartering, Room, are_readable, compartments }
 import ./refitting { Design }
@@ -38,12 +38,26 @@ spec fn Bearing.accounts_for(self, quarters: [Size], room: Room) -> Bool {
       }
 }
 
+// The panel is in the compartment for its position, and is its own house's arms, refitted to that.
+spec fn Panel.is_fitted(self, at: Int, cells: [Shape], houses: [House], marked: Span?) -> Bool {
+  0 <= at < cells.size
+    and identical(@cell, cells[at])
+    and @house < houses.size
+    and identical(@design, refitting.refit(houses[@house].blazon, @cell, marked))
+}
+
+spec fn Bearing.is_fitted(self, houses: [House]) -> Bool {
+  every at, panel in @panels {
+    panel.is_fitted(at, compartments(@area, @panels.size), houses, @marked)
+  }
+}
+
 // `layouts[n]` has n compartments, for each n up to the room.
 data Space { area: Shape, room: Room, layouts: List<List<Shape>> }
 
 // All that a panel's design depends on. Relatives share most of their panels, and fitting emblems
 // is most of the work, so each design is only made once.
-data PanelKey { house: Size, part: Part, compartments: Size, position: Size, mark_slots: Int }
+data PanelKey { house: Size, part: Part, compartments: Room, position: Size, mark_slots: Int }
 
 pub type Herald {
   pub readonly realm: Realm,
@@ -53,7 +67,28 @@ pub type Herald {
   designs: Map<PanelKey, Design> = Map(),
 }
   claim @inheritance.people == @realm.people and has_houses_below(@realm.people, @realm.houses.size)
-  claim every part, space in @spaces { space.room == room_for(part, @width, @realm.houses.size) }
+  claim every part, space in @spaces { space.is_for(part, @width, @realm.houses.size) }
+
+  // A design that's used again is the one that would have been made afresh.
+  claim every key, design in @designs { key.has_design(design, @realm.houses, @width) }
+
+spec fn Space.is_for(self, part: Part, width: Width, houses: Size) -> Bool {
+  identical(@area, area_of(part, F64(width)))
+    and @room == room_for(part, width, houses)
+    and @layouts.size == @room + 1
+    and every count: Room {
+      if count <= @room { identical(@layouts[count], compartments(@area, count)) }
+    }
+}
+
+spec fn PanelKey.has_design(self, design: Design, houses: [House], width: Width) -> Bool {
+  area = area_of(@part, F64(width))
+  cells = compartments(area, @compartments)
+  marked = marked_span(area, @mark_slots, width)
+  @house < houses.size
+    and @position < cells.size
+    and identical(design, refitting.refit(houses[@house].blazon, cells[@position], marked))
+}
 
 pub fn area_of(part: Part, width: F64) -> Shape {
   shield = Shape.shield(width)
@@ -88,32 +123,60 @@ pub fn Herald.new(take realm: Realm, width: Width) -> Herald {
 }
 
 // Marks sit side by side in the middle of the top edge, and shrink if three wouldn't fit on a half.
-fn marked_span(area: Shape, marks: MarkRow, width: Width) -> Span? {
-  if marks.slots_used() == 0 { return none }
-  length = F64(marks.slots_used()) * min(22.0, F64(width) / 6.5)
+fn marked_span(area: Shape, slots: Int, width: Width) -> Span? {
+  if slots == 0 { return none }
+  length = F64(slots) * min(22.0, F64(width) / 6.5)
   middle = area.span(across).at(0.5)
   Span { low: middle - length / 2.0, high: middle + length / 2.0 }
+}
+
+fn Herald.space(self, part: Part) -> read Space {
+  @spaces.get(part) else panic("there is a space for every part")
+}
+
+fn Herald.panel(edit self, key: PanelKey) -> Panel {
+  spec area = area_of(key.part, F64(old @width))
+  claim result.house == key.house
+  claim result.is_fitted(
+    key.position,
+    compartments(area, key.compartments),
+    @realm.houses,
+    marked_span(area, key.mark_slots, @width),
+  )
+  claim identical(self, Herald { ..old self, designs: @designs })
+
+  space = @space(key.part)
+  cell = space.layouts[key.compartments][key.position]
+  blazon = @realm.houses[key.house].blazon
+  marked = marked_span(space.area, key.mark_slots, @width)
+  design = @designs.get_or_insert_by(key, () => refitting.refit(blazon, cell, marked))
+  Panel { house: key.house, cell, design }
 }
 
 fn Herald.bearing_of(edit self, quarters: [Size], marks: MarkRow, part: Part) -> Bearing {
   claim result.accounts_for(quarters, room_for(part, @width, @realm.houses.size))
   claim result.marks == marks
+  claim identical(result.area, area_of(part, F64(@width))) and result.is_fitted(@realm.houses)
   claim identical(self, Herald { ..old self, designs: @designs })
 
-  space = @spaces.get(part) else panic("there is a space for every part")
-  chosen = Quartering(quarters, space.room)
-  marked = marked_span(space.area, marks, @width)
+  area = @space(part).area
+  chosen = Quartering(quarters, @space(part).room)
+  mark_slots = marks.slots_used()
+  marked = marked_span(area, mark_slots, @width)
   var panels = List<Panel>()
   count = chosen.placed.size
   for position, house in chosen.placed {
-    cell = space.layouts[count][position]
-    blazon = @realm.houses[house].blazon
-    key = PanelKey { house, part, compartments: count, position, mark_slots: marks.slots_used() }
-    design = @designs.get_or_insert_by(key, () => refitting.refit(blazon, cell, marked))
-    panels.push(Panel { house, cell, design })
+    invariant identical(self, Herald { ..old self, designs: @designs })
+    invariant panels.size == position
+    invariant every at, panel in panels { panel.house == chosen.placed[at] }
+    invariant every at, panel in panels {
+      panel.is_fitted(at, compartments(area, count), @realm.houses, marked)
+    }
+
+    panels.push(@panel(PanelKey { house, part, compartments: count, position, mark_slots }))
   }
 
-  Bearing { area: space.area, quartering: chosen, panels, marks, marked }
+  Bearing { area, quartering: chosen, panels, marks, marked }
 }
 
 pub fn Herald.house_bearing(edit self, house: Size) -> Bearing {
@@ -126,6 +189,7 @@ pub fn Herald.bearing(edit self, person: Size, part: Part) -> Bearing {
     room_for(part, @width, @realm.houses.size),
   )
   claim result.marks == MarkRow(cadency.marks_of(@inheritance, person))
+  claim identical(result.area, area_of(part, F64(@width))) and result.is_fitted(@realm.houses)
   claim identical(self, Herald { ..old self, designs: @designs })
 
   // Nothing is dropped while one more compartment could be read.

@@ -32,7 +32,7 @@ test "a smaller space keeps fewer quarters, and always the most senior" {
 
 test "a full row of marks fits on half of the smallest shield" {
   marks = MarkRow(List.filled(9, cadency.Mark { added_by: 0, place: 2 }))
-  expect marked_span(area_of(:dexter, 90.0), marks, 90) is some(span)
+  expect marked_span(area_of(:dexter, 90.0), marks.slots_used(), 90) is some(span)
     and 0.0 < span.low
     and span.high < 45.0
 }
