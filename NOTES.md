@@ -34,8 +34,9 @@
   since the rules need a father and a mother.
 - Names match whatever their case or spacing.
 - Two houses can't have the same arms. A band or an emblem can't have the tincture of a plain ground.
-- A compartment has to hold a circle 40 pixels wide. Stripes are at least 6 pixels wide, checks 9,
-  and emblems 13, or 20 for a lion, an eagle or a dragon. Beside a band, all the emblems may go.
+- A compartment has to hold a circle 40 pixels wide. Stripes are at least 6 pixels wide, checks 9
+  each way, and emblems 13, or 20 for a lion, an eagle or a dragon. Stripes are left out in pairs.
+  Beside a band, all the emblems may go.
 - Compartments have about the same area, unless that would make the last row too small to read. Then
   they take the rows of a fuller shield, so the most junior may be the largest.
 - Two houses are set one above the other where there's no room for four quarters.

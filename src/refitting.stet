@@ -63,6 +63,15 @@ fn slices(area: Shape, direction: Point, span: Span, count: Int) -> List<Shape> 
   )
 }
 
+// Checks are as nearly square as they can be without being too low to read.
+fn check_rows(cell: Shape, columns: Int) -> Int {
+  height = cell.span(down).length()
+  square = (height / cell.span(across).length() * F64(columns)).round()
+  rows =
+    min(square, (height / min_stripe(:chequy)).floor()).to_int() else panic("a cell has a width")
+  max(rows, 2)
+}
+
 // Returns the parts of the field that have its second tincture.
 fn alternate_stripes(pattern: Pattern, count: Int, cell: Shape) -> List<Shape> {
   direction = stripe_direction(pattern, cell)
@@ -71,16 +80,9 @@ fn alternate_stripes(pattern: Pattern, count: Int, cell: Shape) -> List<Shape> {
   }
 
   span = cell.span(direction)
-  height = cell.span(down)
-  squares_down =
-    (height.length() / span.length() * F64(count)).round().to_int() else panic("a cell has a width")
+  rows = if pattern is :chequy { check_rows(cell, count) } else { 1 }
   var shapes = List<Shape>()
-  for row, part in slices(
-    cell,
-    down,
-    height,
-    if pattern is :chequy { max(squares_down, 2) } else { 1 },
-  ) {
+  for row, part in slices(cell, down, cell.span(down), rows) {
     for at, stripe in slices(part, direction, span, count) {
       if (row + at) % 2 == 1 and not stripe.is_empty() { shapes.push(stripe) }
     }

@@ -1,4 +1,5 @@
 import ./blazon { Band }
+import ./marshalling { Part, area_of }
 import ./measuring { depth_in, is_near, is_within }
 
 fn rectangle(width: F64, height: F64) -> Shape {
@@ -119,4 +120,92 @@ test "stripes stay in their compartment, and both tinctures show" (stripes: Stri
     expect shapes.all(stripe => is_within(stripe, cell))
     expect 0.25 < shapes.sum(stripe => stripe.area()) / cell.area() < 0.75
   }
+}
+
+fn least_width(pattern: Pattern) -> F64 {
+  if pattern is :chequy { 9.0 } else { 6.0 }
+}
+
+// Expects the second tincture on every other stripe, near both of its edges, and nowhere else.
+fn expect_alternating(shapes: [Shape], cell: Shape, direction: Point, count: Int, rows: Int) {
+  sideways = vec2(-direction.y, direction.x)
+  samples = if rows > 1 { rows } else { 5 }
+  for sample in 0..samples {
+    for at in 0..count {
+      for offset in [0.02, 0.98] {
+        along = cell.span(direction).at((F64(at) + offset) / F64(count))
+        aside = cell.span(sideways).at((F64(sample) + offset) / F64(samples))
+        point = direction.scale(along) + sideways.scale(aside)
+        row = if rows > 1 { sample } else { 0 }
+        if depth_in(cell, point) > 0.01 {
+          expect shapes.count(stripe => depth_in(stripe, point) > 0.0) == (row + at) % 2
+        }
+      }
+    }
+  }
+}
+
+fn expect_readable_stripes(pattern: Pattern, count: Count, cell: Shape) {
+  stripes = Stripes { pattern, count, first: :gold, second: :vert }
+  design = refit(Blazon { field: :striped(stripes) }, cell, none)
+  expect design.layers.map(layer => layer.tincture) == [:gold, :vert]
+  expect design.layers[0].shapes == [cell]
+
+  direction = match pattern {
+    :barry => down
+    :paly | :chequy => across
+    :bendy => bands.across_bend(cell)
+  }
+
+  length = cell.span(direction).length()
+  most = List
+      .filled_by(count, at => at + 1)
+      .last_where(fewer => (count - fewer) % 2 == 0 and length / F64(fewer) >= least_width(pattern))
+    else panic("a compartment has room for two or three stripes")
+  expect design.simplifications
+    == if most == count { [] } else { [:fewer_stripes(pattern, count, most)] }
+
+  shapes = design.layers[1].shapes
+  expect shapes.all(stripe => is_within(stripe, cell))
+  if pattern is :chequy {
+    heights = shapes.map(check => check.span(down).length())
+    height = heights.max_by(height => height) else panic("there are checks")
+    expect height >= least_width(pattern)
+    expect 0.6 < height / (length / F64(most)) < 1.5 or most <= 3
+    rows = (cell.span(down).length() / height).round().to_int() else panic("a check has a height")
+    expect_alternating(shapes, cell, direction, most, rows)
+  } else if most == 2 {
+    // The line goes through the center of gravity, which isn't halfway across a shield's base.
+    expect shapes is [half] and is_near(half.span(direction).low, cell.center().dot(direction))
+    expect least_width(pattern)
+      <= shapes[0].span(direction).length()
+      <= length - least_width(pattern)
+  } else {
+    expect_alternating(shapes, cell, direction, most, 1)
+  }
+}
+
+test "as many stripes are drawn as can be read, and that number is reported" (
+  pattern: Pattern,
+  count: Count,
+  width: Width,
+  part: Part,
+  wanted_cells: Cells,
+  which: u8,
+) {
+  area = area_of(part, F64(width))
+  cells = quartering.compartments(area, min(wanted_cells, quartering.room_in(area, wanted_cells)))
+  expect_readable_stripes(pattern, max(count, 2), cells[Int(which) % cells.size])
+}
+
+test "the same holds for all stripes, in every compartment of a full shield" {
+  area = area_of(each(Part.whole, Part.sinister), each(90.0, 180.0))
+  pattern = each(Pattern.all)
+  for cell in quartering.compartments(area, quartering.room_in(area, 99)) {
+    for count in 2..=12 { expect_readable_stripes(pattern, count, cell) }
+  }
+}
+
+test "checks are tall enough to read, as well as wide enough" {
+  expect_readable_stripes(:chequy, 6, rectangle(54.0, 41.0))
 }
