@@ -48,8 +48,22 @@ fn stripe_direction(pattern: Pattern, cell: Shape) -> Point {
   }
 }
 
+spec fn are_too_fine(pattern: Pattern, count: Count, cell: Shape) -> Bool {
+  cell.span(stripe_direction(pattern, cell)).length() / F64(count) < min_stripe(pattern)
+}
+
 // Stripes are left out in pairs, so that the first and the last keep their tinctures.
-fn readable_count(stripes: Stripes, cell: Shape) -> Int {
+fn readable_count(stripes: Stripes, cell: Shape) -> Count {
+  claim min(stripes.count, 2) <= result <= stripes.count and (stripes.count - result) % 2 == 0
+
+  // Any compartment that can be read has room for three.
+  claim result <= 3 or not are_too_fine(stripes.pattern, result, cell)
+  claim every more: Count {
+    if result < more <= stripes.count and (more - result) % 2 == 0 {
+      are_too_fine(stripes.pattern, more, cell)
+    }
+  }
+
   length = cell.span(stripe_direction(stripes.pattern, cell)).length()
   var count = Int(stripes.count)
   while count > 3 and length / F64(count) < min_stripe(stripes.pattern) { count -= 2 }
@@ -132,9 +146,15 @@ fn arrange(region: Shape, count: Int) -> List<Shape> {
   best
 }
 
+spec fn are_one_size(spots: [Spot]) -> Bool {
+  every spot in spots { identical(spot.radius, spots[0].radius) }
+}
+
 // Returns spots of one size, with `shares` of them in each region. An ellipse fits a region just
 // where a circle fits a squashed copy of it.
 fn place(regions: [Shape], shares: [Int], stretch: F64) -> List<Spot> {
+  claim are_one_size(result)
+
   var cells = List<Shape>()
   for at, region in regions {
     squashed = Shape { corners: region.corners.map(corner => vec2(corner.x, corner.y / stretch)) }
@@ -149,6 +169,8 @@ fn place(regions: [Shape], shares: [Int], stretch: F64) -> List<Spot> {
 }
 
 fn place_largest(emblem: Emblem, regions: [Shape], shares: [Int]) -> List<Spot> {
+  claim are_one_size(result)
+
   stretches: List<F64> = if emblem.can_stretch { [1.0, 1.15, 1.35] } else { [1.0] }
   stretches
       .map(stretch => place(regions, shares, stretch))
@@ -165,6 +187,8 @@ fn share_among(regions: [Shape], ordinary: Ordinary?, count: Int) -> List<Int> {
 
 // Returns spots for as many of the emblems as can be read, which may be none.
 fn readable_spots(emblems: Emblems, regions: [Shape], ordinary: Ordinary?) -> List<Spot> {
+  claim result.all(spot => spot.radius >= min_radius(emblems.emblem))
+
   for count in reverse 1..emblems.count + 1 {
     spots = place_largest(emblems.emblem, regions, share_among(regions, ordinary, count))
     if spots[0].radius >= min_radius(emblems.emblem) { return spots }
@@ -175,6 +199,24 @@ fn readable_spots(emblems: Emblems, regions: [Shape], ordinary: Ordinary?) -> Li
 
 // `marked` is the part of the shield's top edge that has marks, which emblems stay clear of.
 pub fn refit(blazon: Blazon, cell: Shape, marked: Span?) -> Design {
+  claim if blazon.emblems is some(emblems) {
+    result.spots.all(spot => spot.radius >= min_radius(emblems.emblem))
+  }
+
+  // Whatever is left out is reported, and nothing else is.
+  claim every change: Simplification {
+    result.simplifications.has(change) == match change {
+      :fewer_stripes(pattern, from, to) => blazon.field is :striped(stripes)
+        and (pattern, from) == (stripes.pattern, stripes.count)
+        and to == readable_count(stripes, cell)
+        and to < from
+      :fewer_emblems(emblem, from, to) => blazon.emblems is some(emblems)
+        and (emblem, from) == (emblems.emblem, emblems.count)
+        and to == result.spots.size
+        and to < from
+    }
+  }
+
   var design = Design { layers: [], spots: [], simplifications: [] }
   design.add_field(blazon.field, cell)
 

@@ -58,6 +58,16 @@ test "marks leave room for an emblem in the smallest compartment" {
   expect refit(arms, rectangle(40.0, 40.0), Span { low: 0.0, high: 40.0 }).spots.size == 1
 }
 
+test "all the emblems are drawn where there's plenty of room" (
+  emblems: Emblems,
+  ordinary: Ordinary?,
+) {
+  is_on_band = emblems.is_on_band and (ordinary?.can_carry else false)
+  band = ordinary.map(kind => Band { ordinary: kind, tincture: :vert })
+  arms = Blazon { field: :plain(:gold), band, emblems: Emblems { ..emblems, is_on_band } }
+  expect refit(arms, Shape.shield(400.0), none).spots.size == emblems.count
+}
+
 type Width = Int where 90 <= it <= 400
 type Cells = Int where 1 <= it <= 12
 
@@ -97,7 +107,7 @@ test "emblems are readable and accounted for, and clear of the edges, the marks 
 
   expect drawn > 0 or band is not none
   for at, spot in design.spots {
-    expect spot.radius >= 6.5
+    expect spot.radius >= if emblems.emblem is :lion | :eagle | :dragon { 10.0 } else { 6.5 }
     for point in rim(spot) {
       expect depth_in(cell, point) > 0.0
       expect not (has_marks and point.y < mark_depth and point.x < marks.high)
