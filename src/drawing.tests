@@ -1,5 +1,7 @@
+import vectors { vec2 }
 import ./family_file
 import ./sample_trees { cousins, titles_in }
+import ./svg_reading { outlines_in, read_svg }
 
 fn drawn(text: Str, name: Str) -> Text {
   var herald = Herald(family_file.parse(text), 180)
@@ -10,6 +12,39 @@ fn drawn(text: Str, name: Str) -> Text {
 
 test "every emblem has a picture" {
   expect emblem_pictures.text().count(" id=\"{each(Emblem.all).name}\"") == 1
+}
+
+test "an emblem's picture fills the ellipse that it's given, and stays inside it" {
+  emblem = each(Emblem.all)
+  (radius, stretch) = each((6.5, 1.0), (20.0, 1.35), (450.0, 1.15))
+  spot = Spot { center: vec2(30.0, 70.0), radius, stretch }
+  picture = read_svg(draw_picture(emblem, spot, :gold).xml()).children[0]
+  reaches = picture.outline(read_svg(emblem_pictures.xml()))
+    .map(point => { vec2(point.x - 30.0, (point.y - 70.0) / stretch).length() })
+
+  expect reaches.all(reach => reach <= radius) and reaches.any(reach => reach > 0.85 * radius)
+
+  // Half of the line around it is outside the picture, in the margin that the layout leaves.
+  scale = (picture.transformed(vec2(1.0, 0.0)) - picture.transformed(vec2(0.0, 0.0))).length()
+  expect 0.0 < picture.number("stroke-width") * scale / 2.0 < 0.1 * radius
+}
+
+test "no picture has a line width of its own, which that margin wouldn't allow for" {
+  expect not emblem_pictures.xml().contains("stroke")
+    and not emblem_pictures.xml().contains("style")
+}
+
+test "the tests' reader follows curves and arcs" {
+  (path, lowest) = each(
+    ("M0 0C0 40 10 40 10 0", 30.0),
+    ("M0 5q5 20 10 0", 15.0),
+    ("M-3 0A5 5 0 0 0 3 0", 1.0),
+    ("M-3 0A5 5 0 1 0 3 0", 9.0),
+    ("M3 0A5 5 0 1 1-3 0", 9.0),
+    ("M-3 0A1 1 0 0 0 3 0", 3.0),
+    ("M0 0V2h3l1 2 1 3Z", 7.0),
+  )
+  expect outlines_in(path)[0].map(point => point.y.round_to(2)).max_by(y => y) == lowest
 }
 
 test "each quarter is drawn in its own tinctures, with its own emblems" {
