@@ -1,3 +1,6 @@
+import random
+import ./sample_arms { description_of, random_arms }
+
 fn refusal(description: Str) -> Text {
   _ = parse(description) catch e { return e.message }
   "accepted"
@@ -33,6 +36,12 @@ test "a band with no tincture takes that of its emblems" {
 test "every emblem can be named, in any number" (emblem: Emblem, count: Count) {
   expect parse("Sable, {emblem.counted(count)} or").emblems
     == Emblems { emblem, count, tincture: :gold }
+}
+
+test "any shield is read back from its description" (seed: u64) {
+  var rng = random.new(seed)
+  arms = random_arms(edit rng)
+  expect parse(description_of(arms)) == arms
 }
 
 test "a mistake is explained" {

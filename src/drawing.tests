@@ -1,6 +1,7 @@
 import vectors { vec2 }
 import ./family_file
-import ./sample_trees { cousins, titles_in }
+import ./marshalling { Part, Width }
+import ./sample_trees { Tree, cousins, titles_in }
 import ./svg_reading { outlines_in, read_svg }
 
 fn drawn(text: Str, name: Str) -> Text {
@@ -54,6 +55,43 @@ test "each quarter is drawn in its own tinctures, with its own emblems" {
   expect panels[1].count("#lion") == 1 and panels[1].contains(Tincture.azure.paint)
   expect panels[2].count("#rose") == 3 and panels[2].count(Tincture.gules.paint) == 3
   expect panels[3].count("<use") == 0 and panels[3].contains(Tincture.vert.paint)
+}
+
+fn is_drawn_at(drawn: shape.Point, wanted: shape.Point, tolerance: F64) -> Bool {
+  (drawn - wanted).length() <= tolerance
+}
+
+test "every corner and every emblem is drawn where the design has it" (
+  seed: u64,
+  width: Width,
+  part: Part,
+) {
+  var herald = Herald(family_file.parse(Tree.dynasty(seed, 20).text()), width)
+  bearing = herald.bearing(herald.realm.people.size - 1, part)
+  groups = read_svg(draw_shield(herald, [bearing]).xml()).find_all("g")
+  expect groups.size == bearing.panels.size
+  for at, panel in bearing.panels {
+    paths = groups[at].find_all("path")
+    expect paths.size == panel.design.layers.size
+    for index, layer in panel.design.layers {
+      wanted = layer.shapes.filter(piece => not piece.is_empty())
+      pieces = paths[index].shapes()
+      expect pieces.map(piece => piece.corners.size) == wanted.map(piece => piece.corners.size)
+      corners = pieces.flat_map(piece => piece.corners)
+      for step, corner in wanted.flat_map(piece => piece.corners) {
+        expect is_drawn_at(corners[step], corner, 0.01)
+      }
+    }
+
+    // A picture is 50 units in radius, and its scale is rounded to three places.
+    pictures = groups[at].find_all("use")
+    expect pictures.size == panel.design.spots.size
+    for index, spot in panel.design.spots {
+      corner = spot.center + vec2(spot.radius, spot.radius * spot.stretch)
+      expect is_drawn_at(pictures[index].transformed(vec2(0.0, 0.0)), spot.center, 0.01)
+      expect is_drawn_at(pictures[index].transformed(vec2(50.0, 50.0)), corner, 0.05)
+    }
+  }
 }
 
 test "marks are drawn as pictures, as a number after the ninth, and as a count when crowded" {

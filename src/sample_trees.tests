@@ -2,6 +2,7 @@
 // Tree applies the realm's rules in its own plain way, and never asks the program for an answer.
 import random
 import ./blazon { Emblem }
+import ./sample_arms { description_of, random_arms }
 
 pub type Pick = Int where 0 <= it <= 7
 
@@ -102,7 +103,9 @@ pub fn Tree.dynasty(seed: u64, step_count: Size) -> Tree {
     )
   })
 
-  Tree(steps).shuffled(seed)
+  var arms = List<Text>()
+  while arms.size < blazons.size { arms.push_unique(description_of(random_arms(edit rng))) }
+  Tree { ..Tree(steps).shuffled(seed), blazons: arms }
 }
 
 // Lists the marriages in another order, and names either spouse first.

@@ -2,7 +2,7 @@
 // at anything that it doesn't know, so that nothing new goes unmeasured.
 import math { tau }
 import vectors { vec2 }
-import ./shape { Point }
+import ./shape { Point, Shape }
 
 // `text` is all the text inside the element, including its children's.
 pub data Element { name: Text, attributes: Map<Text, Text>, children: List<Element>, text: Text }
@@ -150,6 +150,10 @@ pub fn outlines_in(path: Str) -> List<List<Point>> {
   }
 
   outlines
+}
+
+pub fn Element.shapes(self) -> List<Shape> {
+  outlines_in(@get("d")).map(corners => Shape { corners })
 }
 
 // Returns points all around what an element draws. `pictures` holds what a `use` can refer to.
