@@ -1,10 +1,11 @@
 import vectors { vec2 }
-import ./blazon { Blazon, Tincture }
+import ./blazon { Blazon, Stripes, Tincture }
 import ./family_file
 import ./measuring { is_within }
-import ./sample_trees { Step, Tree, cousins, family_text, heiress_line }
+import ./sample_trees { Quarter, Step, Tree, cousins, family_text, heiress_line }
 import ./shape { Shape, across, down }
 import ./svg_reading { Element, read_svg }
+import ./cadency
 
 // What a reader sees on a card: the shield, the house in each compartment, and the words beside it.
 data Seen { shield: Element, houses: List<Text>, paragraphs: List<Text>, words: Text }
@@ -239,6 +240,153 @@ fn Share.expect_drawn(self, card: Seen, tree: Tree, width: F64) {
   }
 }
 
+fn in_words(items: [Text]) -> Text {
+  last = items.last() else return ""
+  if items.size == 1 { last } else { "{items[..items.size - 1].join(", ")} and {last}" }
+}
+
+fn house_list(houses: [Size]) -> Text { in_words(houses.map(house => "H{house}")) }
+
+// Counts the stripes in the picture. Only every other one is drawn, over the first tincture.
+fn stripes_on(panel: Element, stripes: Stripes) -> Int {
+  pieces = panel.find_all("path")[1].shapes()
+  if stripes.pattern is not :chequy { return 2 * pieces.size + stripes.count % 2 }
+  widest = pieces.map(check => check.span(across).length()).max_by(width => width)
+    else panic("there are checks")
+  (cell_of(panel).span(across).length() / widest).round().to_int() else panic("a check has a width")
+}
+
+fn missing_from(panel: Element, arms: Blazon) -> List<Text> {
+  var missing = List<Text>()
+  if arms.field is :striped(stripes) and stripes_on(panel, stripes) != stripes.count {
+    noun = if stripes.pattern is :chequy { "checks across" } else { "stripes" }
+    missing.push("{stripes_on(panel, stripes)} of its {stripes.count} {noun}")
+  }
+
+  drawn = panel.find_all("use").size
+  if arms.emblems is some(emblems) and drawn != emblems.count {
+    noun = if emblems.count == 1 { emblems.emblem.singular } else { emblems.emblem.plural }
+    missing.push(if drawn == 0 { "no {noun}" } else { "{drawn} of its {emblems.count} {noun}" })
+  }
+
+  missing
+}
+
+// Returns the notes that account for all that the picture leaves out.
+fn Share.losses(self, card: Seen, tree: Tree) -> List<Text> {
+  houses = @placed()
+  var simplified = List<Text>(), notes = List<Text>()
+  for at, panel in @panels_on(card.shield) {
+    missing = missing_from(panel, blazon.parse(tree.blazons[houses[at]]))
+    row = if houses.size > @houses.size { ["upper ", "lower "][at / 2] } else { "" }
+    if not missing.is_empty() {
+      simplified.push("{row}H{houses[at]} shows {in_words(missing)}")
+    }
+  }
+
+  if not simplified.is_empty() { notes.push("Simplified: {simplified.join("; ")}.") }
+  if @houses.size > @room {
+    notes.push("Dropped for lack of room: {house_list(@houses[@room..])}.")
+  }
+
+  notes
+}
+
+fn mark_notes(tree: Tree, bearer: Size) -> List<Text> {
+  var texts = tree.marks_of(bearer).map(mark => {
+    picture = cadency.Mark { added_by: 0, place: mark.place }.describe()
+    place = explaining.ordinal(mark.place).lower_ascii()
+    if mark.child == bearer {
+      "{picture} as {tree.people[mark.parent].name}'s {place} child"
+    } else {
+      "{picture} from {tree.people[mark.child].name}"
+    }
+  })
+
+  if texts.is_empty() { return [] }
+  if texts.size > 3 {
+    texts = ["{texts.size - 2} older ones (only counted)"] + texts.last_items(2)
+  }
+
+  ["{if texts.size == 1 { "Mark" } else { "Marks" }}: {in_words(texts)}."]
+}
+
+fn source_of(tree: Tree, quarter: Quarter) -> Text {
+  var ancestors = quarter.line[1..].reversed()
+  founder = tree.people[ancestors.remove(0)]
+  heiresses = tree.names(ancestors.filter(at => tree.is_heiress(at)))
+  through = match heiresses.size {
+    0 => ""
+    1 => ", through the heiress {heiresses[0]}"
+    else => ", through the heiresses {in_words(heiresses)}"
+  }
+
+  "from {if founder.is_woman { "the heiress " } else { "" }}{founder.name}{through}."
+}
+
+table rule_for(
+  father_has_arms: Bool,
+  mother_has_arms: Bool,
+  is_heiress: Bool,
+  adds_any: Bool,
+) -> Str {
+  false | false | _     | _     => "Has no arms, as neither parent has any."
+  false | true  | false | _     => "Has no arms, as his father has none and his mother is no heiress."
+  false | true  | true  | _     => "Bears his mother's arms, as she is an heiress and his father has none."
+  true  | false | _     | _     => "Bears his father's arms."
+  true  | true  | false | _     => "Bears his father's arms alone, as his mother is no heiress."
+  true  | true  | true  | false => "Bears his father's arms, which include all of his mother's."
+  true  | true  | true  | true  => "Quarters his father's arms with those of his mother, an heiress."
+}
+
+// Returns a child's caption, as far as the marks.
+fn descent_of(tree: Tree, child: Size, room: Int) -> List<Text> {
+  person = tree.people[child]
+  parents = person.parents else panic("only a child has a card")
+  quarters = tree.quarters_of(child)
+  (fathers, mothers) = (tree.houses_of(parents.father), tree.houses_of(parents.mother))
+  rule = rule_for(
+    not fathers.is_empty(),
+    not mothers.is_empty(),
+    tree.is_heiress(parents.mother),
+    mothers.any(house => not fathers.has(house)),
+  )
+  relation = if person.is_woman { "Daughter" } else { "Son" }
+  standing = if tree.is_heiress(child) and not quarters.is_empty() {
+    ", and an heiress"
+  } else {
+    ""
+  }
+
+  var lines: List<Text> = [
+    "{relation} of {in_words(tree.names([parents.father, parents.mother]))}{standing}",
+    rule.replace(" his ", if person.is_woman { " her " } else { " his " }),
+  ]
+  for at, quarter in quarters.first_items(room) {
+    lines.push("{at + 1}. H{quarter.house}, {source_of(tree, quarter)}")
+  }
+
+  twice = tree.inherited_twice(child)
+  if not twice.is_empty() {
+    lines.push("Inherited twice, counted once: {house_list(twice)}.")
+  }
+
+  lines
+}
+
+fn Share.half_caption(self, card: Seen, tree: Tree, side: Str, spouse: Size) -> List<Text> {
+  shown = if @houses.is_empty() { "no arms" } else { house_list(@houses.first_items(@room)) }
+  ["{side}, {tree.people[spouse].name}: {shown}."] + mark_notes(tree, spouse) + @losses(card, tree)
+}
+
+fn founders_of(tree: Tree, house: Size) -> Text {
+  names = tree.everyone().filter(at => tree.people[at].house == house).map(at => {
+    "{if tree.is_heiress(at) { "the heiress " } else { "" }}{tree.people[at].name}"
+  })
+
+  "Borne by {if names.is_empty() { "nobody in this tree" } else { in_words(names) }}."
+}
+
 fn card_called(cards: [Seen], title: Str) -> Seen {
   [card] = cards.filter(card => card.paragraphs[0] == title) else panic("there is one such card")
   card
@@ -254,12 +402,16 @@ fn expect_roll_of(tree: Tree, scale: Scale) {
     card = card_called(cards, "H{house}")
     share = Share { houses: [house], marks: [], room: 1, left: 0.0, right: width }
     share.expect_drawn(card, tree, width)
+    expect card.paragraphs[1..]
+      == [tree.blazons[house], founders_of(tree, house)] + share.losses(card, tree)
   }
 
   for child in children {
     card = card_called(cards, tree.people[child].name)
     share = share_of(tree, child, scale.room, 0.0, width)
     share.expect_drawn(card, tree, width)
+    expect card.paragraphs[1..]
+      == descent_of(tree, child, scale.room) + mark_notes(tree, child) + share.losses(card, tree)
   }
 
   for couple in tree.couples {
@@ -269,6 +421,9 @@ fn expect_roll_of(tree: Tree, scale: Scale) {
     sinister = share_of(tree, right, scale.half_room, width / 2.0, width)
     dexter.expect_drawn(card, tree, width)
     sinister.expect_drawn(card, tree, width)
+    expect card.paragraphs[2..]
+      == dexter.half_caption(card, tree, "Left", left)
+        + sinister.half_caption(card, tree, "Right", right)
   }
 }
 

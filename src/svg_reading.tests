@@ -4,7 +4,8 @@ import math { tau }
 import vectors { vec2 }
 import ./shape { Point, Shape }
 
-// `text` is all the text inside the element, including its children's.
+// `text` is all the text inside the element, including its children's. Only an apostrophe is
+// unescaped.
 pub data Element { name: Text, attributes: Map<Text, Text>, children: List<Element>, text: Text }
 
 fn element_of(tag: Str) -> Element {
@@ -31,7 +32,7 @@ pub fn read_svg(svg: Str) -> Element {
       parent.children.push(finished)
     }
 
-    open[open.size - 1].text.add(text.trim_chars("\n"))
+    open[open.size - 1].text.add(text.trim_chars("\n").replace("&#39;", "'"))
   }
 
   if open.size != 1 { panic("every element ends") }
