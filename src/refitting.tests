@@ -53,6 +53,18 @@ test "emblems that are too small become fewer, or leave the band to stand alone"
     == [:fewer_emblems(:lion, 4, 0)]
 }
 
+fn least_radius(emblem: Emblem) -> F64 {
+  if emblem is :lion | :eagle | :dragon { 10.0 } else { 6.5 }
+}
+
+test "each emblem is kept down to its least size, and no further" {
+  emblem = each(Emblem.all)
+  side = 2.0 * least_radius(emblem) / fullness
+  arms = "Or, {emblem.counted(1)} gules"
+  expect design_of(arms, rectangle(side + 0.1, side + 0.1)).spots.size == 1
+  expect design_of(arms, rectangle(side - 0.1, side - 0.1)).spots.is_empty()
+}
+
 test "marks leave room for an emblem in the smallest compartment" {
   arms = blazon.parse("Or, {each(Emblem.all).counted(1)} gules")
   expect refit(arms, rectangle(40.0, 40.0), Span { low: 0.0, high: 40.0 }).spots.size == 1
@@ -107,7 +119,7 @@ test "emblems are readable and accounted for, and clear of the edges, the marks 
 
   expect drawn > 0 or band is not none
   for at, spot in design.spots {
-    expect spot.radius >= if emblems.emblem is :lion | :eagle | :dragon { 10.0 } else { 6.5 }
+    expect spot.radius >= least_radius(emblems.emblem)
     for point in rim(spot) {
       expect depth_in(cell, point) > 0.0
       expect not (has_marks and point.y < mark_depth and point.x < marks.high)

@@ -438,3 +438,15 @@ test "the same holds at each size, for a dynasty with many quarters and marks" {
   expect tree.everyone().any(at => tree.houses_of(at).size > 6 and tree.marks_of(at).size > 3)
   expect_roll_of(tree, each(Scale.all))
 }
+
+// Each only daughter marries into another house, so the first quarters pass through many heiresses.
+test "the same holds where the arms keep passing through daughters" {
+  var steps: List<Step> = [:child(0, 0, true, none)]
+  for house in 2..=7 {
+    steps.append([:founder(house, false, false), :child(0, 0, true, none)])
+  }
+
+  var tree = Tree(steps)
+  tree.blazons[6] = "Argent, a cross gules between a dragon vert"
+  expect_roll_of(tree, each(Scale.smallest, Scale.usual))
+}
