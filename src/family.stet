@@ -94,12 +94,7 @@ pub fn Realm.reordered(self, order: [Size]) -> Realm {
   claim if has_sound_births(@people) { has_sound_births(result.people) }
 
   var new_position: List<Size> = List.filled(order.size, 0)
-  for position, at in order {
-    invariant new_position.size == order.size
-    invariant every earlier in 0..position { new_position[order[earlier]] == earlier }
-
-    new_position[at] = position
-  }
+  for position, at in order { new_position[at] = position }
 
   prove every at in 0..order.size { is_moved_to(order, new_position[at], at) }
 

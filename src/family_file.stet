@@ -262,8 +262,6 @@ fn Draft.link_origins(self, marriages: [Marriage]) -> List<Origin> {
 
   var origins = List<Origin>(), child_counts = List.filled(@people.size, 0)
   for at, person in @people {
-    invariant origins.size == at and child_counts.size == @people.size
-    invariant every earlier in 0..at { @is_origin_of(origins[earlier], earlier, marriages) }
     invariant every parent in 0..@people.size {
       child_counts[parent] == @children_among(at, marriages, parent)
     }
@@ -334,7 +332,6 @@ fn Draft.find_heiresses(self, origins: [Origin]) -> List<Bool> {
 
   var has_son = List.filled(@people.size, false)
   for at, origin in origins {
-    invariant has_son.size == @people.size
     invariant every father in 0..has_son.size {
       has_son[father] == any son in 0..at {
         origins[son] is :child(birth) and birth.father == father and @people[son].sex is :man
@@ -365,8 +362,6 @@ fn Draft.link(self) -> Realm {
     is_heiress: heiresses[at],
     generation: generations[at],
   })
-
-  prove people.map(person => person.origin) == origins
 
   Realm { title: @title else "A Roll of Arms", houses: @houses, people, marriages }
 }

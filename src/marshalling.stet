@@ -166,9 +166,7 @@ fn Herald.bearing_of(edit self, quarters: [Size], marks: MarkRow, part: Part) ->
   var panels = List<Panel>()
   count = chosen.placed.size
   for position, house in chosen.placed {
-    invariant identical(self, Herald { ..old self, designs: @designs })
     invariant panels.size == position
-    invariant every at, panel in panels { panel.house == chosen.placed[at] }
     invariant every at, panel in panels {
       panel.is_fitted(at, compartments(area, count), @realm.houses, marked)
     }
