@@ -39,6 +39,7 @@
   Beside a band, all the emblems may go.
 - Compartments have about the same area, unless that would make the last row too small to read. Then
   they take the rows of a fuller shield, so the most junior may be the largest.
+- Four compartments are always two by two, so a half that's too narrow for that shows three at most.
 - Two houses are set one above the other where there's no room for four quarters.
 - Emblems are rearranged in whichever rows let them be largest, so three may stand in a line.
 - Someone whose parents aren't in the tree is named under their house, and has no card of their own.
