@@ -92,13 +92,17 @@ fn row_plans(area: Shape, count: Room) -> List<List<Int>> {
   row_counts(area, count).map(rows => share_out(count, rows))
 }
 
+// No size has more awkward numbers of compartments in a row than this, as slow/room.sh checks.
+// Looking further ahead would only slow down the largest shields.
+const longest_gap = 6
+
 // A short last row can be too small to read where a full one isn't, so six compartments may fit
 // though five of equal area don't. This looks up to a row ahead for a number that fits, and puts
 // fewer compartments in the same rows.
 fn in_fuller_rows(area: Shape, count: Room) -> List<Shape>? {
   row_length = (area.span(across).length() / min_compartment).floor().to_int()
     else panic("an area has a width")
-  for fuller in count + 1..=count + row_length {
+  for fuller in count + 1..=count + min(row_length, longest_gap) {
     for row_sizes in row_plans(area, fuller) {
       if row_sizes.size > count { continue }
       rows = area.split(down, row_sizes)
