@@ -75,3 +75,11 @@ test "a roll that fails replaces nothing" with scenarios {
     expect read_file("roll.svg") == "old" and read_file("family") == cousins
   })
 }
+
+test "a family file that comes on standard input isn't replaced either" with scenarios {
+  with_tool(() => {
+    expect run_command("roll - -o family", input: cousins)
+      == CommandResult { exit_code: 2, stderr: "arms: --out would replace the family file\n" }
+    expect read_file("family") == cousins
+  })
+}
