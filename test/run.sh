@@ -34,3 +34,27 @@ expect_text err 'no such file or folder'
 
 expect_exit 0 "$PROGRAM" --help
 expect_text out usage
+
+# However the family file comes in, and whatever --out calls it, it's never replaced.
+cp family original
+ln -s family soft_link
+ln family hard_link
+for output in family ./family "$PWD/family" soft_link hard_link; do
+  for command in \
+    '"$PROGRAM" roll family -o "$1"' \
+    '"$PROGRAM" roll soft_link -o "$1"' \
+    '"$PROGRAM" roll /dev/stdin -o "$1" < family' \
+    '"$PROGRAM" roll - -o "$1" < family' \
+    'cat family | "$PROGRAM" roll - -o "$1"' \
+    'cat family | "$PROGRAM" roll /dev/stdin -o "$1"'
+  do
+    expect_exit 2 sh -c "$command" sh "$output"
+    expect_text err 'would replace the family file'
+    cmp original "$output"
+  done
+done
+
+# Any other file is replaced, even one of the same size.
+tr a b < family > other
+expect_exit 0 "$PROGRAM" roll - -o other < family
+expect_text other '<svg '
