@@ -44,4 +44,4 @@
 - Emblems are rearranged in whichever rows let them be largest, so three may stand in a line.
 - Someone whose parents aren't in the tree is named under their house, and has no card of their own.
 - A child is one generation after the later parent, and a marriage is in the later spouse's.
-- `--out` refuses to replace the family file that the command names.
+- `--out` refuses to replace the family file, or an exact copy of it, even if it came through a pipe.

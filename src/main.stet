@@ -32,11 +32,13 @@ table Trouble  | exit_code: u8 {
 
 data Failure { trouble: Trouble, message: Text }
 
-fn read_realm(file: cli.FileOrDash) -> Realm {
-  contents = io.reader_or_stdin(file.path()).read_all() catch e {
+fn read_input(file: cli.FileOrDash) -> List<u8> {
+  io.reader_or_stdin(file.path()).read_all() catch e {
     fail Failure { trouble: :bad_argument, message: "{e}" }
   }
+}
 
+fn read_realm(contents: [u8]) -> Realm {
   text = contents.utf8()
     else fail Failure { trouble: :bad_family, message: "the family file isn't UTF-8 text" }
   family_file.parse(text) catch e {
@@ -50,15 +52,23 @@ fn write_output(out: Path?, text: Str) {
   }
 }
 
+// A pipe doesn't say which file it came from, so that file is known by its contents.
+fn is_family_file(output: Path, input: Path?, contents: [u8]) -> Bool {
+  if input is some(path) and io.is_same_file(path, output) { return true }
+  stat = io.stat(output) else return false
+  stat.kind is :file and 0 < stat.size == contents.size and io.read(output) == contents
+}
+
 fn write_roll(file: cli.FileOrDash, options: RollOptions) {
-  realm = read_realm(file)
+  contents = read_input(file)
+  realm = read_realm(contents)
   out = options.out?.path()
-  if file.path() is some(input) and out is some(output) {
-    is_same = io.is_same_file(input, output) catch e {
+  if out is some(output) {
+    is_input = is_family_file(output, file.path(), contents) catch e {
       fail Failure { trouble: :lost_output, message: "{e}" }
     }
 
-    if is_same {
+    if is_input {
       fail Failure { trouble: :bad_argument, message: "--out would replace the family file" }
     }
   }
@@ -67,7 +77,7 @@ fn write_roll(file: cli.FileOrDash, options: RollOptions) {
 }
 
 fn print_trace(file: cli.FileOrDash, name: Str) {
-  realm = read_realm(file)
+  realm = read_realm(read_input(file))
   at = realm.find_person(name)
     else fail Failure { trouble: :bad_argument, message: "nobody is called {name}" }
   write_output(none, tracing.trace_person(realm, Inheritance(realm.people), at))
