@@ -39,6 +39,11 @@ test "a byte-order mark and Windows line ends are ignored" {
   expect parse("\u{feff}{couple.replace("\n", "\r\n")}") == parse(couple)
 }
 
+test "a word processor's line break doesn't make two children into one" {
+  realm = parse("{couple}daughter Ada\u{2028}son Edric")
+  expect realm.people.map(person => person.name) == ["Aldric", "Maud", "Ada", "Edric"]
+}
+
 test "children are counted over all of a parent's marriages" {
   realm = parse("{couple}son Edric\nwoman Nan\nmarriage Aldric + Nan\nson Hugh")
   expect realm.people[4].origin
