@@ -44,6 +44,16 @@ test "a word processor's line break doesn't make two children into one" {
   expect realm.people.map(person => person.name) == ["Aldric", "Maud", "Ada", "Edric"]
 }
 
+// These are all of Unicode's mandatory line breaks.
+test "a file means the same, and has its mistakes on the same lines, however its lines end" (
+  steps: List<Step>,
+) {
+  ending = each("\r\n", "\r", "\u{b}", "\u{c}", "\u{85}", "\u{2028}", "\u{2029}")
+  text = "# A comment\n\ntitle The Kings\n{Tree(steps).text()}\n"
+  expect parse(text.replace("\n", ending)) == parse(text)
+  expect refusal("{text}king Hugh".replace("\n", ending)) == refusal("{text}king Hugh")
+}
+
 test "children are counted over all of a parent's marriages" {
   realm = parse("{couple}son Edric\nwoman Nan\nmarriage Aldric + Nan\nson Hugh")
   expect realm.people[4].origin
