@@ -32,6 +32,7 @@
   of the rest, which `trace` lists.
 - Two men or two women can marry, and the first named is on the left. They can't be given children,
   since the rules need a father and a mother.
+- Any of Unicode's line breaks ends a line of the family file, including a word processor's.
 - Names match whatever their case or spacing.
 - Two houses can't have the same arms. A band or an emblem can't have the tincture of a plain ground.
 - A compartment has to hold a circle 40 pixels wide. Stripes are at least 6 pixels wide, checks 9

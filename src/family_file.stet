@@ -28,13 +28,30 @@ pub fn parse(text: Str) -> Realm {
   claim if succeeds { has_sound_births(result.people) }
 
   var draft = Draft {}
-  for index, line in text.trim_prefix("\u{feff}").lines() {
+  for index, line in lines_of(text.trim_prefix("\u{feff}")) {
     (content, _) = line.cut('#')
     draft.read_line(index + 1, unicode.words(content).join(" "))
   }
 
   realm = draft.link()
   realm.reordered(by_generation(realm.people))
+}
+
+// Word processors and old editors end lines with these.
+const other_line_ends: List<Text> = [
+  "\r\n",
+  "\r",
+  "\u{b}",
+  "\u{c}",
+  "\u{85}",
+  "\u{2028}",
+  "\u{2029}",
+]
+
+fn lines_of(text: Str) -> List<Text> {
+  var plain: Text = text
+  for ending in other_line_ends { plain = plain.replace(ending, "\n") }
+  plain.split('\n').map(line => "{line}")
 }
 
 fn Draft.read_line(edit self, line: Int, text: Str) {
