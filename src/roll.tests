@@ -450,3 +450,9 @@ test "the same holds where the arms keep passing through daughters" {
   tree.blazons[6] = "Argent, a cross gules between a dragon vert"
   expect_roll_of(tree, each(Scale.smallest, Scale.usual))
 }
+
+test "a long name whose accents follow spaces can be drawn" {
+  name = "Aldric{" \u{301}".repeat(200)}"
+  text = "house Þorn: Or\nman {name}: house Þorn\nwoman Maud\nmarriage {name} + Maud"
+  expect cards_in(draw_roll(family_file.parse(text), 180))[1].words.contains(": Þorn.")
+}
