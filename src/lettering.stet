@@ -47,31 +47,38 @@ fn width_of(text: Str, size: F64) -> F64 {
   width
 }
 
-// Puts spaces into any word that's wider than a line.
-fn break_long_words(text: Str, size: F64, width: F64) -> Text {
-  var broken = "", used = 0.0
-  for letter in unicode.graphemes(text) {
-    used = if letter == " " { 0.0 } else { used + width_of(letter, size) }
-    if used > width {
-      broken.add(" ")
-      used = width_of(letter, size)
+// Returns the words, with any that's wider than a line cut into several.
+fn words_that_fit(text: Str, size: F64, width: F64) -> List<Text> {
+  var words = List<Text>()
+  for word in text.words() {
+    var piece = "", used = 0.0
+    for letter in unicode.graphemes(word) {
+      if used + width_of(letter, size) > width and not piece.is_empty() {
+        words.push(replace(edit piece, ""))
+        used = 0.0
+      }
+
+      piece.add(letter)
+      used += width_of(letter, size)
     }
 
-    broken.add(letter)
+    words.push(piece)
   }
 
-  broken
+  words
 }
 
 // Returns the bold part and the plain part of each line.
 fn wrap(lead: Str, text: Str, size: F64, width: F64) -> List<(Text, Text)> {
-  bold = break_long_words(lead, size, width)
-  whole = "{bold} {break_long_words(text, size, width)}"
+  bold = words_that_fit(lead, size, width)
+  whole = (bold + words_that_fit(text, size, width)).join(" ")
   var lines = List<(Text, Text)>(), bold_left = bold.size
-  for line in wrapping.at_spaces(whole.trim(), width, word => width_of(word, size)) {
-    cut = bold_left.clamp(0, line.size)
-    lines.push((line[..cut], line[cut..]))
-    bold_left -= line.size + 1
+  for line in wrapping.at_spaces(whole, width, word => width_of(word, size)) {
+    words = line.words().list()
+    bold_here = min(bold_left, words.size)
+    start = words[..bold_here].join(" ")
+    lines.push((start, line[start.size..]))
+    bold_left -= bold_here
   }
 
   lines
