@@ -32,3 +32,9 @@ test "the same holds for long runs of characters that join their neighbors" (
   lead = picks.map(pick => pieces[Int(pick) % pieces.size]).join("").repeat(100)
   expect_wrapped(lead, "Þ{text}")
 }
+
+// In bold Liberation Serif, this letter is 1.098 times as wide as the type's size.
+test "a name in wide capitals stays within its line" {
+  lines = wrap("Ш".repeat(30), "", 10.0, 200.0)
+  expect lines.all(line => F64(line.0.char_count()) * 10.98 <= 200.0)
+}
