@@ -38,3 +38,27 @@ test "a name in wide capitals stays within its line" {
   lines = wrap("Ш".repeat(30), "", 10.0, 200.0)
   expect lines.all(line => F64(line.0.char_count()) * 10.98 <= 200.0)
 }
+
+// The widths of Latin, Greek and Cyrillic characters in ems, rounded up. Chromium measured them in
+// Liberation Serif, and each is the widest of plain, bold and italic.
+const measured: List<(F64, Text)> = [
+  (0.28, " ',./\\il|¦·ìíîïĩīĭįıĺļłſії"),
+  (0.34, "!()-:;`fjt¨ª²³´¸¹ºĵţŧ·ΐίιϊј‘’"),
+  (0.46, "I[]cersz¡°ÌÍÎÏçèéêëćĉċčēĕėęěĨĪĬĮİŀŕŗřśŝşšźżžΙΪέεζνξςІЇгезсэѐёѓєѕ"),
+  (0.5, "#$*0123456789?J_agovxy\{}¢£¤¥§«¯»¿àáâãäåðòóôõöøýÿāăąĝğġģĴľōŏőŷγλοτχόЈаоухў–"),
+  (0.56, "\"Sbdhknpqu~±¶ßñ÷ùúûüþđĥħĳķĸńņňŋŚŜŞŠťũūŭůűųΊάΰαβδθκπρσυϋύЅЗбвдрьяђћ“”"),
+  (0.62, "FP^µÞΡήημРийклнпцчъќѝџ"),
+  (0.68, "+<=>BELTZ¬ÈÉÊË×ĒĔĖĘĚĹĻĽĿŁŢŤŦŹŻŽΒΓΔΕΖΞΣΤφЀЁЃЄБВГЕТЬЭ"),
+  (0.73, "ACDNRUVXYwÀÁÂÃÄÅÇÐÑÙÚÛÜÝæĀĂĄĆĈĊČĎĐŃŅŇŉœŔŖŘŨŪŬŮŰŲŵŶŸΆΑΛΝΥΧΫψЌАДКСХЯмтф"),
+  (0.78, "GHKOQ©®¼½¾ÒÓÔÕÖØďĜĞĠĢĤĦĶŊŌŎŐΌΗΘΚΟΠΨωώЍЎЏИЙЛНОПУЦЧЪюљ"),
+  (0.84, "&mĲΈΏΦΩЂЋыњ"),
+  (0.9, "ΎФшщ"),
+  (1.0, "%@MWÆŒŴΉΜЖМЫж—…"),
+  (1.13, "ЉЊШЩЮ"),
+]
+
+test "no character is wider than its estimate" {
+  for (width, characters) in measured {
+    expect characters.char_list().filter(c => em_width(c) < width) == []
+  }
+}
