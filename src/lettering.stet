@@ -31,13 +31,18 @@ pub fn Block.append(edit self, block: Block, gap: F64) { @place(block, 0.0, @hei
 // This errs on the wide side, so that it will do for bold type too.
 fn em_width(c: Char) -> F64 {
   match c {
-    ' ' | '.' | ',' | '\'' | 'i' | 'j' | 'l' => 0.28
-    'f' | 't' | ':' | ';' | '(' | ')' | '-' => 0.34
-    'a' | 'c' | 'e' | 'r' | 's' | 'z' => 0.46
-    'm' | 'w' => 0.8
-    'M' | 'W' | '@' | '%' | '&' => 1.0
-    'a'..='z' | '0'..='9' => 0.54
-    else => if unicode.char_width(c) > 1 { 1.25 } else { 0.76 * F64(unicode.char_width(c)) }
+    ' ' | '.' | ',' | '\'' | 'i' | 'l' => 0.28
+    'f' | 'j' | 't' | ':' | ';' | '(' | ')' | '-' => 0.34
+    'c' | 'e' | 'r' | 's' | 'z' => 0.46
+    'm' | 'w' | 'њ' | 'ы' => 0.84
+    'M' | 'W' | '@' | '%' | '&' | '—' | '…' | 'ж' | 'ш' | 'щ' => 1.0
+    'a'..='z' | '0'..='9' => 0.56
+    'A'..='Z' => 0.78
+    else => match unicode.char_width(c) {
+      0 => 0.0
+      1 => if unicode.is_upper(c) { 1.13 } else { 0.78 }
+      else => 1.25
+    }
   }
 }
 
