@@ -138,3 +138,8 @@ test "a mistake is explained, with its line" {
 
 expect refusal("son Hugh") == "1: a child has to come below a marriage"
 expect refusal("{couple}woman Nan\nmarriage Nan + Maud") == "accepted"
+
+test "a comma in a house's name is refused where the house is introduced" {
+  expect refusal("house Varr, the Elder: Or\nman Wat: house Varr, the Elder")
+    == "1: a house's name can't have a comma in it"
+}
