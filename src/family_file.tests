@@ -143,3 +143,15 @@ test "a comma in a house's name is refused where the house is introduced" {
   expect refusal("house Varr, the Elder: Or\nman Wat: house Varr, the Elder")
     == "1: a house's name can't have a comma in it"
 }
+
+test "a name that's accepted can be used, whatever sign is in it" {
+  name = "Varr{Char(u8(each(32..127)))} the Elder"
+  if refusal("house {name}: Or") == "accepted" {
+    expect parse("house {name}: Or\nman Wat: house {name}").people[0].origin == :founder(0)
+  }
+
+  if refusal("man {name}") == "accepted" {
+    expect parse("man {name}\nwoman Maud\nmarriage Maud + {name}").marriages
+      == [Marriage { dexter: 0, sinister: 1 }]
+  }
+}
