@@ -95,6 +95,10 @@ fn Draft.read_house(edit self, line: Int, text: Str) {
   (before, some(description)) = text.cut(':')
     else fail Mistake { line, message: "expected a line such as 'house Varr: Azure, a lion or'" }
   name = read_name(line, before)
+  if name.has(',') {
+    fail Mistake { line, message: "a house's name can't have a comma in it" }
+  }
+
   if @house_by_name.has(name_key(name)) {
     fail Mistake { line, message: "there is already a house called {name}" }
   }
