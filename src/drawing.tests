@@ -2,7 +2,7 @@ import vectors { vec2 }
 import ./family_file
 import ./marshalling { Part, Width }
 import ./sample_trees { Tree, cousins, titles_in }
-import ./svg_reading { outlines_in, read_svg }
+import ./svg_reading { Element, outlines_in, read_svg }
 
 fn drawn(text: Str, name: Str) -> Text {
   var herald = Herald(family_file.parse(text), 180)
@@ -112,3 +112,12 @@ test "marks are drawn as pictures, as a number after the ninth, and as a count w
 }
 
 expect [number(1.0), number(2.346), number(-0.001)] == ["1", "2.35", "0"]
+
+fn shield_of(description: Str) -> Element {
+  read_svg(drawn("house Varr: {description}\nman Wat: house Varr", "Wat"))
+}
+
+test "a chief can be seen on a stripe of its own tincture" {
+  chief = shield_of("Per fess or and vert, a chief or").find_all("g")[0].find_all("path")[2]
+  expect chief.get("stroke") == ink
+}
