@@ -1,6 +1,8 @@
 import vectors { vec2 }
+import ./blazon { Count, Ordinary, Pattern }
 import ./family_file
 import ./marshalling { Part, Width }
+import ./measuring { depth_in }
 import ./sample_trees { Tree, cousins, titles_in }
 import ./svg_reading { Element, outlines_in, read_svg }
 
@@ -120,4 +122,27 @@ fn shield_of(description: Str) -> Element {
 test "a chief can be seen on a stripe of its own tincture" {
   chief = shield_of("Per fess or and vert, a chief or").find_all("g")[0].find_all("path")[2]
   expect chief.get("stroke") == ink
+}
+
+// Returns the paint that these paths leave at a point.
+fn paint_at(paths: [Element], point: shape.Point) -> Text? {
+  paths.last_where(path => path.shapes().any(piece => depth_in(piece, point) > 0.0))?.get("fill")
+}
+
+test "wherever a band lies on its own paint, a line of another color shows its edge" (
+  count: Count,
+  tincture: Tincture,
+) {
+  other = if tincture is :vert { "red" } else { "green" }
+  tinctures = each("{tincture.plain_name} and {other}", "{other} and {tincture.plain_name}")
+  field = "{each(Pattern.all)} of {max(count, 2)} {tinctures}"
+  shield = shield_of("{field}, a {each(Ordinary.all)} {tincture.plain_name}")
+  paths = shield.find_all("g")[0].find_all("path")
+  band = paths[2]
+  points =
+    band.shapes().flat_map(piece => piece.corners.map(corner => corner.mix(piece.center(), 0.05)))
+  if points.any(point => paint_at(paths[..2], point) == band.get("fill")) {
+    expect band.get("stroke") == if tincture is :sable { "#a39c94" } else { ink }
+    expect band.number("stroke-width") >= 1.0
+  }
 }
