@@ -35,6 +35,7 @@
 - Any of Unicode's line breaks ends a line of the family file, including a word processor's.
 - Names match whatever their case or spacing.
 - Two houses can't have the same arms. A band or an emblem can't have the tincture of a plain ground.
+  A band that shares a tincture with the field's stripes has a thin line around it.
 - A compartment has to hold a circle 40 pixels wide. Stripes are at least 6 pixels wide, checks 9
   each way, and emblems 13, or 20 for a lion, an eagle or a dragon. Stripes are left out in pairs.
   Beside a band, all the emblems may go.

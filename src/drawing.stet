@@ -2,7 +2,7 @@
 import markup
 import ./blazon { Emblem, Tincture }
 import ./marshalling { Bearing, Herald, Panel }
-import ./refitting { Spot, mark_depth }
+import ./refitting { Layer, Spot, mark_depth }
 import ./shape { Shape, Span }
 
 // The pictures that shields refer to. A document has to include these once.
@@ -35,15 +35,32 @@ fn outline(shapes: [Shape], thickness: F64) -> Html {
     """
 }
 
+// Lines are pale where ink wouldn't show.
+fn line_around(tincture: Tincture) -> Str {
+  if tincture is :sable { "#a39c94" } else { ink }
+}
+
 fn draw_picture(emblem: Emblem, spot: Spot, tincture: Tincture) -> Html {
   scale = spot.radius / picture_radius
   transform = "translate({number(spot.center.x)} {number(spot.center.y)}) scale({scale.to_fixed(3)} {(scale * spot.stretch).to_fixed(3)})"
 
-  // Lines thicken more slowly than the picture grows, and are pale where ink wouldn't show.
+  // Lines thicken more slowly than the picture grows.
   thickness = (0.25 + spot.radius / 70.0) / scale
-  line = if tincture is :sable { "#a39c94" } else { ink }
   """
-    <use href="#{emblem}" transform="{transform}" fill="{tincture.paint}" stroke="{line}" stroke-width="{number(thickness)}"/>
+    <use href="#{emblem}" transform="{transform}" fill="{tincture.paint}" stroke="{line_around(tincture)}" stroke-width="{number(thickness)}"/>
+    """
+}
+
+// A band would vanish on a stripe of its own tincture, so there it has a line around it. The line
+// is painted first, which hides it where the band's pieces meet.
+fn draw_layer(layer: Layer, below: [Layer]) -> Html {
+  (path, paint) = (path_data(layer.shapes), layer.tincture.paint)
+  if not below.any(ground => ground.tincture == layer.tincture) {
+    return "<path d=\"{path}\" fill=\"{paint}\"/>"
+  }
+
+  """
+    <path d="{path}" fill="{paint}" stroke="{line_around(layer.tincture)}" stroke-width="1.6" paint-order="stroke"/>
     """
 }
 
@@ -51,9 +68,7 @@ fn draw_picture(emblem: Emblem, spot: Spot, tincture: Tincture) -> Html {
 fn draw_panel(herald: Herald, panel: Panel) -> Html {
   house = herald.realm.houses[panel.house]
   var parts = List<Html>()
-  for layer in panel.design.layers {
-    parts.push("<path d=\"{path_data(layer.shapes)}\" fill=\"{layer.tincture.paint}\"/>")
-  }
+  for at, layer in panel.design.layers { parts.push(draw_layer(layer, panel.design.layers[..at])) }
 
   if house.blazon.emblems is some(emblems) {
     for spot in panel.design.spots {
