@@ -9,7 +9,7 @@ import ./shape
 
 const margin = 48.0
 const gap = 20.0
-const text_width = 390.0
+const text_width = 410.0
 const min_house_width = 190.0
 
 const parchment = "#f3ead3"
