@@ -53,6 +53,20 @@ test "emblems that are too small become fewer, or leave the band to stand alone"
     == [:fewer_emblems(:lion, 4, 0)]
 }
 
+test "a mark above a fess doesn't cost the lion below it" {
+  arms = blazon.parse("Argent, a fess gules between two lions sable")
+  expect refit(arms, rectangle(90.0, 96.0), Span { low: 0.0, high: 40.0 }).simplifications
+    == [:fewer_emblems(:lion, 2, 1)]
+}
+
+test "lions that fit aren't left out for being too narrow when stretched" {
+  expect design_of("Or, four lions gules", rectangle(45.0, 50.0)).spots.size == 4
+}
+
+test "roundels that only just fit in three rows aren't left out for two" {
+  expect design_of("Or, six roundels gules", rectangle(43.0, 44.0)).spots.size == 6
+}
+
 fn least_radius(emblem: Emblem) -> F64 {
   if emblem is :lion | :eagle | :dragon { 10.0 } else { 6.5 }
 }
