@@ -149,6 +149,52 @@ test "emblems are readable and accounted for, and clear of the edges, the marks 
   }
 }
 
+// Counts the emblems that fit in a rectangle when each has a square of its least size.
+fn squares_in(gap: Shape, emblem: Emblem) -> Int {
+  side = 2.0 * least_radius(emblem) / fullness + 0.01
+  along = [across, down].map(direction => (gap.span(direction).length() / side).floor())
+  (along[0] * along[1]).to_int() else panic("a gap is finite")
+}
+
+type Length = Int where 40 <= it <= 130
+
+test "each gap keeps as many of its own emblems as there are squares for, and takes no others" (
+  emblems: Emblems,
+  width: Length,
+  height: Length,
+  has_marks: Bool,
+) {
+  cell = rectangle(F64(width), F64(height))
+  ordinaries: List<Ordinary?> = [none, :fess, :pale, :cross, :chief, :bordure]
+  band = each(ordinaries).map(ordinary => Band { ordinary, tincture: :vert })
+  arms = Blazon { field: :plain(:gold), band, emblems: Emblems { ..emblems, is_on_band: false } }
+  spots = refit(arms, cell, if has_marks { cell.span(across) } else { none }).spots
+  gaps: List<Shape> =
+    band.map(it => bands.fit(it.ordinary, cell, is_carrying: false).gaps) else [cell]
+  for at, gap in gaps {
+    own = List.filled_by(emblems.count, dealt => dealt % gaps.size).count(to => to == at)
+    free = if has_marks { gap.after(down, mark_depth) } else { gap }
+    drawn = spots.count(spot => depth_in(gap, spot.center) > 0.0)
+    expect min(own, squares_in(free, emblems.emblem)) <= drawn
+    expect drawn <= own or spots.size == 1
+  }
+}
+
+test "the last emblem goes only if no gap has room for it" (
+  emblems: Emblems,
+  cells: Cells,
+  which: u8,
+) {
+  cell = quartering.compartments(Shape.shield(180.0), cells)[Int(which) % cells]
+  band = Band { ordinary: each(Ordinary.all), tincture: :vert }
+  arms = Blazon { field: :plain(:gold), band, emblems: Emblems { ..emblems, is_on_band: false } }
+  if refit(arms, cell, cell.span(across)).spots.is_empty() {
+    radius = least_radius(emblems.emblem) / fullness + 0.01
+    gaps = bands.fit(band.ordinary, cell, is_carrying: false).gaps
+    expect not gaps.any(gap => gap.after(down, mark_depth).holds_circle(radius))
+  }
+}
+
 test "stripes stay in their compartment, and both tinctures show" (stripes: Stripes, count: Cells) {
   arms = Blazon { field: :striped(Stripes { ..stripes, count: max(stripes.count, 2) }) }
   for cell in quartering.compartments(Shape.shield(180.0), count) {
