@@ -38,7 +38,9 @@
   A band that shares a tincture with the field's stripes has a thin line around it.
 - A compartment has to hold a circle 40 pixels wide. Stripes are at least 6 pixels wide, checks 9
   each way, and emblems 13, or 20 for a lion, an eagle or a dragon. Stripes are left out in pairs.
-  Beside a band, all the emblems may go.
+- Beside a band, each gap keeps as many of its own emblems as can be read, and the two sides of a
+  chevron match. The last emblem stands in any gap that has room, and goes if none has.
+- If an emblem would touch a mark, all of its compartment's emblems keep below the marks.
 - Compartments have about the same area, unless that would make the last row too small to read. Then
   they take the rows of a fuller shield, so the most junior may be the largest.
 - Four compartments are always two by two, so a half that's too narrow for that shows three at most.

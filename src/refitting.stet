@@ -125,8 +125,9 @@ fn Design.add_field(edit self, field: Field, cell: Shape) {
 
 // Returns a cell for each emblem, in the rows that let the emblems be largest. Another arrangement
 // has to be clearly better to replace one with fewer rows, with rows of equal area, or with its
-// longer rows on top.
-fn arrange(region: Shape, count: Int) -> List<Shape> {
+// longer rows on top, unless it's the first in which they can be read.
+fn arrange(emblem: Emblem, region: Shape, count: Int) -> List<Shape> {
+  readable = min_radius(emblem) / fullness
   var best = List<Shape>(), best_radius = 0.0
   for rows in 1..=count {
     row_sizes = share_out(count, rows)
@@ -136,7 +137,9 @@ fn arrange(region: Shape, count: Int) -> List<Shape> {
       region.split_evenly(row_sizes.reversed()),
     ]
     for cells in layouts {
-      if best.is_empty() or cells.all(cell => cell.holds_circle(best_radius * 1.04)) {
+      better = best_radius * 1.04
+      needed = if best_radius < readable { min(better, readable) } else { better }
+      if best.is_empty() or cells.all(cell => cell.holds_circle(needed)) {
         best = cells
         best_radius = smallest_radius(cells)
       }
@@ -152,13 +155,13 @@ spec fn are_one_size(spots: [Spot]) -> Bool {
 
 // Returns spots of one size, with `shares` of them in each region. An ellipse fits a region just
 // where a circle fits a squashed copy of it.
-fn place(regions: [Shape], shares: [Int], stretch: F64) -> List<Spot> {
+fn place(emblem: Emblem, regions: [Shape], shares: [Int], stretch: F64) -> List<Spot> {
   claim are_one_size(result)
 
   var cells = List<Shape>()
   for at, region in regions {
     squashed = Shape { corners: region.corners.map(corner => vec2(corner.x, corner.y / stretch)) }
-    cells.append(arrange(squashed, shares[at]))
+    cells.append(arrange(emblem, squashed, shares[at]))
   }
 
   radius = smallest_radius(cells) * fullness
@@ -168,30 +171,63 @@ fn place(regions: [Shape], shares: [Int], stretch: F64) -> List<Spot> {
   })
 }
 
-fn place_largest(emblem: Emblem, regions: [Shape], shares: [Int]) -> List<Spot> {
-  claim are_one_size(result)
+fn Spot.prominence(self) -> F64 { @radius * @stretch.pow(0.4) }
 
-  stretches: List<F64> = if emblem.can_stretch { [1.0, 1.15, 1.35] } else { [1.0] }
-  stretches
-      .map(stretch => place(regions, shares, stretch))
-      .max_by(spots => spots[0].radius * spots[0].stretch.pow(0.4))
-    else panic("there is always a stretch to try")
+// Returns none if the emblems would be too small to read. Stretching never makes them wider.
+fn place_largest(emblem: Emblem, regions: [Shape], shares: [Int]) -> List<Spot>? {
+  claim if result is some(spots) { spots.all(spot => spot.radius >= min_radius(emblem)) }
+
+  var best = place(emblem, regions, shares, 1.0)
+  is_readable = best[0].radius >= min_radius(emblem)
+  if not is_readable { return none }
+  if not emblem.can_stretch { return best }
+  for stretch in [1.15, 1.35] {
+    invariant best.all(spot => spot.radius >= min_radius(emblem))
+
+    spots = place(emblem, regions, shares, stretch)
+    if spots[0].radius >= min_radius(emblem) and spots[0].prominence() > best[0].prominence() {
+      best = spots
+    }
+  }
+
+  best
 }
 
-// The two sides of a chevron always match, and the rest go below it.
+// The two sides of a chevron match, and the rest go below it.
 fn share_among(regions: [Shape], ordinary: Ordinary?, count: Int) -> List<Int> {
   if ordinary != :chevron { return share_out(count, regions.size) }
   each_side = (count + 1) / 3
   [each_side, each_side, count - 2 * each_side]
 }
 
-// Returns spots for as many of the emblems as can be read, which may be none.
+// Takes an emblem from the region where they're smallest. Beside a chevron a pair goes, and one of
+// them moves below it if there were fewer there.
+fn thin_out(edit shares: [Int], emblem: Emblem, regions: [Shape], ordinary: Ordinary?) {
+  radii =
+    List.filled_by(regions.size, at => smallest_radius(arrange(emblem, regions[at], shares[at])))
+  crowded = radii.find_min_by(radius => radius) else panic("there is always a region")
+  if ordinary == :chevron and crowded < 2 {
+    if shares[2] < shares[0] { shares[2] += 1 }
+    shares[0] -= 1
+    shares[1] -= 1
+  } else {
+    shares[crowded] -= 1
+  }
+}
+
+// Returns spots for as many of the emblems as can be read, which may be none. They keep to their
+// own regions, except that the last one goes wherever there's room.
 fn readable_spots(emblems: Emblems, regions: [Shape], ordinary: Ordinary?) -> List<Spot> {
   claim result.all(spot => spot.radius >= min_radius(emblems.emblem))
 
-  for count in reverse 1..emblems.count + 1 {
-    spots = place_largest(emblems.emblem, regions, share_among(regions, ordinary, count))
-    if spots[0].radius >= min_radius(emblems.emblem) { return spots }
+  var shares = share_among(regions, ordinary, emblems.count)
+  while shares.sum() > 0 {
+    if place_largest(emblems.emblem, regions, shares) is some(spots) { return spots }
+    thin_out(edit shares, emblems.emblem, regions, ordinary)
+  }
+
+  for region in regions {
+    if place_largest(emblems.emblem, [region], [1]) is some(spots) { return spots }
   }
 
   []
