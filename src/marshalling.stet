@@ -52,6 +52,11 @@ spec fn Bearing.is_fitted(self, houses: [House]) -> Bool {
   }
 }
 
+// Marks are only drawn if they have a place.
+spec fn Bearing.shows(self, marks: MarkRow) -> Bool {
+  @marks == marks and (marks.newest.size == 0 or @marked is not none)
+}
+
 // `layouts[n]` has n compartments, for each n up to the room.
 data Space { area: Shape, room: Room, layouts: List<List<Shape>> }
 
@@ -155,7 +160,7 @@ fn Herald.panel(edit self, key: PanelKey) -> Panel {
 
 fn Herald.bearing_of(edit self, quarters: [Size], marks: MarkRow, part: Part) -> Bearing {
   claim result.accounts_for(quarters, room_for(part, @width, @realm.houses.size))
-  claim result.marks == marks
+  claim result.shows(marks)
   claim identical(result.area, area_of(part, F64(@width))) and result.is_fitted(@realm.houses)
   claim identical(self, Herald { ..old self, designs: @designs })
 
@@ -178,6 +183,9 @@ fn Herald.bearing_of(edit self, quarters: [Size], marks: MarkRow, part: Part) ->
 }
 
 pub fn Herald.house_bearing(edit self, house: Size) -> Bearing {
+  claim result.panels.size == 1 and result.panels[0].house == house
+  claim identical(result.area, area_of(:whole, F64(@width))) and result.is_fitted(@realm.houses)
+
   @bearing_of([house], MarkRow([]), :whole)
 }
 
@@ -186,7 +194,7 @@ pub fn Herald.bearing(edit self, person: Size, part: Part) -> Bearing {
     @inheritance.quarters[person],
     room_for(part, @width, @realm.houses.size),
   )
-  claim result.marks == MarkRow(cadency.marks_of(@inheritance, person))
+  claim result.shows(MarkRow(cadency.marks_of(@inheritance, person)))
   claim identical(result.area, area_of(part, F64(@width))) and result.is_fitted(@realm.houses)
   claim identical(self, Herald { ..old self, designs: @designs })
 
