@@ -11,6 +11,10 @@
   the family file can overrule that for any woman.
 - **Which quarter is the most junior?** The last, when all of the father's are put before all of the
   mother's. That isn't always the one that came into the family most recently.
+- **Should quarters be unequal, so that fewer are dropped?** Here they have about the same area, and
+  the default size shows 14, or 7 on a half. Rows of the least readable height, with whatever fits
+  in the base, would show 18, or 9. At 250 it's 25 against 38. Also, four are always two by two, so
+  from size 150 to 160 a half drops its fourth quarter, though four equal ones would stack.
 
 ## Rules that must always hold
 1. Every quarter traces to an ancestor of that house, through fathers and heiress mothers only, and
