@@ -175,15 +175,13 @@ fn Spot.prominence(self) -> F64 { @radius * @stretch.pow(0.4) }
 
 // Returns none if the emblems would be too small to read. Stretching never makes them wider.
 fn place_largest(emblem: Emblem, regions: [Shape], shares: [Int]) -> List<Spot>? {
+  claim if result is some(spots) { are_one_size(spots) }
   claim if result is some(spots) { spots.all(spot => spot.radius >= min_radius(emblem)) }
 
   var best = place(emblem, regions, shares, 1.0)
-  is_readable = best[0].radius >= min_radius(emblem)
-  if not is_readable { return none }
+  if not (best[0].radius >= min_radius(emblem)) { return none }
   if not emblem.can_stretch { return best }
   for stretch in [1.15, 1.35] {
-    invariant best.all(spot => spot.radius >= min_radius(emblem))
-
     spots = place(emblem, regions, shares, stretch)
     if spots[0].radius >= min_radius(emblem) and spots[0].prominence() > best[0].prominence() {
       best = spots
