@@ -1,37 +1,38 @@
 # Notes
 
 ## Open questions
-- **May a shield of two houses show each of them twice?** Four quarters can't be filled from two
-  houses in any other way, so it does, crosswise, as heralds do. "Arms inherited twice appear once"
-  is taken to mean that a second line of descent never adds a quarter. With any other number of
-  houses, nothing is repeated.
-- **Do daughters count as younger siblings?** The spec says "siblings", so they do. A son with an
-  elder sister adds a mark.
-- **Who is an heiress?** The spec doesn't say. Here she is a daughter whose father has no son, and
-  the family file can overrule that for any woman.
-- **Which quarter is the most junior?** The last, when all of the father's are put before all of the
-  mother's. That isn't always the one that came into the family most recently.
-- **Should quarters be unequal, so that fewer are dropped?** Here they have about the same area, and
-  the default size shows 14, or 7 on a half. Rows of the least readable height, with whatever fits
-  in the base, would show 18, or 9. At 250 it's 25 against 38. Also, four are always two by two, so
-  from size 150 to 160 a half drops its fourth quarter, though four equal ones would stack.
+- **May the messages for an unknown word name the new ones?** A file that uses no years has to give
+  the same output as before, so they don't. `son Tam: b. 278` is told to expect a house or
+  `heiress`, and isn't told of `born`.
+- **Should a house have a card before its founder is born?** Only people and marriages are said to
+  be "still to come", so it does, and nobody bears it.
 
 ## Rules that must always hold
-1. Every quarter traces to an ancestor of that house, through fathers and heiress mothers only, and
-   nobody misses a quarter that those rules give them.
+1. In any year, every quarter traces to an ancestor of that house, through fathers and that year's
+   heiresses only, and nobody misses a quarter that those rules give them.
 2. Arms that are inherited twice appear once, in the more senior of their two places.
 3. When space runs out, the most junior quarters go first, and every one that goes is listed.
 4. The principal house is never dropped, even from half of the smallest shield.
-5. Spouses share a shield side by side, and younger siblings add marks, so that no two children of
-   a marriage bear the same arms.
+5. Spouses share a shield side by side, and younger siblings add marks, so that in any year no two
+   living children of a marriage bear the same arms.
 6. Stripes and emblems stay inside their own compartment, and no emblem covers another. What is too
    small to read is simplified, and the roll says so.
+7. Nothing dated later changes a year's arms, and the arms of the dead never change.
+8. A file with no years and no `succession` line gives the same output as it did before there were
+   any, unless `--year` is given.
 
 ## Other rules
 - A man without arms passes on none. If his wife is an heiress, her principal house is their
   children's, and so are her marks. Otherwise a mother's marks don't pass on with her quarters.
 - A child's place is counted over all the marriages of the parent who gives the principal arms, in
-  the order of the file.
+  the order of the file, even where their years say otherwise. Daughters count too.
+- The order of birth, which decides between "second child" and "second in line", goes by year,
+  whether or not it's written, and then by the order of the file.
+- Someone who dies in the year that's asked for is still living, so their death isn't given.
+- An impossible year is reported on the marriage's line if it concerns a spouse, and otherwise on
+  the line of the person who is born or dies out of order.
+- A caption speaks of a dead parent's arms as they would be in its shield's year, and says so if
+  that parent died with others.
 - A shield shows up to three marks, on its top edge. With more, it shows the newest two and a count
   of the rest, which `trace` lists.
 - Two men or two women can marry, and the first named is on the left. They can't be given children,
@@ -50,6 +51,7 @@
 - Four compartments are always two by two, so a half that's too narrow for that shows three at most.
 - Two houses are set one above the other where there's no room for four quarters.
 - Emblems are rearranged in whichever rows let them be largest, so three may stand in a line.
-- Someone whose parents aren't in the tree is named under their house, and has no card of their own.
+- Someone whose parents aren't in the tree is named under their house, with their years, and has no
+  card of their own.
 - A child is one generation after the later parent, and a marriage is in the later spouse's.
 - `--out` refuses to replace the family file, or an exact copy of it, even if it came through a pipe.
