@@ -1,6 +1,7 @@
 // The family tree. Houses and people are identified by their positions in the Realm's lists.
 import unicode
 import ./blazon { Blazon }
+import ./years { Date, Life }
 
 pub data House { name: Text, description: Text, blazon: Blazon }
 pub type Sex = man | woman
@@ -12,10 +13,17 @@ pub data Birth { father: Size, mother: Size, place_by_father: Int, place_by_moth
 // none.
 pub type Origin = founder(Size) | child(Birth) | unarmed
 
-pub data Person { name: Text, sex: Sex, origin: Origin, is_heiress: Bool, generation: Int }
+pub data Person {
+  name: Text,
+  sex: Sex,
+  origin: Origin,
+  is_heiress: Bool,
+  generation: Int,
+  life: Life,
+}
 
 // Dexter is the viewer's left, and sinister is the right.
-pub data Marriage { dexter: Size, sinister: Size }
+pub data Marriage { dexter: Size, sinister: Size, married: Date }
 
 // People are in order of generation, so parents come before their children.
 pub data Realm { title: Text, houses: List<House>, people: List<Person>, marriages: List<Marriage> }
@@ -89,6 +97,7 @@ pub fn Realm.reordered(self, order: [Size]) -> Realm {
   claim every at, marriage in result.marriages {
     is_moved_to(order, marriage.dexter, @marriages[at].dexter)
       and is_moved_to(order, marriage.sinister, @marriages[at].sinister)
+      and marriage.married == @marriages[at].married
   }
 
   claim if has_sound_births(@people) { has_sound_births(result.people) }
@@ -108,6 +117,7 @@ pub fn Realm.reordered(self, order: [Size]) -> Realm {
   marriages = @marriages.map(marriage => Marriage {
     dexter: new_position[marriage.dexter],
     sinister: new_position[marriage.sinister],
+    married: marriage.married,
   })
 
   Realm { title: @title, houses: @houses, people, marriages }

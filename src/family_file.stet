@@ -1,16 +1,32 @@
 // Reads the novelist's family file. README.md describes its lines.
+part dating
+
 import graph
 import unicode
 import ./blazon { Blazon }
 import ./family { Birth, House, Marriage, Origin, Person, Realm, Sex, has_sound_births, name_key }
+import ./years { Date, Life, Year }
 
 pub data Mistake { line: Int, message: Text }
 
 // A name may be used before the line that introduces it, so the lines are all read first, and then
 // linked to each other.
 type Descent = of_house(Text) | of_marriage(Size) | unarmed
-data PersonLine { line: Int, name: Text, sex: Sex, descent: Descent, is_heiress: Bool? }
-data MarriageLine { line: Int, first: Text, second: Text }
+
+data PersonLine {
+  line: Int,
+  name: Text,
+  sex: Sex,
+  descent: Descent,
+  is_heiress: Bool?,
+  born: Year? = none,
+  died: Year? = none,
+}
+
+data MarriageLine { line: Int, first: Text, second: Text, married: Year? }
+
+// Dexter and sinister are as in a Marriage.
+data Spouses { dexter: Size, sinister: Size }
 
 type Draft {
   title: Text? = none,
@@ -34,7 +50,7 @@ pub fn parse(text: Str) -> Realm {
   }
 
   realm = draft.link()
-  realm.reordered(by_generation(realm.people))
+  realm.reordered(by_generation(realm.people.map(person => person.generation)))
 }
 
 // Word processors and old editors end lines with these.
@@ -115,13 +131,30 @@ fn Draft.read_house(edit self, line: Int, text: Str) {
 }
 
 fn Draft.read_marriage(edit self, line: Int, text: Str) {
-  [first, second] = text.split('+').list()
+  (names, detail) = text.cut(':')
+  [first, second] = names.split('+').list()
     else fail Mistake { line, message: "expected a line such as 'marriage Aldric + Maud'" }
   @marriages.push(MarriageLine {
     line,
     first: read_name(line, first),
     second: read_name(line, second),
+    married: if detail is some(words) { read_wedding(line, words.trim()) } else { none },
   })
+}
+
+fn read_wedding(line: Int, detail: Str) -> Year {
+  if detail.cut(' ').0.lower_ascii() != "married" {
+    fail Mistake { line, message: "expected 'married YEAR', but found '{detail}'" }
+  }
+
+  read_year(line, detail)
+}
+
+// Reads the year from words such as "born 250".
+fn read_year(line: Int, detail: Str) -> Year {
+  (_, digits) = detail.cut(' ')
+  if digits?.parse_digits(10) is some(number) and Year.of(number) is some(year) { return year }
+  fail Mistake { line, message: "expected a year from 1 to 9999 in '{detail}'" }
 }
 
 fn Draft.latest_marriage(self, line: Int) -> Descent {
@@ -168,6 +201,12 @@ fn PersonLine.read_detail(edit self, detail: Str) {
     }
 
     @descent = :of_house(detail["house ".size..])
+  } else if words.cut(' ').0 == "born" {
+    if @born is not none { fail Mistake { line, message: "'born' is there twice" } }
+    @born = read_year(line, detail)
+  } else if words.cut(' ').0 == "died" {
+    if @died is not none { fail Mistake { line, message: "'died' is there twice" } }
+    @died = read_year(line, detail)
   } else {
     fail Mistake {
       line,
@@ -187,7 +226,7 @@ spec fn Draft.is_called(self, at: Int, name: Text) -> Bool {
 
 // A marriage is between the two people that its line names. A husband is on the left of his wife,
 // and otherwise the first named is.
-spec fn Draft.is_marriage_of(self, marriage: Marriage, line: MarriageLine) -> Bool {
+spec fn Draft.is_marriage_of(self, marriage: Spouses, line: MarriageLine) -> Bool {
   (left, right) = (marriage.dexter, marriage.sinister)
   if @is_called(left, line.first) and @is_called(right, line.second) {
     return @people[left].sex is :man or @people[right].sex is :woman
@@ -199,13 +238,13 @@ spec fn Draft.is_marriage_of(self, marriage: Marriage, line: MarriageLine) -> Bo
     and @people[right].sex is :woman
 }
 
-fn Draft.link_marriages(self) -> List<Marriage> {
+fn Draft.link_marriages(self) -> List<Spouses> {
   claim if succeeds { result.size == @marriages.size }
   claim if succeeds {
     every at in 0..result.size { @is_marriage_of(result[at], @marriages[at]) }
   }
 
-  var marriages = List<Marriage>(), couples = Set<(Int, Int)>()
+  var marriages = List<Spouses>(), couples = Set<(Int, Int)>()
   for marriage in @marriages {
     line = marriage.line
     first = @find_spouse(line, marriage.first)
@@ -220,27 +259,27 @@ fn Draft.link_marriages(self) -> List<Marriage> {
 
     is_wife_first = @people[first].sex is :woman and @people[second].sex is :man
     (dexter, sinister) = if is_wife_first { (second, first) } else { (first, second) }
-    marriages.push(Marriage { dexter, sinister })
+    marriages.push(Spouses { dexter, sinister })
   }
 
   marriages
 }
 
-spec fn is_child_of(person: PersonLine, marriages: [Marriage], parent: Int) -> Bool {
+spec fn is_child_of(person: PersonLine, marriages: [Spouses], parent: Int) -> Bool {
   person.descent is :of_marriage(at)
     and at < marriages.size
     and (marriages[at].dexter == parent or marriages[at].sinister == parent)
 }
 
 // Counts a parent's children, by any marriage, among the first `count` people in the file.
-spec fn Draft.children_among(self, count: Int, marriages: [Marriage], parent: Int) -> Int {
+spec fn Draft.children_among(self, count: Int, marriages: [Spouses], parent: Int) -> Int {
   if not 0 <= count <= @people.size { return 0 }
   @people[..count].count(person => is_child_of(person, marriages, parent))
 }
 
 proof fn elder_is_counted(
   draft: Draft,
-  marriages: [Marriage],
+  marriages: [Spouses],
   parent: Int,
   elder: Int,
   younger: Int,
@@ -256,7 +295,7 @@ proof fn elder_is_counted(
 }
 
 // A child's parents are the spouses of its marriage, and its place follows the order of the file.
-spec fn Draft.is_origin_of(self, origin: Origin, at: Int, marriages: [Marriage]) -> Bool {
+spec fn Draft.is_origin_of(self, origin: Origin, at: Int, marriages: [Spouses]) -> Bool {
   if not 0 <= at < @people.size { return false }
   match @people[at].descent {
     :unarmed => origin is :unarmed
@@ -275,7 +314,7 @@ spec fn Draft.is_origin_of(self, origin: Origin, at: Int, marriages: [Marriage])
   }
 }
 
-fn Draft.link_origins(self, marriages: [Marriage]) -> List<Origin> {
+fn Draft.link_origins(self, marriages: [Spouses]) -> List<Origin> {
   claim if succeeds { result.size == @people.size }
   claim if succeeds {
     every at in 0..result.size { @is_origin_of(result[at], at, marriages) }
@@ -372,16 +411,24 @@ fn Draft.link(self) -> Realm {
   claim if succeeds { @is_linked_as(result) }
   claim if succeeds { has_sound_births(result.people) }
 
-  marriages = @link_marriages()
-  origins = @link_origins(marriages)
+  couples = @link_marriages()
+  origins = @link_origins(couples)
   generations = @count_generations(origins)
   heiresses = @find_heiresses(origins)
+  dates = @earliest_dates(couples, generations)
   people = List.filled_by(@people.size, at => Person {
     name: @people[at].name,
     sex: @people[at].sex,
     origin: origins[at],
     is_heiress: heiresses[at],
     generation: generations[at],
+    life: Life { born: dates.births[at], died: @people[at].died },
+  })
+
+  marriages = List.filled_by(couples.size, at => Marriage {
+    dexter: couples[at].dexter,
+    sinister: couples[at].sinister,
+    married: dates.weddings[at],
   })
 
   Realm { title: @title else "A Roll of Arms", houses: @houses, people, marriages }
@@ -389,21 +436,26 @@ fn Draft.link(self) -> Realm {
 
 spec fn Draft.is_linked_as(self, realm: Realm) -> Bool {
   origins = realm.people.map(person => person.origin)
+  couples = realm.marriages.map(marriage => Spouses {
+    dexter: marriage.dexter,
+    sinister: marriage.sinister,
+  })
+
   realm.houses == @houses
     and realm.people.size == @people.size
     and realm.marriages.size == @marriages.size
-    and (every at, marriage in realm.marriages { @is_marriage_of(marriage, @marriages[at]) })
+    and (every at, couple in couples { @is_marriage_of(couple, @marriages[at]) })
     and every at, person in realm.people {
       person.name == @people[at].name
         and person.sex == @people[at].sex
-        and @is_origin_of(person.origin, at, realm.marriages)
+        and @is_origin_of(person.origin, at, couples)
         and person.is_heiress == @is_heiress(at, origins)
     }
 }
 
-fn by_generation(people: [Person]) -> List<Size> {
-  claim family.is_reordering(result, people.size)
+fn by_generation(generations: [Int]) -> List<Size> {
+  claim family.is_reordering(result, generations.size)
 
-  positions: List<Size> = List.filled_by(people.size, at => at)
-  positions.sorted_by(at => people[at].generation)
+  positions: List<Size> = List.filled_by(generations.size, at => at)
+  positions.sorted_by(at => generations[at])
 }

@@ -2,6 +2,8 @@ import ./sample_trees { Step, Tree }
 
 const couple = "house Varr: Azure\nman Aldric: house Varr\nwoman Maud\nmarriage Aldric + Maud\n"
 
+const undated = Date { year: 1, is_written: false }
+
 fn refusal(text: Str) -> Text {
   _ = parse(text) catch e { return "{e.line}: {e.message}" }
   "accepted"
@@ -30,8 +32,10 @@ test "lines may come in any order, and parents end up before their children" {
   expect realm.people[2].origin == :founder(0)
   expect realm.people[4].origin
     == :child(Birth { father: 2, mother: 1, place_by_father: 2, place_by_mother: 2 })
-  expect realm.marriages
-    == [Marriage { dexter: 4, sinister: 0 }, Marriage { dexter: 2, sinister: 1 }]
+  expect realm.marriages == [
+    Marriage { dexter: 4, sinister: 0, married: undated },
+    Marriage { dexter: 2, sinister: 1, married: undated },
+  ]
   expect realm.find_person(" hugh ") == 5 and realm.find_person("Hug") is none
 }
 
@@ -103,7 +107,7 @@ test "a tree is read as it was written, in whatever order" (steps: List<Step>, s
 
   expect realm.marriages == tree.couples.map(pair => {
     (left, right) = tree.sides_of(pair)
-    Marriage { dexter: positions[left], sinister: positions[right] }
+    Marriage { dexter: positions[left], sinister: positions[right], married: undated }
   })
 }
 
@@ -129,6 +133,10 @@ table Slip       | lines: Str                                 | message: Str {
   married_twice  | "marriage Maud + Aldric"                   | "5: Maud and Aldric are already married"
   two_mothers    | "woman Nan\nmarriage Nan + Maud\nson Hugh" | "7: a child needs a father and a mother to inherit from"
   own_father     | "marriage Hugh + Maud\nson Hugh"           | "6: Hugh would be their own ancestor"
+  born_twice     | "son Hugh: born 5, born 5"                 | "5: 'born' is there twice"
+  died_twice     | "son Hugh: died 5, born 4, died 6"         | "5: 'died' is there twice"
+  wed_twice      | "marriage A + B: married 5, married 5"     | "5: expected a year from 1 to 9999 in 'married 5, married 5'"
+  wedding        | "marriage A + B: born 5"                   | "5: expected 'married YEAR', but found 'born 5'"
 }
 
 test "a mistake is explained, with its line" {
@@ -152,6 +160,49 @@ test "a name that's accepted can be used, whatever sign is in it" {
 
   if refusal("man {name}") == "accepted" {
     expect parse("man {name}\nwoman Maud\nmarriage Maud + {name}").marriages
-      == [Marriage { dexter: 0, sinister: 1 }]
+      == [Marriage { dexter: 0, sinister: 1, married: undated }]
+  }
+}
+
+test "a year is a whole number from 1 to 9999" {
+  (start, word) =
+    each(("son Hugh", "born"), ("son Hugh", "Died"), ("man Wat\nmarriage Wat + Maud", "MARRIED"))
+  expect refusal("{couple}{start}: {word}  {each(1, 9999)}") == "accepted"
+  detail =
+    word + each("", " 0", " 10000", " -5", " +5", " 2.5", " 25 0", " soon", " {"9".repeat(30)}")
+  expect refusal("{couple}{start}: {detail}")
+    .ends_with(": expected a year from 1 to 9999 in '{detail}'")
+}
+
+test "a missing year is the earliest that the order allows" {
+  realm = parse("""
+    marriage Edric + Nan
+      son Hugh
+    marriage Aldric + Maud
+      daughter Ada
+      daughter Bea: born 280
+      son Edric: died 300
+    man Aldric: born 250
+    woman Maud
+    woman Nan: born 270
+    """)
+  expect realm.people.map(person => "{person.name} {person.life.born.year}").join(", ")
+    == "Aldric 250, Maud 1, Nan 270, Ada 250, Bea 280, Edric 280, Hugh 280"
+  expect realm.marriages.map(marriage => marriage.married.year) == [280, 250]
+}
+
+test "a tree's years are as written, or else the earliest" (steps: List<Step>, seed: u64) {
+  tree = Tree(steps).dated(seed).shuffled(seed)
+  realm = parse(tree.scattered_text(seed))
+  earliest = tree.years()
+  for at, relative in tree.people {
+    life = realm.people[realm.find_person(relative.name) else panic("nobody is lost")].life
+    expect life.born == Date { year: earliest.born[at], is_written: relative.born is not none }
+    expect life.died == relative.died
+  }
+
+  for at, pair in tree.couples {
+    expect realm.marriages[at].married
+      == Date { year: earliest.married[at], is_written: pair.married is not none }
   }
 }

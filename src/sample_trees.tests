@@ -34,9 +34,11 @@ pub data Relative {
   house: Size? = none,
   parents: Parents? = none,
   stated_heiress: Bool? = none,
+  born: Int? = none,
+  died: Int? = none,
 }
 
-pub data Couple { first: Size, second: Size, children: List<Size> = [] }
+pub data Couple { first: Size, second: Size, children: List<Size> = [], married: Int? = none }
 
 // House N is called HN. Parents come before their children, and couples are in the file's order.
 pub data Tree { blazons: List<Text>, people: List<Relative>, couples: List<Couple> = [] }
@@ -119,6 +121,74 @@ pub fn Tree.shuffled(self, seed: u64) -> Tree {
   Tree { ..self, couples }
 }
 
+// Gives the tree years that are possible, and close enough for many to tie. Some are left out.
+pub fn Tree.dated(self, seed: u64) -> Tree {
+  var rng = random.new(seed), tree = copy self
+  for at in @everyone() {
+    years = tree.years()
+    for index, couple in @couples {
+      is_due = if couple.children.is_empty() {
+        max(couple.first, couple.second) == at - 1
+      } else {
+        couple.children[0] == at
+      }
+
+      if is_due and rng.chance(0.7) {
+        tree.couples[index].married = years.married[index] + rng.below(3)
+      }
+    }
+
+    if rng.chance(0.8) { tree.people[at].born = tree.years().born[at] + rng.below(4) }
+  }
+
+  years = tree.years()
+  for at, edit person in tree.people {
+    if rng.chance(0.8) {
+      person.died = @earliest_death(at, years) + rng.below(1 + rng.below(12))
+    }
+  }
+
+  tree
+}
+
+pub data Years { born: List<Int>, married: List<Int> }
+
+// Starts each missing year at 1, and raises it until nothing that has to come first is later.
+pub fn Tree.years(self) -> Years {
+  var years = Years {
+    born: @people.map(person => person.born else 1),
+    married: @couples.map(couple => couple.married else 1),
+  }
+
+  loop {
+    before = copy years
+    for at, couple in @couples {
+      years.married[at] =
+        couple.married else max(years.born[couple.first], years.born[couple.second])
+      var latest = years.married[at]
+      for child in couple.children {
+        years.born[child] = @people[child].born else latest
+        latest = years.born[child]
+      }
+    }
+
+    if years == before { return years }
+  }
+}
+
+fn Tree.earliest_death(self, at: Size, years: Years) -> Int {
+  var earliest = years.born[at]
+  for index, couple in @couples {
+    if couple.has(at) { earliest = max(earliest, years.married[index]) }
+  }
+
+  for child in @children_of(at) {
+    earliest = max(earliest, years.born[child] - if @people[at].is_woman { 0 } else { 1 })
+  }
+
+  earliest
+}
+
 fn Relative.line(self) -> Text {
   keywords = if @parents is none { ["man", "woman"] } else { ["son", "daughter"] }
   var details = List<Text>()
@@ -126,6 +196,9 @@ fn Relative.line(self) -> Text {
   if @is_woman and @stated_heiress is some(is_heiress) {
     details.push(if is_heiress { "heiress" } else { "not heiress" })
   }
+
+  if @born is some(year) { details.push("born {year}") }
+  if @died is some(year) { details.push("died {year}") }
 
   start = "{keywords[if @is_woman { 1 } else { 0 }]} {@name}"
   if details.is_empty() { start } else { "{start}: {details.join(", ")}" }
@@ -141,7 +214,8 @@ fn Tree.outsider_lines(self) -> List<Text> {
 
 fn Tree.marriage_lines(self) -> List<Text> {
   @couples.flat_map(couple => {
-    ["marriage {@people[couple.first].name} + {@people[couple.second].name}"]
+    detail = if couple.married is some(year) { ": married {year}" } else { "" }
+    ["marriage {@people[couple.first].name} + {@people[couple.second].name}{detail}"]
       + couple.children.map(child => @people[child].line())
   })
 }
