@@ -1,4 +1,5 @@
-// Works out the years of birth and marriage that the family file leaves out.
+// Works out the years of birth and marriage that the family file leaves out, and refuses years
+// that are impossible.
 part of family_file
 
 // These are in the order of the file.
@@ -30,4 +31,101 @@ fn Draft.earliest_dates(self, marriages: [Spouses], generations: [Int]) -> Dates
   })
 
   Dates { births, weddings }
+}
+
+// Both spouses are alive at the wedding.
+spec fn Draft.is_wedding_possible(self, couple: Spouses, year: Int, births: [Date]) -> Bool {
+  every spouse in [couple.dexter, couple.sinister] {
+    spouse < births.size == @people.size
+      and births[spouse].year <= year
+      and if @people[spouse].died is some(died) { year <= died }
+  }
+}
+
+// Nobody dies before their birth. A child comes after the wedding and any elder sibling, in the
+// mother's lifetime, and at most a year after the father's.
+spec fn Draft.is_life_possible(self, at: Int, marriages: [Spouses], dates: Dates) -> Bool {
+  if not 0 <= at < @people.size == dates.births.size { return false }
+  born = dates.births[at].year
+  if @people[at].died is some(died) and died < born { return false }
+  :of_marriage(marriage) = @people[at].descent else return true
+  if not marriage < marriages.size == dates.weddings.size { return false }
+  (father, mother) = (marriages[marriage].dexter, marriages[marriage].sinister)
+  dates.weddings[marriage].year <= born
+    and father < @people.size
+    and mother < @people.size
+    and (if @people[father].died is some(died) { born <= died + 1 })
+    and (if @people[mother].died is some(died) { born <= died })
+    and every elder in 0..at {
+      if @people[elder].descent == :of_marriage(marriage) { dates.births[elder].year <= born }
+    }
+}
+
+fn in_words(date: Date) -> Text {
+  "in {date.year}{if date.is_written { "" } else { " at the earliest" }}"
+}
+
+fn Draft.check_wedding(self, line: Int, spouse: Size, born: Date, wedding: Date) {
+  start = "{@people[spouse].name} would marry {in_words(wedding)}"
+  if wedding.year < born.year {
+    fail Mistake { line, message: "{start}, but is born {in_words(born)}" }
+  }
+
+  if @people[spouse].died is some(died) and died < wedding.year {
+    fail Mistake { line, message: "{start}, but dies in {died}" }
+  }
+}
+
+fn Draft.check_weddings(self, marriages: [Spouses], dates: Dates) {
+  require marriages.size == dates.weddings.size and dates.births.size == @people.size
+  claim succeeds == every at, couple in marriages {
+    @is_wedding_possible(couple, dates.weddings[at].year, dates.births)
+  }
+
+  for at, couple in marriages {
+    line = @marriages[at].line
+    @check_wedding(line, couple.dexter, dates.births[couple.dexter], dates.weddings[at])
+    @check_wedding(line, couple.sinister, dates.births[couple.sinister], dates.weddings[at])
+  }
+}
+
+fn PersonLine.impossible_birth(self, born: Date, reason: Str) -> Mistake {
+  Mistake { line: @line, message: "{@name} would be born {in_words(born)}, {reason}" }
+}
+
+fn Draft.check_lives(self, marriages: [Spouses], dates: Dates) {
+  require marriages.size == dates.weddings.size and dates.births.size == @people.size
+  claim succeeds == every at in 0..@people.size { @is_life_possible(at, marriages, dates) }
+
+  var youngest: List<Size?> = List.filled(marriages.size, none)
+  for at, person in @people {
+    born = dates.births[at]
+    if person.died is some(died) and died < born.year {
+      fail person.impossible_birth(born, "but dies in {died}")
+    }
+
+    :of_marriage(marriage) = person.descent else continue
+    wedding = dates.weddings[marriage]
+    if born.year < wedding.year {
+      fail person.impossible_birth(born, "but the parents marry {in_words(wedding)}")
+    }
+
+    if youngest[marriage] is some(elder) and born.year < dates.births[elder].year {
+      reason =
+        "but is listed after {@people[elder].name}, who is born {in_words(dates.births[elder])}"
+      fail person.impossible_birth(born, reason)
+    }
+
+    father = @people[marriages[marriage].dexter]
+    if father.died is some(died) and born.year > died + 1 {
+      fail person.impossible_birth(born, "more than a year after {father.name} dies in {died}")
+    }
+
+    mother = @people[marriages[marriage].sinister]
+    if mother.died is some(died) and born.year > died {
+      fail person.impossible_birth(born, "after {mother.name} dies in {died}")
+    }
+
+    youngest[marriage] = at
+  }
 }

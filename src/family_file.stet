@@ -416,6 +416,8 @@ fn Draft.link(self) -> Realm {
   generations = @count_generations(origins)
   heiresses = @find_heiresses(origins)
   dates = @earliest_dates(couples, generations)
+  @check_weddings(couples, dates)
+  @check_lives(couples, dates)
   people = List.filled_by(@people.size, at => Person {
     name: @people[at].name,
     sex: @people[at].sex,

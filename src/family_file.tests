@@ -206,3 +206,51 @@ test "a tree's years are as written, or else the earliest" (steps: List<Step>, s
       == Date { year: earliest.married[at], is_written: pair.married is not none }
   }
 }
+
+table Clash      | lines: Str                                        | message: Str {
+  short_life     | "man Wat: born 9, died 8"                         | "3: Wat would be born in 9, but dies in 8"
+  unborn_groom   | "marriage Aldric + Maud: married 249"             | "3: Aldric would marry in 249, but is born in 250"
+  dead_bride     | "marriage Maud + Wat: married 311\nman Wat"       | "3: Maud would marry in 311, but dies in 310"
+  never_met      | "man Wat: born 311\nmarriage Wat + Maud"          | "4: Maud would marry in 311 at the earliest, but dies in 310"
+  before_wedding | "marriage Aldric + Maud\nson Tam: born 249"       | "4: Tam would be born in 249, but the parents marry in 250 at the earliest"
+  before_elder   | "marriage Aldric + Maud\nson Tam: born 280\nson Odo\nson Hugh: born 279" | "6: Hugh would be born in 279, but is listed after Odo, who is born in 280 at the earliest"
+  fatherless     | "marriage Aldric + Maud\nson Tam: born 302"       | "4: Tam would be born in 302, more than a year after Aldric dies in 300"
+  motherless     | "man Wat\nmarriage Wat + Maud\nson Tam: born 311" | "5: Tam would be born in 311, after Maud dies in 310"
+}
+
+const mortals = "man Aldric: born 250, died 300\nwoman Maud: died 310\n"
+
+test "an impossible year is explained, with its line" {
+  clash = each(Clash.all)
+  expect refusal("{mortals}{clash.lines}") == clash.message
+}
+
+test "years may tie, and a child may be born in the year after the father's death" {
+  expect refusal("{mortals}marriage Aldric + Maud: married 300\nson Tam: born 301, died 301")
+    == "accepted"
+  expect refusal(
+    "{mortals}man Wat: born 310\nmarriage Wat + Maud\nson Tam: born 310\nson Odo: born 310"
+  ) == "accepted"
+}
+
+type FewSteps = List<Step> where it.size <= 12
+type Shift = Int where -2 <= it <= 2
+
+test "moving one year is refused just when no order allows it" (
+  steps: FewSteps,
+  seed: u64,
+  who: u8,
+  shift: Shift,
+) {
+  var tree = Tree(steps).dated(seed).shuffled(seed)
+  expect tree.has_possible_years()
+  at = Int(who) % tree.people.size
+  year = max(tree.years().born[at] + shift + Int(who) % 4, 1)
+  match each("born", "died", "married") {
+    "born" => tree.people[at].born = year
+    "died" => tree.people[at].died = year
+    else => if at < tree.couples.size { tree.couples[at].married = year }
+  }
+
+  expect (refusal(tree.scattered_text(seed)) == "accepted") == tree.has_possible_years()
+}

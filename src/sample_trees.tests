@@ -176,6 +176,17 @@ pub fn Tree.years(self) -> Years {
   }
 }
 
+pub fn Tree.has_possible_years(self) -> Bool {
+  years = @years()
+  for at, couple in @couples {
+    order = [max(years.born[couple.first], years.born[couple.second]), years.married[at]]
+      + couple.children.map(child => years.born[child])
+    if not order.is_sorted() { return false }
+  }
+
+  @everyone().all(at => (@people[at].died else 9999) >= @earliest_death(at, years))
+}
+
 fn Tree.earliest_death(self, at: Size, years: Years) -> Int {
   var earliest = years.born[at]
   for index, couple in @couples {
