@@ -33,23 +33,29 @@ pub fn succession(inheritance: Inheritance, at: Size) -> Succession? {
   :child(birth) = inheritance.people[at].origin else return none
   if inheritance.quarters[at].is_empty() { return none }
   if inheritance.quarters[birth.father].is_empty() {
-    Succession { parent: birth.mother, place: birth.place_by_mother }
+    Succession { parent: birth.mother, place: inheritance.places[at].by_mother }
   } else {
-    Succession { parent: birth.father, place: birth.place_by_father }
+    Succession { parent: birth.father, place: inheritance.places[at].by_father }
   }
 }
 
 // The realm's rule: a child has the marks of the parent that the principal house came from, and one
-// more unless they're that parent's eldest. Someone with no arms has no marks.
+// more unless they're first in line to that parent. Someone with no arms has no marks.
 pub spec fn marks_due(inheritance: Inheritance, at: Size) -> [Mark] {
   decreases at
 
   if at >= inheritance.people.size or inheritance.quarters[at].size == 0 { return [] }
   :child(birth) = inheritance.people[at].origin else return []
   if birth.father >= at or birth.mother >= at { return [] }
-  is_fathers = has_right(inheritance.people, birth.father, inheritance.quarters[at][0])
+  is_fathers =
+    has_right(inheritance.people, inheritance.heiresses, birth.father, inheritance.quarters[at][0])
   inherited = marks_due(inheritance, if is_fathers { birth.father } else { birth.mother })
-  place = if is_fathers { birth.place_by_father } else { birth.place_by_mother }
+  place = if is_fathers {
+    inheritance.places[at].by_father
+  } else {
+    inheritance.places[at].by_mother
+  }
+
   if place < 2 { inherited } else { inherited + [Mark { added_by: at, place }] }
 }
 
@@ -99,11 +105,13 @@ spec fn look_alike(a: MarkRow, b: MarkRow) -> Bool {
     }
 }
 
-// No two children of a marriage show the same marks, however many they inherit.
+// No two living children of a marriage show the same marks, however many they inherit.
 pub proof fn siblings_differ(inheritance: Inheritance, one: Size, other: Size) {
   require has_sound_births(inheritance.people)
   require one < inheritance.people.size, other < inheritance.people.size, one != other
   require are_siblings(inheritance.people[one], inheritance.people[other])
+  require inheritance.people[one].life.is_living(inheritance.year)
+  require inheritance.people[other].life.is_living(inheritance.year)
   require inheritance.quarters[one].size > 0
 
   claim if marks_of(inheritance, one) returns ones and marks_of(inheritance, other) returns others {

@@ -1,10 +1,11 @@
 import ./family_file
-import ./sample_trees { Step, Tree, cousins, family_text }
+import ./sample_trees { Step, Tree, cousins }
+import ./years
 
 fn marks_in(text: Str, name: Str) -> Text {
   realm = family_file.parse(text)
   at = realm.find_person(name) else panic("the test names someone in its tree")
-  marks_of(Inheritance(realm.people), at).map(mark => mark.describe()).join(", ")
+  marks_of(Inheritance(realm, years.afterward), at).map(mark => mark.describe()).join(", ")
 }
 
 test "each younger child has a mark of their own, however many there are" {
@@ -30,9 +31,10 @@ test "where the arms come from the mother alone, so do the marks and the order o
 }
 
 test "the marks are those of the younger children on the principal line" (seed: u64) {
-  tree = Tree.dynasty(seed, 40)
+  undated = Tree.dynasty(seed, 40)
+  tree = each(undated, undated.dated(seed).in_some_year(seed))
   realm = family_file.parse(tree.text())
-  inheritance = Inheritance(realm.people)
+  inheritance = Inheritance(realm, tree.year)
   for relative in tree.everyone() {
     at = realm.find_person(tree.people[relative].name) else panic("nobody is lost")
     expect marks_of(inheritance, at)
@@ -53,11 +55,12 @@ test "a second child differs from the eldest after any number of second children
   expect seen(List.filled(count, crescent)) != seen(List.filled(count + 1, crescent))
 }
 
-test "no two children of a marriage show the same marks" (steps: List<Step>) {
-  people = family_file.parse(family_text(steps)).people
-  inheritance = Inheritance(people)
+test "no two living children of a marriage show the same marks" (steps: List<Step>, seed: u64) {
+  tree = each(Tree(steps), Tree(steps).dated(seed).in_some_year(seed))
+  inheritance = Inheritance(family_file.parse(tree.text()), tree.year)
   var shields = Set<(Int, Int, (Int, List<Text>))>()
-  for at, person in people {
+  for at, person in inheritance.people {
+    if not person.life.is_living(tree.year) { continue }
     if person.origin is :child(birth) and not inheritance.quarters[at].is_empty() {
       expect shields.add((birth.father, birth.mother, seen(marks_of(inheritance, at))))
     }

@@ -92,7 +92,7 @@ fn rule_for(herald: Herald, child: Size, birth: Birth) -> Text {
   quarters = herald.inheritance.quarters
   their = if herald.realm.people[child].sex is :man { "his" } else { "her" }
   has_mother_arms = not quarters[birth.mother].is_empty()
-  is_mother_heiress = has_mother_arms and herald.realm.people[birth.mother].is_heiress
+  is_mother_heiress = has_mother_arms and herald.inheritance.heiresses[birth.mother]
   if quarters[birth.father].is_empty() {
     if is_mother_heiress {
       return "Bears {their} mother's arms, as she is an heiress and {their} father has none."
@@ -156,7 +156,7 @@ pub fn explain_child(herald: Herald, child: Size, birth: Birth, bearing: Bearing
 
   relation = if person.sex is :man { "Son" } else { "Daughter" }
   parents = "{name_of(herald, birth.father)} and {name_of(herald, birth.mother)}"
-  standing = if person.is_heiress and not bearing.panels.is_empty() {
+  standing = if herald.inheritance.heiresses[child] and not bearing.panels.is_empty() {
     ", and an heiress"
   } else {
     ""
@@ -196,7 +196,7 @@ pub fn explain_marriage(
 }
 
 fn founder_name(person: Person) -> Text {
-  if person.is_heiress { "the heiress {person.name}" } else { person.name }
+  if person.stated_heiress == true { "the heiress {person.name}" } else { person.name }
 }
 
 pub fn explain_house(herald: Herald, house: Size, bearing: Bearing) -> Caption {

@@ -6,18 +6,19 @@ import ./years { Date, Life }
 pub data House { name: Text, description: Text, blazon: Blazon }
 pub type Sex = man | woman
 
-// A place is counted from 1 for the eldest, over all of that parent's marriages.
-pub data Birth { father: Size, mother: Size, place_by_father: Int, place_by_mother: Int }
+pub data Birth { father: Size, mother: Size }
 
 // Someone whose parents aren't in the tree is either a founder, who has a house's arms, or has
 // none.
 pub type Origin = founder(Size) | child(Birth) | unarmed
 
+// `listed` is the position among the people in the family file.
 pub data Person {
   name: Text,
   sex: Sex,
   origin: Origin,
-  is_heiress: Bool,
+  stated_heiress: Bool?,
+  listed: Size,
   generation: Int,
   life: Life,
 }
@@ -28,15 +29,11 @@ pub data Marriage { dexter: Size, sinister: Size, married: Date }
 // People are in order of generation, so parents come before their children.
 pub data Realm { title: Text, houses: List<House>, people: List<Person>, marriages: List<Marriage> }
 
-// A child's father is a man and its mother is a woman, and the children of a marriage are in one
-// order of birth, without ties. Marks depend on that to tell them apart.
+// A child's father is a man and its mother is a woman, and people are listed without ties. Marks
+// depend on that to tell children apart.
 pub spec fn has_sound_births(people: [Person]) -> Bool {
   (every person in people { is_born_to_couple(people, person) }) and every a in 0..people.size {
-    every b in 0..people.size {
-      if a != b and are_siblings(people[a], people[b]) {
-        is_elder_sibling(people[a], people[b]) or is_elder_sibling(people[b], people[a])
-      }
-    }
+    every b in 0..people.size { a == b or people[a].listed != people[b].listed }
   }
 }
 
@@ -55,11 +52,10 @@ pub spec fn are_siblings(a: Person, b: Person) -> Bool {
     and first.mother == second.mother
 }
 
-pub spec fn is_elder_sibling(a: Person, b: Person) -> Bool {
-  a.origin is :child(first)
-    and b.origin is :child(second)
-    and 1 <= first.place_by_father < second.place_by_father
-    and 1 <= first.place_by_mother < second.place_by_mother
+pub fn has_parents_first(people: [Person]) -> Bool {
+  every at, person in people {
+    not (person.origin is :child(birth) and max(birth.father, birth.mother) >= at)
+  }
 }
 
 // `order` has each position below `count` exactly once.
@@ -81,7 +77,6 @@ spec fn is_same_person(order: [Size], now: Person, before: Person) -> Bool {
       now.origin is :child(moved)
         and is_moved_to(order, moved.father, birth.father)
         and is_moved_to(order, moved.mother, birth.mother)
-        and moved == Birth { ..birth, father: moved.father, mother: moved.mother }
     } else {
       now.origin == before.origin
     }
@@ -111,7 +106,7 @@ pub fn Realm.reordered(self, order: [Size]) -> Realm {
     :child(birth) = @people[at].origin else return @people[at]
     father = new_position[birth.father]
     mother = new_position[birth.mother]
-    Person { ..@people[at], origin: :child(Birth { ..birth, father, mother }) }
+    Person { ..@people[at], origin: :child(Birth { father, mother }) }
   })
 
   marriages = @marriages.map(marriage => Marriage {

@@ -38,7 +38,6 @@ type Draft {
 }
   claim every key, at in @house_by_name { at < @houses.size and name_key(@houses[at].name) == key }
   claim every key, at in @person_by_name { at < @people.size and name_key(@people[at].name) == key }
-  claim every person in @people { person.sex is :woman or person.is_heiress is none }
 
 pub fn parse(text: Str) -> Realm {
   claim if succeeds { has_sound_births(result.people) }
@@ -265,36 +264,7 @@ fn Draft.link_marriages(self) -> List<Spouses> {
   marriages
 }
 
-spec fn is_child_of(person: PersonLine, marriages: [Spouses], parent: Int) -> Bool {
-  person.descent is :of_marriage(at)
-    and at < marriages.size
-    and (marriages[at].dexter == parent or marriages[at].sinister == parent)
-}
-
-// Counts a parent's children, by any marriage, among the first `count` people in the file.
-spec fn Draft.children_among(self, count: Int, marriages: [Spouses], parent: Int) -> Int {
-  if not 0 <= count <= @people.size { return 0 }
-  @people[..count].count(person => is_child_of(person, marriages, parent))
-}
-
-proof fn elder_is_counted(
-  draft: Draft,
-  marriages: [Spouses],
-  parent: Int,
-  elder: Int,
-  younger: Int,
-) {
-  about draft.children_among(elder, marriages, parent),
-    draft.children_among(younger, marriages, parent)
-
-  require 0 <= elder < younger <= draft.people.size
-  require is_child_of(draft.people[elder], marriages, parent)
-
-  claim draft.children_among(elder, marriages, parent)
-    < draft.children_among(younger, marriages, parent)
-}
-
-// A child's parents are the spouses of its marriage, and its place follows the order of the file.
+// A child's parents are the spouses of its marriage.
 spec fn Draft.is_origin_of(self, origin: Origin, at: Int, marriages: [Spouses]) -> Bool {
   if not 0 <= at < @people.size { return false }
   match @people[at].descent {
@@ -309,8 +279,6 @@ spec fn Draft.is_origin_of(self, origin: Origin, at: Int, marriages: [Spouses]) 
       and birth.father < @people.size
       and birth.mother < @people.size
       and @people[birth.father].sex != @people[birth.mother].sex
-      and birth.place_by_father == @children_among(at, marriages, birth.father) + 1
-      and birth.place_by_mother == @children_among(at, marriages, birth.mother) + 1
   }
 }
 
@@ -320,12 +288,8 @@ fn Draft.link_origins(self, marriages: [Spouses]) -> List<Origin> {
     every at in 0..result.size { @is_origin_of(result[at], at, marriages) }
   }
 
-  var origins = List<Origin>(), child_counts = List.filled(@people.size, 0)
-  for at, person in @people {
-    invariant every parent in 0..@people.size {
-      child_counts[parent] == @children_among(at, marriages, parent)
-    }
-
+  var origins = List<Origin>()
+  for person in @people {
     line = person.line
     match person.descent {
       :unarmed => origins.push(:unarmed)
@@ -341,11 +305,7 @@ fn Draft.link_origins(self, marriages: [Spouses]) -> List<Origin> {
           fail Mistake { line, message: "a child needs a father and a mother to inherit from" }
         }
 
-        child_counts[father] += 1
-        child_counts[mother] += 1
-        place_by_father = child_counts[father]
-        place_by_mother = child_counts[mother]
-        origins.push(:child(Birth { father, mother, place_by_father, place_by_mother }))
+        origins.push(:child(Birth { father, mother }))
       }
     }
   }
@@ -374,38 +334,6 @@ fn Draft.count_generations(self, origins: [Origin]) -> List<Int> {
   generations
 }
 
-// Unless the file says otherwise, an heiress is a daughter whose father has no son.
-spec fn Draft.is_heiress(self, at: Int, origins: [Origin]) -> Bool {
-  if not (0 <= at < @people.size == origins.size) or @people[at].sex is :man { return false }
-  if @people[at].is_heiress is some(stated) { return stated }
-  origins[at] is :child(birth) and every other in 0..origins.size {
-    if origins[other] is :child(sibling) and sibling.father == birth.father {
-      @people[other].sex is :woman
-    }
-  }
-}
-
-fn Draft.find_heiresses(self, origins: [Origin]) -> List<Bool> {
-  require origins.size == @people.size
-  claim result.size == @people.size
-  claim every at in 0..result.size { result[at] == @is_heiress(at, origins) }
-
-  var has_son = List.filled(@people.size, false)
-  for at, origin in origins {
-    invariant every father in 0..has_son.size {
-      has_son[father] == any son in 0..at {
-        origins[son] is :child(birth) and birth.father == father and @people[son].sex is :man
-      }
-    }
-
-    if origin is :child(birth) and @people[at].sex is :man { has_son[birth.father] = true }
-  }
-
-  List.filled_by(@people.size, at => {
-    @people[at].is_heiress else (origins[at] is :child(birth) and not has_son[birth.father])
-  })
-}
-
 // Returns the realm with its people in the order of the file.
 fn Draft.link(self) -> Realm {
   claim if succeeds { @is_linked_as(result) }
@@ -414,7 +342,6 @@ fn Draft.link(self) -> Realm {
   couples = @link_marriages()
   origins = @link_origins(couples)
   generations = @count_generations(origins)
-  heiresses = @find_heiresses(origins)
   dates = @earliest_dates(couples, generations)
   @check_weddings(couples, dates)
   @check_lives(couples, dates)
@@ -422,7 +349,8 @@ fn Draft.link(self) -> Realm {
     name: @people[at].name,
     sex: @people[at].sex,
     origin: origins[at],
-    is_heiress: heiresses[at],
+    stated_heiress: @people[at].is_heiress,
+    listed: at,
     generation: generations[at],
     life: Life { born: dates.births[at], died: @people[at].died },
   })
@@ -437,7 +365,6 @@ fn Draft.link(self) -> Realm {
 }
 
 spec fn Draft.is_linked_as(self, realm: Realm) -> Bool {
-  origins = realm.people.map(person => person.origin)
   couples = realm.marriages.map(marriage => Spouses {
     dexter: marriage.dexter,
     sinister: marriage.sinister,
@@ -451,7 +378,8 @@ spec fn Draft.is_linked_as(self, realm: Realm) -> Bool {
       person.name == @people[at].name
         and person.sex == @people[at].sex
         and @is_origin_of(person.origin, at, couples)
-        and person.is_heiress == @is_heiress(at, origins)
+        and person.stated_heiress == @people[at].is_heiress
+        and person.listed == at
     }
 }
 

@@ -9,10 +9,6 @@ fn refusal(text: Str) -> Text {
   "accepted"
 }
 
-fn heiresses(text: Str) -> List<Text> {
-  parse(text).people.filter(person => person.is_heiress).map(person => person.name)
-}
-
 test "lines may come in any order, and parents end up before their children" {
   realm = parse("""
     marriage Nan + Edric  # The wife is named first here.
@@ -30,8 +26,7 @@ test "lines may come in any order, and parents end up before their children" {
   expect realm.people.map(person => "{person.name} {person.generation}").join(", ")
     == "Nan 1, Maud 1, Aldric 1, Isolde 2, Edric 2, Hugh 3"
   expect realm.people[2].origin == :founder(0)
-  expect realm.people[4].origin
-    == :child(Birth { father: 2, mother: 1, place_by_father: 2, place_by_mother: 2 })
+  expect realm.people[4].origin == :child(Birth { father: 2, mother: 1 })
   expect realm.marriages == [
     Marriage { dexter: 4, sinister: 0, married: undated },
     Marriage { dexter: 2, sinister: 1, married: undated },
@@ -58,22 +53,6 @@ test "a file means the same, and has its mistakes on the same lines, however its
   expect refusal("{text}king Hugh".replace("\n", ending)) == refusal("{text}king Hugh")
 }
 
-test "children are counted over all of a parent's marriages" {
-  realm = parse("{couple}son Edric\nwoman Nan\nmarriage Aldric + Nan\nson Hugh")
-  expect realm.people[4].origin
-    == :child(Birth { father: 0, mother: 2, place_by_father: 2, place_by_mother: 1 })
-}
-
-test "an heiress has no brother by her father, unless the file says otherwise" {
-  expect heiresses("{couple}daughter Ada\ndaughter Bea") == ["Ada", "Bea"]
-  expect heiresses("{couple}daughter Ada\nson Edric").is_empty()
-  expect heiresses("{couple}daughter Ada\nwoman Nan\nmarriage Aldric + Nan\nson Hugh").is_empty()
-  expect heiresses("{couple}daughter Ada\nman Wat\nmarriage Wat + Maud\nson Hugh") == ["Ada"]
-  expect heiresses("{couple}daughter Ada: heiress\nson Edric") == ["Ada"]
-  expect heiresses("{couple}daughter Ada: not heiress\ndaughter Bea") == ["Bea"]
-  expect heiresses("{couple}woman Ada: house Varr, heiress\nwoman Bea: house Varr") == ["Ada"]
-}
-
 test "a tree is read as it was written, in whatever order" (steps: List<Step>, seed: u64) {
   tree = Tree(steps).shuffled(seed)
   realm = parse(tree.scattered_text(seed))
@@ -87,15 +66,11 @@ test "a tree is read as it was written, in whatever order" (steps: List<Step>, s
   for at, relative in tree.people {
     person = realm.people[positions[at]]
     expect (person.sex is :woman) == relative.is_woman
-    expect person.is_heiress == tree.is_heiress(at)
+    expect person.stated_heiress == if relative.is_woman { relative.stated_heiress } else { none }
     expect person.generation == generations[at]
     if relative.parents is some(parents) {
-      expect person.origin == :child(Birth {
-        father: positions[parents.father],
-        mother: positions[parents.mother],
-        place_by_father: tree.place_of(at, parents.father),
-        place_by_mother: tree.place_of(at, parents.mother),
-      })
+      expect person.origin
+        == :child(Birth { father: positions[parents.father], mother: positions[parents.mother] })
     } else if relative.house is some(own) {
       expect person.origin is :founder(house)
         and realm.houses[house].name == "H{own}"

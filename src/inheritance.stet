@@ -1,19 +1,20 @@
-// Works out which houses' arms each person inherits, and by what line of descent.
-import ./family { Person }
+// Works out which houses' arms each person inherits in some year, and by what line of descent.
+import ./family { Person, Realm }
+import ./succession { Places }
 
 // The realm's rule: a house's arms go from its founder to all of a man's children, and to a woman's
 // only if she is an heiress.
-pub spec fn has_right(people: [Person], at: Int, house: Int) -> Bool {
+pub spec fn has_right(people: [Person], heiresses: [Bool], at: Int, house: Int) -> Bool {
   decreases at
 
-  if not 0 <= at < people.size { return false }
+  if not 0 <= at < people.size == heiresses.size { return false }
   match people[at].origin {
     :founder(own) => own == house
     :unarmed => false
     :child(birth) => {
       if birth.father >= at or birth.mother >= at { return false }
-      has_right(people, birth.father, house)
-        or (people[birth.mother].is_heiress and has_right(people, birth.mother, house))
+      has_right(people, heiresses, birth.father, house)
+        or (heiresses[birth.mother] and has_right(people, heiresses, birth.mother, house))
     }
   }
 }
@@ -26,24 +27,42 @@ spec fn is_distinct(houses: [Size]) -> Bool {
 
 // The father's quarters come first, and then any others that an heiress mother brings, each in the
 // order that the parent has them.
-spec fn is_in_seniority(people: [Person], quarters: [List<Size>], at: Int) -> Bool {
+spec fn is_in_seniority(
+  people: [Person],
+  heiresses: [Bool],
+  quarters: [List<Size>],
+  at: Int,
+) -> Bool {
   :child(birth) = people[at].origin else return true
   if birth.father >= at or birth.mother >= at { return false }
   fathers = quarters[birth.father]
-  if not people[birth.mother].is_heiress { return quarters[at] == fathers }
+  if not heiresses[birth.mother] { return quarters[at] == fathers }
   quarters[at] == fathers + quarters[birth.mother].filter(house => not fathers.has(house))
 }
 
-spec fn is_settled(people: [Person], quarters: [List<Size>], at: Int) -> Bool {
+spec fn is_settled(people: [Person], heiresses: [Bool], quarters: [List<Size>], at: Int) -> Bool {
   is_distinct(quarters[at])
-    and is_in_seniority(people, quarters, at)
-    and every house: Size { quarters[at].has(house) == has_right(people, at, house) }
+    and is_in_seniority(people, heiresses, quarters, at)
+    and every house: Size {
+      quarters[at].has(house) == has_right(people, heiresses, at, house)
+    }
 }
 
-// Everyone's quarters, from the principal house to the most junior.
-pub type Inheritance { pub readonly people: List<Person>, pub readonly quarters: List<List<Size>> }
-  claim @quarters.size == @people.size
-  claim every at in 0..@people.size { is_settled(@people, @quarters, at) }
+// Everyone's quarters in one year, from the principal house to the most junior. For the dead, they
+// are those that pass down in that year, and not those that they died with.
+pub type Inheritance {
+  pub readonly people: List<Person>,
+  pub readonly year: Int,
+  pub readonly lines: List<Bool>,
+  pub readonly heiresses: List<Bool>,
+  pub readonly places: List<Places>,
+  pub readonly quarters: List<List<Size>>,
+}
+  claim @lines.size == @heiresses.size == @places.size == @quarters.size == @people.size
+  claim every at in 0..@people.size { @lines[at] == succession.has_living_line(@people, @year, at) }
+  claim every at in 0..@people.size { @heiresses[at] == succession.is_heiress(@people, @lines, at) }
+  claim every at in 0..@people.size { succession.has_places(@people, @lines, at, @places[at]) }
+  claim every at in 0..@people.size { is_settled(@people, @heiresses, @quarters, at) }
 
 fn quarter_together(senior: [Size], junior: [Size]) -> List<Size> {
   claim result == senior + junior.filter(house => not senior.has(house))
@@ -58,37 +77,52 @@ fn quarter_together(senior: [Size], junior: [Size]) -> List<Size> {
   quarters
 }
 
-pub fn Inheritance.new(people: [Person]) -> Inheritance {
-  require every at, person in people {
-    if person.origin is :child(birth) { birth.father < at and birth.mother < at }
-  }
-
-  claim result.people == people
+fn settle_quarters(people: [Person], heiresses: [Bool]) -> List<List<Size>> {
+  require family.has_parents_first(people) and heiresses.size == people.size
+  claim result.size == people.size
+  claim every at in 0..people.size { is_settled(people, heiresses, result, at) }
 
   var quarters = List<List<Size>>()
   for at, person in people {
     invariant quarters.size == at
-    invariant every earlier in 0..at { is_settled(people, quarters, earlier) }
+    invariant every earlier in 0..at { is_settled(people, heiresses, quarters, earlier) }
 
     quarters.push(match person.origin {
       :founder(house) => [house]
       :unarmed => []
-      :child(birth) if people[birth.mother].is_heiress =>
+      :child(birth) if heiresses[birth.mother] =>
         quarter_together(quarters[birth.father], quarters[birth.mother])
       :child(birth) => quarters[birth.father]
     })
   }
 
-  Inheritance { people, quarters }
+  quarters
+}
+
+pub fn Inheritance.new(realm: Realm, year: Int) -> Inheritance {
+  claim result.people == realm.people and result.year == year
+
+  people = realm.people
+  lines = succession.living_lines(people, year)
+  heiresses = succession.find_heiresses(people, lines)
+  places = succession.count_places(people, lines)
+  quarters = settle_quarters(people, heiresses)
+  Inheritance { people, year, lines, heiresses, places, quarters }
 }
 
 pub fn has_houses_below(people: [Person], houses: Int) -> Bool {
   not people.any(person => person.origin is :founder(house) and house >= houses)
 }
 
-proof fn right_is_to_a_house(people: [Person], at: Int, house: Int, houses: Int) {
+proof fn right_is_to_a_house(
+  people: [Person],
+  heiresses: [Bool],
+  at: Int,
+  house: Int,
+  houses: Int,
+) {
   require has_houses_below(people, houses)
-  claim if has_right(people, at, house) { house < houses }
+  claim if has_right(people, heiresses, at, house) { house < houses }
 }
 
 // Nobody has more quarters than there are houses.
@@ -98,39 +132,49 @@ pub proof fn quarters_are_few(inheritance: Inheritance, at: Size, houses: Size) 
 
   spec quarters = inheritance.quarters[at]
   prove every i in 0..quarters.size { quarters[i] < houses } by {
-    right_is_to_a_house(inheritance.people, at, quarters[i], houses)
+    right_is_to_a_house(inheritance.people, inheritance.heiresses, at, quarters[i], houses)
   }
 
   pigeonhole_in_range(quarters, house => house, 0, houses)
 }
 
-spec fn passes_arms(people: [Person], parent: Int, child: Int) -> Bool {
+spec fn passes_arms(people: [Person], heiresses: [Bool], parent: Int, child: Int) -> Bool {
   0 <= child < people.size
-    and 0 <= parent < people.size
+    and 0 <= parent < people.size == heiresses.size
     and people[child].origin is :child(birth)
-    and (parent == birth.father or (parent == birth.mother and people[parent].is_heiress))
+    and (parent == birth.father or (parent == birth.mother and heiresses[parent]))
 }
 
 // Where both parents pass on a house, the quarter that's kept is the father's.
-spec fn is_senior_source(people: [Person], parent: Int, child: Int, house: Int) -> Bool {
+spec fn is_senior_source(
+  people: [Person],
+  heiresses: [Bool],
+  parent: Int,
+  child: Int,
+  house: Int,
+) -> Bool {
   0 <= child < people.size
     and people[child].origin is :child(birth)
-    and parent == if has_right(people, birth.father, house) { birth.father } else { birth.mother }
+    and parent
+      == if has_right(people, heiresses, birth.father, house) { birth.father } else { birth.mother }
 }
 
 // Returns the people through whom a quarter came, from its bearer back to the house's founder.
 pub fn Inheritance.line_of_descent(self, bearer: Size, house: Size) -> List<Size> {
   require bearer < @quarters.size and @quarters[bearer].has(house)
   claim result.size > 0 and result[0] == bearer
-  claim every step in 1..result.size { passes_arms(@people, result[step], result[step - 1]) }
+  claim every step in 1..result.size {
+    passes_arms(@people, @heiresses, result[step], result[step - 1])
+  }
+
   claim @people[result[result.size - 1]].origin == :founder(house)
   claim every step in 1..result.size {
-    is_senior_source(@people, result[step], result[step - 1], house)
+    is_senior_source(@people, @heiresses, result[step], result[step - 1], house)
   }
 
   var line: List<Size> = [bearer], at = bearer
   while @people[at].origin is :child(birth) {
-    invariant has_right(@people, at, house)
+    invariant has_right(@people, @heiresses, at, house)
     invariant line.size > 0 and line[0] == bearer and line[line.size - 1] == at
 
     at = if @quarters[birth.father].has(house) { birth.father } else { birth.mother }
@@ -146,13 +190,13 @@ pub fn Inheritance.inherited_twice(self, at: Size) -> List<Size> {
   claim every house: Size {
     result.has(house)
       == (@people[at].origin is :child(birth)
-        and has_right(@people, birth.father, house)
-        and has_right(@people, birth.mother, house)
-        and @people[birth.mother].is_heiress)
+        and has_right(@people, @heiresses, birth.father, house)
+        and has_right(@people, @heiresses, birth.mother, house)
+        and @heiresses[birth.mother])
   }
 
   :child(birth) = @people[at].origin else return []
-  if not @people[birth.mother].is_heiress { return [] }
+  if not @heiresses[birth.mother] { return [] }
   mothers = Set.of(@quarters[birth.mother])
   @quarters[birth.father].filter(house => mothers.has(house))
 }

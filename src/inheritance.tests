@@ -1,10 +1,11 @@
 import ./family_file
 import ./sample_trees { Step, Tree, cousins }
+import ./years
 
 fn houses_of(text: Str, name: Str) -> Text {
   realm = family_file.parse(text)
   at = realm.find_person(name) else panic("the test names someone in its tree")
-  Inheritance(realm.people).quarters[at].map(house => realm.houses[house].name).join(" ")
+  Inheritance(realm, years.afterward).quarters[at].map(house => realm.houses[house].name).join(" ")
 }
 
 test "an heiress's arms are quartered, and another mother's aren't" {
@@ -15,8 +16,8 @@ test "an heiress's arms are quartered, and another mother's aren't" {
 
 test "arms that are inherited twice appear once" {
   expect houses_of(cousins, "Hugh") == "Varr Thorne Mor"
-  people = family_file.parse(cousins).people
-  expect Inheritance(people).inherited_twice(people.size - 1) == [0, 1]
+  realm = family_file.parse(cousins)
+  expect Inheritance(realm, years.afterward).inherited_twice(realm.people.size - 1) == [0, 1]
 }
 
 test "the children of a man with no arms have only what an heiress gives them" {
@@ -27,7 +28,7 @@ test "the children of a man with no arms have only what an heiress gives them" {
 
 fn expect_quarters_as_in(tree: Tree) {
   realm = family_file.parse(tree.text())
-  inheritance = Inheritance(realm.people)
+  inheritance = Inheritance(realm, tree.year)
   for relative in tree.everyone() {
     at = realm.find_person(tree.people[relative].name) else panic("nobody is lost")
     expect inheritance.quarters[at] == tree.houses_of(relative)
@@ -45,4 +46,8 @@ test "quarters and their lines match a search of all the ancestors" (steps: List
 
 test "the same holds in a dynasty that marries its cousins" (seed: u64) {
   expect_quarters_as_in(Tree.dynasty(seed, 40))
+}
+
+test "the same holds in any year of a dated dynasty" (seed: u64) {
+  expect_quarters_as_in(Tree.dynasty(seed, 40).dated(seed).in_some_year(seed))
 }

@@ -8,6 +8,7 @@ import ./inheritance { Inheritance }
 import ./marshalling { Width }
 import ./roll
 import ./tracing
+import ./years
 
 // Works out the arms of a dynasty from its family file.
 data Options { command: Command }
@@ -80,7 +81,7 @@ fn print_trace(file: cli.FileOrDash, name: Str) {
   realm = read_realm(read_input(file))
   at = realm.find_person(name)
     else fail Failure { trouble: :bad_argument, message: "nobody is called {name}" }
-  write_output(none, tracing.trace_person(realm, Inheritance(realm.people), at))
+  write_output(none, tracing.trace_person(realm, Inheritance(realm, years.afterward), at))
 }
 
 fn run(command: Command) {

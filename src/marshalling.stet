@@ -5,6 +5,7 @@ import ./inheritance { Inheritance, has_houses_below }
 import ./quartering { Quartering, Room, are_readable, compartments }
 import ./refitting { Design }
 import ./shape { Shape, Span, across }
+import ./years
 
 // In pixels. Half of the smallest shield is just wide enough for one compartment, and the largest
 // fills a screen.
@@ -124,7 +125,7 @@ pub fn Herald.new(take realm: Realm, width: Width) -> Herald {
     (part, Space { area, room, layouts })
   })
 
-  Herald { inheritance: Inheritance(realm.people), realm, width, spaces }
+  Herald { inheritance: Inheritance(realm, years.afterward), realm, width, spaces }
 }
 
 // Marks sit side by side in the middle of the top edge, and shrink if three wouldn't fit on a half.

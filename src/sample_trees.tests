@@ -41,7 +41,14 @@ pub data Relative {
 pub data Couple { first: Size, second: Size, children: List<Size> = [], married: Int? = none }
 
 // House N is called HN. Parents come before their children, and couples are in the file's order.
-pub data Tree { blazons: List<Text>, people: List<Relative>, couples: List<Couple> = [] }
+// The rules are applied as of `year`, when those in `lineless` have no living line.
+pub data Tree {
+  blazons: List<Text>,
+  people: List<Relative>,
+  couples: List<Couple> = [],
+  year: Int = 10_000,
+  lineless: Set<Size> = Set(),
+}
 
 fn latest(people: [Size], pick: Pick) -> Size { people[people.size - 1 - pick % people.size] }
 
@@ -250,8 +257,30 @@ pub fn Tree.children_of(self, parent: Size) -> List<Size> {
   @couples.filter(couple => couple.has(parent)).flat_map(couple => couple.children)
 }
 
+// Everyone who is living gives a living line to each of their ancestors.
+pub fn Tree.in_year(self, year: Int) -> Tree {
+  born = @years().born
+  var lineless = Set.of(@everyone())
+  var waiting = @everyone().filter(at => born[at] <= year <= (@people[at].died else year))
+  while waiting.pop() is some(at) {
+    if lineless.swap_remove(at) and @people[at].parents is some(parents) {
+      waiting.append([parents.father, parents.mother])
+    }
+  }
+
+  Tree { ..self, year, lineless }
+}
+
+// The year may be before the first birth, or after the last death.
+pub fn Tree.in_some_year(self, seed: u64) -> Tree {
+  var rng = random.new(seed)
+  @in_year(1 + rng.below((@years().born.max() else 0) + 12))
+}
+
 pub fn Tree.place_of(self, child: Size, parent: Size) -> Int {
-  (@children_of(parent).find(child) else panic("the child is this parent's")) + 1
+  children = @children_of(parent)
+  position = children.find(child) else panic("the child is this parent's")
+  children[..position].count(ahead => not @lineless.has(ahead)) + 1
 }
 
 pub fn Tree.is_heiress(self, at: Size) -> Bool {
@@ -259,7 +288,7 @@ pub fn Tree.is_heiress(self, at: Size) -> Bool {
   if not person.is_woman { return false }
   if person.stated_heiress is some(stated) { return stated }
   person.parents is some(parents)
-    and @children_of(parents.father).all(child => @people[child].is_woman)
+    and @children_of(parents.father).all(child => @people[child].is_woman or @lineless.has(child))
 }
 
 pub fn Tree.generations(self) -> List<Int> {

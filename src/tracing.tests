@@ -1,5 +1,6 @@
 import ./family_file
 import ./sample_trees { Tree }
+import ./years
 
 fn line_in_words(tree: Tree, line: [Size]) -> Text {
   links = line.map(at => {
@@ -41,7 +42,7 @@ fn expected_lines(tree: Tree, at: Size) -> List<Text> {
 test "a trace gives every quarter's whole line, and every mark" (seed: u64) {
   tree = Tree.dynasty(seed, 40)
   realm = family_file.parse(tree.text())
-  inheritance = Inheritance(realm.people)
+  inheritance = Inheritance(realm, years.afterward)
   for relative in tree.everyone() {
     at = realm.find_person(tree.people[relative].name) else panic("nobody is lost")
     expect trace_person(realm, inheritance, at) == "{expected_lines(tree, relative).join("\n")}\n"

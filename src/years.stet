@@ -5,3 +5,16 @@ pub type Year = Int where 1 <= it <= 9999
 pub data Date { year: Year, is_written: Bool }
 
 pub data Life { born: Date, died: Year? }
+
+// Everything in the file is past by then.
+pub const afterward = 10_000
+
+pub fn Life.is_living(self, year: Int) -> Bool {
+  @born.year <= year and @death_before(year) is none
+}
+
+// Someone is still living in the year of their death.
+pub fn Life.death_before(self, year: Int) -> Year? {
+  died = try @died
+  if died < year { died } else { none }
+}

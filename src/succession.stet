@@ -1,0 +1,120 @@
+// Works out who is an heiress in some year, and each child's place. Both depend on whose lines are
+// living.
+import ./family { Person }
+
+pub spec fn is_child_of(person: Person, parent: Int) -> Bool {
+  person.origin is :child(birth) and (birth.father == parent or birth.mother == parent)
+}
+
+// People are living from their year of birth through their year of death, and their line is living
+// while they or any descendant is.
+pub spec fn has_living_line(people: [Person], year: Int, at: Int) -> Bool {
+  decreases people.size - at
+
+  if not 0 <= at < people.size { return false }
+  life = people[at].life
+  (life.born.year <= year and if life.died is some(died) { year <= died })
+    or any child in at + 1..people.size {
+      is_child_of(people[child], at) and has_living_line(people, year, child)
+    }
+}
+
+pub fn living_lines(people: [Person], year: Int) -> List<Bool> {
+  require family.has_parents_first(people)
+  claim result.size == people.size
+  claim every at in 0..people.size { result[at] == has_living_line(people, year, at) }
+
+  var lines = people.map(person => person.life.is_living(year))
+  for at, person in reverse people {
+    if lines[at] and person.origin is :child(birth) {
+      lines[birth.father] = true
+      lines[birth.mother] = true
+    }
+  }
+
+  lines
+}
+
+// Unless the file says otherwise, a daughter is an heiress while no son of her father has a living
+// line.
+pub spec fn is_heiress(people: [Person], lines: [Bool], at: Int) -> Bool {
+  if not (0 <= at < people.size == lines.size) or people[at].sex is :man { return false }
+  if people[at].stated_heiress is some(stated) { return stated }
+  people[at].origin is :child(birth) and every other in 0..people.size {
+    if people[other].origin is :child(sibling) and sibling.father == birth.father {
+      people[other].sex is :woman or not lines[other]
+    }
+  }
+}
+
+pub fn find_heiresses(people: [Person], lines: [Bool]) -> List<Bool> {
+  require lines.size == people.size
+  claim result.size == people.size
+  claim every at in 0..people.size { result[at] == is_heiress(people, lines, at) }
+
+  var has_son = List.filled(people.size, false)
+  for at, person in people {
+    invariant every father in 0..has_son.size {
+      has_son[father] == any son in 0..at {
+        people[son].origin is :child(birth)
+          and birth.father == father
+          and people[son].sex is :man
+          and lines[son]
+      }
+    }
+
+    if person.origin is :child(birth) and person.sex is :man and lines[at] {
+      has_son[birth.father] = true
+    }
+  }
+
+  people.map(person => {
+    person.sex is :woman
+      and (person.stated_heiress
+        else (person.origin is :child(birth) and not has_son[birth.father]))
+  })
+}
+
+// A place is counted from 1, over all of that parent's marriages.
+pub data Places { by_father: Int, by_mother: Int }
+
+pub spec fn is_ahead(one: Person, other: Person) -> Bool { one.listed < other.listed }
+
+// A child's place counts only those ahead whose lines are living.
+pub spec fn place_of(people: [Person], lines: [Bool], at: Int, parent: Int) -> Int {
+  if not 0 <= at < people.size == lines.size { return 0 }
+  1 + range_list(0, people.size).count(other => {
+    0 <= other < people.size
+      and lines[other]
+      and is_child_of(people[other], parent)
+      and is_ahead(people[other], people[at])
+  })
+}
+
+pub spec fn has_places(people: [Person], lines: [Bool], at: Int, places: Places) -> Bool {
+  0 <= at < people.size
+    and if people[at].origin is :child(birth) {
+      places.by_father == place_of(people, lines, at, birth.father)
+        and places.by_mother == place_of(people, lines, at, birth.mother)
+    }
+}
+
+pub fn count_places(people: [Person], lines: [Bool]) -> List<Places> {
+  require lines.size == people.size
+  claim result.size == people.size
+  claim every at in 0..people.size { has_places(people, lines, at, result[at]) }
+
+  positions: List<Size> = List.filled_by(people.size, at => at)
+  var places = List.filled(people.size, Places { by_father: 1, by_mother: 1 })
+  var ahead = List.filled(people.size, 0)
+  for at in positions.sorted_by(at => people[at].listed) {
+    :child(birth) = people[at].origin else continue
+    places[at] = Places { by_father: ahead[birth.father] + 1, by_mother: ahead[birth.mother] + 1 }
+    if lines[at] {
+      ahead[birth.father] += 1
+      ahead[birth.mother] += 1
+    }
+  }
+
+  places
+}

@@ -1,0 +1,72 @@
+import ./family_file
+import ./inheritance { Inheritance }
+import ./sample_trees { Step, Tree }
+import ./years
+
+const couple = "house Varr: Azure\nman Aldric: house Varr\nwoman Maud\nmarriage Aldric + Maud\n"
+
+fn heiresses(text: Str, year: Int = years.afterward) -> List<Text> {
+  realm = family_file.parse(text)
+  found = Inheritance(realm, year).heiresses
+  List.filled_by(found.size, at => at).filter(at => found[at]).map(at => realm.people[at].name)
+}
+
+fn places(text: Str, name: Str, year: Int = years.afterward) -> Places {
+  realm = family_file.parse(text)
+  Inheritance(realm, year).places[realm.find_person(name) else panic("the name is in the tree")]
+}
+
+test "an heiress has no brother by her father, unless the file says otherwise" {
+  expect heiresses("{couple}daughter Ada\ndaughter Bea") == ["Ada", "Bea"]
+  expect heiresses("{couple}daughter Ada\nson Edric").is_empty()
+  expect heiresses("{couple}daughter Ada\nwoman Nan\nmarriage Aldric + Nan\nson Hugh").is_empty()
+  expect heiresses("{couple}daughter Ada\nman Wat\nmarriage Wat + Maud\nson Hugh") == ["Ada"]
+  expect heiresses("{couple}daughter Ada: heiress\nson Edric") == ["Ada"]
+  expect heiresses("{couple}daughter Ada: not heiress\ndaughter Bea") == ["Bea"]
+  expect heiresses("{couple}woman Ada: house Varr, heiress\nwoman Bea: house Varr") == ["Ada"]
+}
+
+test "a daughter is an heiress before her brother is born, and after his line dies out" {
+  text = """
+    {couple}daughter Ada: born 270, died 280
+    son Edric: born 275, died 300
+    woman Nan
+    marriage Edric + Nan
+    daughter Bea: born 301, died 310, not heiress
+    """
+  expect [274, 275, 300, 301, 310, 311].filter(year => heiresses(text, year) == ["Ada"])
+    == [274, 311]
+}
+
+test "children are counted over all of a parent's marriages" {
+  expect places("{couple}son Edric\nwoman Nan\nmarriage Aldric + Nan\nson Hugh", "Hugh")
+    == Places { by_father: 2, by_mother: 1 }
+}
+
+test "even the dead move up when a line ahead of them dies out" {
+  text = """
+    {couple}son Edric: died 300
+    son Tam: died 305
+    woman Nan
+    marriage Edric + Nan
+    daughter Ada: died 310
+    """
+  expect [300, 310, 311].map(year => places(text, "Tam", year).by_father) == [2, 2, 1]
+}
+
+test "heiresses and places match a search for the living" (steps: List<Step>, seed: u64) {
+  undated = Tree(steps).shuffled(seed)
+  tree = each(undated, undated.dated(seed).in_some_year(seed))
+  realm = family_file.parse(tree.scattered_text(seed))
+  found = Inheritance(realm, tree.year)
+  for relative, person in tree.people {
+    at = realm.find_person(person.name) else panic("nobody is lost")
+    expect found.heiresses[at] == tree.is_heiress(relative)
+    if person.parents is some(parents) {
+      expect found.places[at] == Places {
+        by_father: tree.place_of(relative, parents.father),
+        by_mother: tree.place_of(relative, parents.mother),
+      }
+    }
+  }
+}
