@@ -26,8 +26,17 @@ pub data Person {
 // Dexter is the viewer's left, and sinister is the right.
 pub data Marriage { dexter: Size, sinister: Size, married: Date }
 
+// The order in which a parent's children stand in line.
+pub type Precedence = as_listed | sons_first
+
 // People are in order of generation, so parents come before their children.
-pub data Realm { title: Text, houses: List<House>, people: List<Person>, marriages: List<Marriage> }
+pub data Realm {
+  title: Text,
+  precedence: Precedence,
+  houses: List<House>,
+  people: List<Person>,
+  marriages: List<Marriage>,
+}
 
 // A child's father is a man and its mother is a woman, and people are listed without ties. Marks
 // depend on that to tell children apart.
@@ -86,7 +95,7 @@ spec fn is_same_person(order: [Size], now: Person, before: Person) -> Bool {
 // spouses.
 pub fn Realm.reordered(self, order: [Size]) -> Realm {
   proved require is_reordering(order, @people.size)
-  claim result.title == @title and result.houses == @houses
+  claim result.title == @title and result.precedence == @precedence and result.houses == @houses
   claim result.people.size == @people.size and result.marriages.size == @marriages.size
   claim every at in 0..order.size { is_same_person(order, result.people[at], @people[order[at]]) }
   claim every at, marriage in result.marriages {
@@ -115,7 +124,7 @@ pub fn Realm.reordered(self, order: [Size]) -> Realm {
     married: marriage.married,
   })
 
-  Realm { title: @title, houses: @houses, people, marriages }
+  Realm { title: @title, precedence: @precedence, houses: @houses, people, marriages }
 }
 
 pub fn Realm.find_person(self, name: Str) -> Size? {

@@ -4,7 +4,9 @@ part dating
 import graph
 import unicode
 import ./blazon { Blazon }
-import ./family { Birth, House, Marriage, Origin, Person, Realm, Sex, has_sound_births, name_key }
+import ./family {
+  Birth, House, Marriage, Origin, Person, Precedence, Realm, Sex, has_sound_births, name_key,
+}
 import ./years { Date, Life, Year }
 
 pub data Mistake { line: Int, message: Text }
@@ -30,6 +32,7 @@ data Spouses { dexter: Size, sinister: Size }
 
 type Draft {
   title: Text? = none,
+  precedence: Precedence = :as_listed,
   houses: List<House> = [],
   people: List<PersonLine> = [],
   marriages: List<MarriageLine> = [],
@@ -79,6 +82,7 @@ fn Draft.read_line(edit self, line: Int, text: Str) {
   rest = after else ""
   match keyword.lower_ascii() {
     "title" => @read_title(line, rest)
+    "succession" => @read_succession(line, rest)
     "house" => @read_house(line, rest)
     "marriage" => @read_marriage(line, rest)
     "man" => @read_person(line, rest, :man, :unarmed)
@@ -104,6 +108,14 @@ fn Draft.read_title(edit self, line: Int, text: Str) {
   }
 
   @title = read_name(line, text)
+}
+
+fn Draft.read_succession(edit self, line: Int, text: Str) {
+  if text.lower_ascii() != "sons first" {
+    fail Mistake { line, message: "expected 'succession sons first'" }
+  }
+
+  @precedence = :sons_first
 }
 
 fn Draft.read_house(edit self, line: Int, text: Str) {
@@ -361,7 +373,13 @@ fn Draft.link(self) -> Realm {
     married: dates.weddings[at],
   })
 
-  Realm { title: @title else "A Roll of Arms", houses: @houses, people, marriages }
+  Realm {
+    title: @title else "A Roll of Arms",
+    precedence: @precedence,
+    houses: @houses,
+    people,
+    marriages,
+  }
 }
 
 spec fn Draft.is_linked_as(self, realm: Realm) -> Bool {
@@ -371,6 +389,7 @@ spec fn Draft.is_linked_as(self, realm: Realm) -> Bool {
   })
 
   realm.houses == @houses
+    and realm.precedence == @precedence
     and realm.people.size == @people.size
     and realm.marriages.size == @marriages.size
     and (every at, couple in couples { @is_marriage_of(couple, @marriages[at]) })

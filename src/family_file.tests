@@ -108,6 +108,7 @@ table Slip       | lines: Str                                 | message: Str {
   married_twice  | "marriage Maud + Aldric"                   | "5: Maud and Aldric are already married"
   two_mothers    | "woman Nan\nmarriage Nan + Maud\nson Hugh" | "7: a child needs a father and a mother to inherit from"
   own_father     | "marriage Hugh + Maud\nson Hugh"           | "6: Hugh would be their own ancestor"
+  succession     | "succession daughters first"               | "5: expected 'succession sons first'"
   born_twice     | "son Hugh: born 5, born 5"                 | "5: 'born' is there twice"
   died_twice     | "son Hugh: died 5, born 4, died 6"         | "5: 'died' is there twice"
   wed_twice      | "marriage A + B: married 5, married 5"     | "5: expected a year from 1 to 9999 in 'married 5, married 5'"

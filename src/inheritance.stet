@@ -1,5 +1,5 @@
 // Works out which houses' arms each person inherits in some year, and by what line of descent.
-import ./family { Person, Realm }
+import ./family { Person, Precedence, Realm }
 import ./succession { Places }
 
 // The realm's rule: a house's arms go from its founder to all of a man's children, and to a woman's
@@ -52,6 +52,7 @@ spec fn is_settled(people: [Person], heiresses: [Bool], quarters: [List<Size>], 
 // are those that pass down in that year, and not those that they died with.
 pub type Inheritance {
   pub readonly people: List<Person>,
+  pub readonly precedence: Precedence,
   pub readonly year: Int,
   pub readonly lines: List<Bool>,
   pub readonly heiresses: List<Bool>,
@@ -61,7 +62,9 @@ pub type Inheritance {
   claim @lines.size == @heiresses.size == @places.size == @quarters.size == @people.size
   claim every at in 0..@people.size { @lines[at] == succession.has_living_line(@people, @year, at) }
   claim every at in 0..@people.size { @heiresses[at] == succession.is_heiress(@people, @lines, at) }
-  claim every at in 0..@people.size { succession.has_places(@people, @lines, at, @places[at]) }
+  claim every at in 0..@people.size {
+    succession.has_places(@people, @precedence, @lines, at, @places[at])
+  }
   claim every at in 0..@people.size { is_settled(@people, @heiresses, @quarters, at) }
 
 fn quarter_together(senior: [Size], junior: [Size]) -> List<Size> {
@@ -100,14 +103,16 @@ fn settle_quarters(people: [Person], heiresses: [Bool]) -> List<List<Size>> {
 }
 
 pub fn Inheritance.new(realm: Realm, year: Int) -> Inheritance {
-  claim result.people == realm.people and result.year == year
+  claim result.people == realm.people
+    and result.precedence == realm.precedence
+    and result.year == year
 
   people = realm.people
   lines = succession.living_lines(people, year)
   heiresses = succession.find_heiresses(people, lines)
-  places = succession.count_places(people, lines)
+  places = succession.count_places(people, realm.precedence, lines)
   quarters = settle_quarters(people, heiresses)
-  Inheritance { people, year, lines, heiresses, places, quarters }
+  Inheritance { people, precedence: realm.precedence, year, lines, heiresses, places, quarters }
 }
 
 pub fn has_houses_below(people: [Person], houses: Int) -> Bool {

@@ -46,6 +46,7 @@ pub data Tree {
   blazons: List<Text>,
   people: List<Relative>,
   couples: List<Couple> = [],
+  is_sons_first: Bool = false,
   year: Int = 10_000,
   lineless: Set<Size> = Set(),
 }
@@ -129,8 +130,10 @@ pub fn Tree.shuffled(self, seed: u64) -> Tree {
 }
 
 // Gives the tree years that are possible, and close enough for many to tie. Some are left out.
+// Half of these trees put sons first.
 pub fn Tree.dated(self, seed: u64) -> Tree {
   var rng = random.new(seed), tree = copy self
+  tree.is_sons_first = rng.chance(0.5)
   for at in @everyone() {
     years = tree.years()
     for index, couple in @couples {
@@ -226,6 +229,10 @@ fn Tree.house_lines(self) -> List<Text> {
   List.filled_by(@blazons.size, house => "house H{house}: {@blazons[house]}")
 }
 
+fn Tree.succession_lines(self) -> List<Text> {
+  if @is_sons_first { ["succession sons first"] } else { [] }
+}
+
 fn Tree.outsider_lines(self) -> List<Text> {
   @people.filter(person => person.parents is none).map(person => person.line())
 }
@@ -239,13 +246,16 @@ fn Tree.marriage_lines(self) -> List<Text> {
 }
 
 pub fn Tree.text(self) -> Text {
-  (@house_lines() + @outsider_lines() + @marriage_lines()).join("\n")
+  (@house_lines() + @succession_lines() + @outsider_lines() + @marriage_lines()).join("\n")
 }
 
 // The same tree, with its houses and outsiders anywhere among the marriages and children.
 pub fn Tree.scattered_text(self, seed: u64) -> Text {
   var rng = random.new(seed), lines = @marriage_lines()
-  for line in @house_lines() + @outsider_lines() { lines.insert(rng.below(lines.size + 1), line) }
+  for line in @house_lines() + @succession_lines() + @outsider_lines() {
+    lines.insert(rng.below(lines.size + 1), line)
+  }
+
   lines.join("\n")
 }
 
@@ -278,7 +288,12 @@ pub fn Tree.in_some_year(self, seed: u64) -> Tree {
 }
 
 pub fn Tree.place_of(self, child: Size, parent: Size) -> Int {
-  children = @children_of(parent)
+  var children = @children_of(parent)
+  if @is_sons_first {
+    children =
+      children.filter(at => not @people[at].is_woman) + children.filter(at => @people[at].is_woman)
+  }
+
   position = children.find(child) else panic("the child is this parent's")
   children[..position].count(ahead => not @lineless.has(ahead)) + 1
 }

@@ -1,6 +1,6 @@
 // Works out who is an heiress in some year, and each child's place. Both depend on whose lines are
 // living.
-import ./family { Person }
+import ./family { Person, Precedence }
 
 pub spec fn is_child_of(person: Person, parent: Int) -> Bool {
   person.origin is :child(birth) and (birth.father == parent or birth.mother == parent)
@@ -78,36 +78,59 @@ pub fn find_heiresses(people: [Person], lines: [Bool]) -> List<Bool> {
 // A place is counted from 1, over all of that parent's marriages.
 pub data Places { by_father: Int, by_mother: Int }
 
-pub spec fn is_ahead(one: Person, other: Person) -> Bool { one.listed < other.listed }
+pub spec fn is_ahead(one: Person, other: Person, precedence: Precedence) -> Bool {
+  if precedence is :sons_first and one.sex != other.sex { return one.sex is :man }
+  one.listed < other.listed
+}
 
 // A child's place counts only those ahead whose lines are living.
-pub spec fn place_of(people: [Person], lines: [Bool], at: Int, parent: Int) -> Int {
+pub spec fn place_of(
+  people: [Person],
+  precedence: Precedence,
+  lines: [Bool],
+  at: Int,
+  parent: Int,
+) -> Int {
   if not 0 <= at < people.size == lines.size { return 0 }
   1 + range_list(0, people.size).count(other => {
     0 <= other < people.size
       and lines[other]
       and is_child_of(people[other], parent)
-      and is_ahead(people[other], people[at])
+      and is_ahead(people[other], people[at], precedence)
   })
 }
 
-pub spec fn has_places(people: [Person], lines: [Bool], at: Int, places: Places) -> Bool {
+pub spec fn has_places(
+  people: [Person],
+  precedence: Precedence,
+  lines: [Bool],
+  at: Int,
+  places: Places,
+) -> Bool {
   0 <= at < people.size
     and if people[at].origin is :child(birth) {
-      places.by_father == place_of(people, lines, at, birth.father)
-        and places.by_mother == place_of(people, lines, at, birth.mother)
+      places.by_father == place_of(people, precedence, lines, at, birth.father)
+        and places.by_mother == place_of(people, precedence, lines, at, birth.mother)
     }
 }
 
-pub fn count_places(people: [Person], lines: [Bool]) -> List<Places> {
+// Those with lower ranks are ahead.
+fn rank_of(person: Person, precedence: Precedence) -> (Int, Int) {
+  match precedence {
+    :as_listed => (0, person.listed)
+    :sons_first => (if person.sex is :man { 0 } else { 1 }, person.listed)
+  }
+}
+
+pub fn count_places(people: [Person], precedence: Precedence, lines: [Bool]) -> List<Places> {
   require lines.size == people.size
   claim result.size == people.size
-  claim every at in 0..people.size { has_places(people, lines, at, result[at]) }
+  claim every at in 0..people.size { has_places(people, precedence, lines, at, result[at]) }
 
   positions: List<Size> = List.filled_by(people.size, at => at)
   var places = List.filled(people.size, Places { by_father: 1, by_mother: 1 })
   var ahead = List.filled(people.size, 0)
-  for at in positions.sorted_by(at => people[at].listed) {
+  for at in positions.sorted_by(at => rank_of(people[at], precedence)) {
     :child(birth) = people[at].origin else continue
     places[at] = Places { by_father: ahead[birth.father] + 1, by_mother: ahead[birth.mother] + 1 }
     if lines[at] {

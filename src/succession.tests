@@ -43,6 +43,13 @@ test "children are counted over all of a parent's marriages" {
     == Places { by_father: 2, by_mother: 1 }
 }
 
+test "sons by any marriage may be put ahead of the daughters" {
+  text = "{couple}daughter Ada\nson Edric\ndaughter Bea\nwoman Nan\nmarriage Aldric + Nan\nson Hugh"
+  names = ["Ada", "Edric", "Bea", "Hugh"]
+  expect names.map(name => places(text, name).by_father) == [1, 2, 3, 4]
+  expect names.map(name => places("{text}\nSuccession Sons First", name).by_father) == [3, 1, 4, 2]
+}
+
 test "even the dead move up when a line ahead of them dies out" {
   text = """
     {couple}son Edric: died 300
