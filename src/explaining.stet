@@ -90,7 +90,7 @@ fn source_of(herald: Herald, bearer: Size, house: Size) -> Text {
 // Says which of the realm's rules gave a child their arms.
 fn rule_for(herald: Herald, child: Size, birth: Birth) -> Text {
   quarters = herald.inheritance.quarters
-  their = if herald.realm.people[child].sex is :man { "his" } else { "her" }
+  their = herald.realm.people[child].sex.possessive
   has_mother_arms = not quarters[birth.mother].is_empty()
   is_mother_heiress = has_mother_arms and herald.inheritance.heiresses[birth.mother]
   if quarters[birth.father].is_empty() {

@@ -4,7 +4,11 @@ import ./blazon { Blazon }
 import ./years { Date, Life }
 
 pub data House { name: Text, description: Text, blazon: Blazon }
-pub type Sex = man | woman
+
+pub table Sex | possessive: Str {
+  man         | "his"
+  woman       | "her"
+}
 
 pub data Birth { father: Size, mother: Size }
 

@@ -4,26 +4,31 @@ import io
 import system
 import ./family { Realm }
 import ./family_file
-import ./inheritance { Inheritance }
 import ./marshalling { Width }
 import ./roll
 import ./tracing
-import ./years
+import ./years { Year }
 
 // Works out the arms of a dynasty from its family file.
 data Options { command: Command }
 
 type Command =
   | roll(file: cli.FileOrDash, RollOptions)  // draw everyone's arms, with explanations, as SVG
-  | trace(file: cli.FileOrDash, name: Text)  // print how each quarter came down to one person
+  // print how each quarter came down to one person
+  | trace(file: cli.FileOrDash, name: Text, TraceOptions)
 
 data RollOptions {
   out: cli.File?,     // save the roll here, in place of printing it
   size: Width = 180,  // the width of a shield in pixels; a larger one has room for more quarters
 }
 
+data TraceOptions {
+  year: Year?,  // trace the arms as they stood in this year, and not after everything in the file
+}
+
 Options is cli.Cli { command as "COMMAND" }
 RollOptions is cli.Cli { out as "-o --out FILE", size as "--size PIXELS" }
+TraceOptions is cli.Cli { year as "--year YEAR" }
 
 table Trouble  | exit_code: u8 {
   bad_family   | 1
@@ -77,17 +82,25 @@ fn write_roll(file: cli.FileOrDash, options: RollOptions) {
   write_output(out, roll.draw_roll(realm, options.size))
 }
 
-fn print_trace(file: cli.FileOrDash, name: Str) {
+fn print_trace(file: cli.FileOrDash, name: Str, options: TraceOptions) {
   realm = read_realm(read_input(file))
   at = realm.find_person(name)
     else fail Failure { trouble: :bad_argument, message: "nobody is called {name}" }
-  write_output(none, tracing.trace_person(realm, Inheritance(realm, years.afterward), at))
+  year = options.year else years.afterward
+  if not realm.people[at].life.born.has_come(year) {
+    fail Failure {
+      trouble: :bad_argument,
+      message: "{realm.people[at].name} is not yet born in {year}",
+    }
+  }
+
+  write_output(none, tracing.trace_person(realm, at, year))
 }
 
 fn run(command: Command) {
   match command {
     :roll(file, options) => write_roll(file, options)
-    :trace(file, name) => print_trace(file, name)
+    :trace(file, name, options) => print_trace(file, name, options)
   }
 }
 

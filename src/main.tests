@@ -1,6 +1,6 @@
 // These tests run the real main on a simulated machine.
 import server/scenarios { CommandResult, read_file, run_command, write_file }
-import ./sample_trees { cousins }
+import ./sample_trees { cousins, dated_brothers }
 
 fn with_tool(scene: fn()) {
   scenarios.run(main, autostart: false, files: [("family", cousins)], scene)
@@ -81,5 +81,77 @@ test "a family file that comes on standard input isn't replaced either" with sce
     expect run_command("roll - -o family", input: cousins)
       == CommandResult { exit_code: 2, stderr: "arms: --out would replace the family file\n" }
     expect read_file("family") == cousins
+  })
+}
+
+fn trace_of(family: Str, arguments: Str) -> CommandResult {
+  run_command("trace - {arguments}", input: family)
+}
+
+test "the living have the arms of the year that's asked for" with scenarios {
+  expected = """
+    Odo has the arms of 2 houses.
+
+    1. Varr: Azure, a lion or
+       Odo, son of Tam, son of Aldric, of house Varr.
+
+    2. Thorne: Argent, three roses gules
+       Odo, son of Tam, son of the heiress Maud, of house Thorne.
+
+    Marks of younger children:
+       a crescent, added by Tam
+       a crescent, added by Odo
+
+    """
+  with_tool(() => {
+    expect trace_of(dated_brothers, "Odo --year 310") == CommandResult { stdout: expected }
+  })
+}
+
+test "the dead have the arms of the year they died" with scenarios {
+  expected = """
+    Tam had the arms of 2 houses at his death in 305.
+
+    1. Varr: Azure, a lion or
+       Tam, son of Aldric, of house Varr.
+
+    2. Thorne: Argent, three roses gules
+       Tam, son of the heiress Maud, of house Thorne.
+
+    Marks of younger children:
+       a crescent, added by Tam
+
+    """
+  with_tool(() => {
+    expect trace_of(dated_brothers, "Tam --year 315") == CommandResult { stdout: expected }
+    expect trace_of(dated_brothers, "Tam --year 305").stdout
+      .starts_with("Tam has the arms of 2 houses.\n")
+    expect trace_of("woman Ada: died 9999", "Ada").stdout
+      == "Ada had no arms at her death in 9999.\n"
+  })
+}
+
+const two_wives = """
+  succession sons first
+  house Varr: Azure, a lion or
+  house Thorne: Argent, three roses gules
+  man Aldric: house Varr
+  woman Maud: died 284
+  woman Joan
+  marriage Aldric + Maud: married 279
+    daughter Ada: born 280
+    daughter Bea: born 282, died 301
+  marriage Aldric + Joan: married 289
+    son Edric: born 290, died 295
+    son Tam
+  """
+
+test "someone who is still to come can't be traced, and nor can a year that doesn't exist"
+    with scenarios {
+  with_tool(() => {
+    expect trace_of(two_wives, "Tam --year 289")
+      == CommandResult { exit_code: 2, stderr: "arms: Tam is not yet born in 289\n" }
+    expect trace_of(two_wives, "Tam --year 290").exit_code == 0
+    expect trace_of(two_wives, "Aldric --year {each("0", "10000", "2.5", "soon")}").exit_code == 2
   })
 }

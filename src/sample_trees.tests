@@ -420,3 +420,22 @@ pub fn heiress_line(houses: Int) -> Text {
 pub fn titles_in(svg: Str) -> List<Text> {
   svg.split_text("<g><title>").list()[1..].map(rest => "{rest.cut('<').0}")
 }
+
+// Tam moves up after his death, when Edric's line dies out with Ada.
+pub const dated_brothers = """
+  house Varr: Azure, a lion or
+  house Thorne: Argent, three roses gules
+  man Aldric: house Varr, born 250, died 308
+  woman Maud: house Thorne, heiress
+  marriage Aldric + Maud: married 275
+    son Edric: born 276, died 300
+    son Tam: born 278, died 305
+    son Hugh: born 280
+  woman Anne
+  marriage Edric + Anne: married 298
+    daughter Ada: born 301, died 310
+  woman Joan
+  marriage Tam + Joan: married 299
+    son Giles: born 300, died 320
+    son Odo: born 302
+  """

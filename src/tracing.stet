@@ -17,13 +17,20 @@ fn describe_line(people: [Person], line: [Size]) -> Text {
   text
 }
 
-pub fn trace_person(realm: Realm, inheritance: Inheritance, at: Size) -> Text {
-  name = realm.people[at].name
-  quarters = inheritance.quarters[at]
-  if quarters.is_empty() { return "{name} has no arms.\n" }
+fn summary(person: Person, houses: Size, year: Int) -> Text {
+  arms = if houses == 0 { "no arms" } else { "the arms of {houses.with_noun("house", "houses")}" }
+  died = person.life.death_before(year) else return "{person.name} has {arms}.\n"
+  "{person.name} had {arms} at {person.sex.possessive} death in {died}.\n"
+}
 
+pub fn trace_person(realm: Realm, at: Size, year: Int) -> Text {
+  require realm.people[at].life.born.has_come(year)
+
+  person = realm.people[at]
+  inheritance = Inheritance(realm, person.life.year_of_arms(year))
+  quarters = inheritance.quarters[at]
   twice = Set.of(inheritance.inherited_twice(at))
-  var text = "{name} has the arms of {quarters.size.with_noun("house", "houses")}.\n"
+  var text = summary(person, quarters.size, year)
   for index, house in quarters {
     line = describe_line(realm.people, inheritance.line_of_descent(at, house))
     text.add("\n{index + 1}. {realm.houses[house].name}: {realm.houses[house].description}\n")

@@ -1,6 +1,5 @@
 import ./family_file
 import ./sample_trees { Tree }
-import ./years
 
 fn line_in_words(tree: Tree, line: [Size]) -> Text {
   links = line.map(at => {
@@ -13,13 +12,21 @@ fn line_in_words(tree: Tree, line: [Size]) -> Text {
   links.join(" ")
 }
 
-fn expected_lines(tree: Tree, at: Size) -> List<Text> {
-  name = tree.people[at].name
+fn expected_lines(asked: Tree, at: Size) -> List<Text> {
+  person = asked.people[at]
+  tree = asked.in_year(min(asked.year, person.died else asked.year))
   quarters = tree.quarters_of(at)
-  var lines: List<Text> = match quarters.size {
-    0 => ["{name} has no arms."]
-    1 => ["{name} has the arms of 1 house."]
-    else => ["{name} has the arms of {quarters.size} houses."]
+  arms = match quarters.size {
+    0 => "no arms"
+    1 => "the arms of 1 house"
+    else => "the arms of {quarters.size} houses"
+  }
+
+  their = if person.is_woman { "her" } else { "his" }
+  var lines: List<Text> = if tree.year == asked.year {
+    ["{person.name} has {arms}."]
+  } else {
+    ["{person.name} had {arms} at {their} death in {tree.year}."]
   }
 
   for index, quarter in quarters {
@@ -39,12 +46,20 @@ fn expected_lines(tree: Tree, at: Size) -> List<Text> {
   lines
 }
 
-test "a trace gives every quarter's whole line, and every mark" (seed: u64) {
-  tree = Tree.dynasty(seed, 40)
+fn expect_traces_of(tree: Tree) {
   realm = family_file.parse(tree.text())
-  inheritance = Inheritance(realm, years.afterward)
-  for relative in tree.everyone() {
+  for relative, born in tree.years().born {
+    if born > tree.year { continue }
     at = realm.find_person(tree.people[relative].name) else panic("nobody is lost")
-    expect trace_person(realm, inheritance, at) == "{expected_lines(tree, relative).join("\n")}\n"
+    expect trace_person(realm, at, tree.year) == "{expected_lines(tree, relative).join("\n")}\n"
   }
+}
+
+test "a trace gives every quarter's whole line, and every mark" (seed: u64) {
+  expect_traces_of(Tree.dynasty(seed, 40))
+}
+
+test "the same holds in any year, for the living and the dead" (seed: u64) {
+  tree = Tree.dynasty(seed, 25).dated(seed)
+  expect_traces_of(each(tree.in_some_year(seed), tree.in_year(10_000)))
 }

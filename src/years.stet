@@ -9,12 +9,21 @@ pub data Life { born: Date, died: Year? }
 // Everything in the file is past by then.
 pub const afterward = 10_000
 
+pub fn Date.has_come(self, year: Int) -> Bool { @year <= year }
+
 pub fn Life.is_living(self, year: Int) -> Bool {
-  @born.year <= year and @death_before(year) is none
+  @born.has_come(year) and @death_before(year) is none
 }
 
 // Someone is still living in the year of their death.
 pub fn Life.death_before(self, year: Int) -> Year? {
   died = try @died
   if died < year { died } else { none }
+}
+
+// The living have the arms of the year that's asked for, and the dead those of the year they died.
+pub fn Life.year_of_arms(self, asked: Int) -> Int {
+  claim result == if @died is some(died) { min(died, asked) } else { asked }
+
+  @death_before(asked) else asked
 }
