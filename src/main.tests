@@ -155,3 +155,101 @@ test "someone who is still to come can't be traced, and nor can a year that does
     expect trace_of(two_wives, "Aldric --year {each("0", "10000", "2.5", "soon")}").exit_code == 2
   })
 }
+
+test "marks go as the lines ahead die out" with scenarios {
+  expected = """
+    Odo has the arms of 2 houses.
+
+    1. Varr: Azure, a lion or
+       Odo, son of Tam, son of Aldric, of house Varr.
+
+    2. Thorne: Argent, three roses gules
+       Odo, son of Tam, son of the heiress Maud, of house Thorne.
+
+    Earlier arms:
+       until 310: Varr, Thorne; a crescent, a crescent
+       until 320: Varr, Thorne; a crescent
+
+    """
+  with_tool(() => {
+    expect trace_of(dated_brothers, "Odo") == CommandResult { stdout: expected }
+  })
+}
+
+test "a quarter goes while the mother has a brother, and comes back after her death"
+    with scenarios {
+  family = """
+    house Varr: Azure, a lion or
+    house Thorne: Argent, three roses gules
+    man Aldric: house Varr
+    woman Maud
+    marriage Aldric + Maud: married 270
+      daughter Rohese: born 271, died 303
+      son Edric: born 295, died 310
+    man Piers: house Thorne
+    marriage Piers + Rohese: married 290
+      son Dickon: born 292
+    """
+  expected = """
+    Dickon has the arms of 2 houses.
+
+    1. Thorne: Argent, three roses gules
+       Dickon, son of Piers, of house Thorne.
+
+    2. Varr: Azure, a lion or
+       Dickon, son of the heiress Rohese, daughter of Aldric, of house Varr.
+
+    Earlier arms:
+       until 294: Thorne, Varr
+       until 310: Thorne
+
+    """
+  with_tool(() => {
+    expect trace_of(family, "Dickon --year 311") == CommandResult { stdout: expected }
+  })
+}
+
+test "someone who died with no arms may have had some earlier" with scenarios {
+  family = """
+    house Varr: Azure, a lion or
+    house Thorne: Argent, three roses gules
+    man Aldric: house Varr
+    woman Maud
+    marriage Aldric + Maud: married 270
+      daughter Rohese: born 271, died 303
+      son Edric: born 295, died 310
+    man Piers
+    marriage Piers + Rohese: married 290
+      son Dickon: born 292, died 309
+    """
+  expected = """
+    Dickon had no arms at his death in 309.
+
+    Earlier arms:
+       until 294: Varr
+
+    """
+  with_tool(() => {
+    expect trace_of(family, "Dickon") == CommandResult { stdout: expected }
+  })
+}
+
+test "a daughter moves down when sons are born, if sons come first" with scenarios {
+  expected = """
+    Bea has the arms of 1 house.
+
+    1. Varr: Azure, a lion or
+       Bea, daughter of Aldric, of house Varr.
+
+    Marks of younger children:
+       a mullet, added by Bea
+
+    Earlier arms:
+       until 289: Varr; a crescent
+       until 295: Varr; a martlet
+
+    """
+  with_tool(() => {
+    expect trace_of(two_wives, "Bea --year 296") == CommandResult { stdout: expected }
+  })
+}

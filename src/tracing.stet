@@ -17,6 +17,43 @@ fn describe_line(people: [Person], line: [Size]) -> Text {
   text
 }
 
+// Returns words such as "Varr, Thorne; a crescent, a mullet".
+fn describe_arms(realm: Realm, at: Size, year: Int) -> Text {
+  inheritance = Inheritance(realm, year)
+  houses = inheritance.quarters[at].map(house => realm.houses[house].name)
+  if houses.is_empty() { return "no arms" }
+  marks = cadency.marks_of(inheritance, at).map(mark => mark.describe())
+  if marks.is_empty() { houses.join(", ") } else { "{houses.join(", ")}; {marks.join(", ")}" }
+}
+
+// Arms can only change at the end of a year in which someone dies, or which comes before a birth.
+fn turning_years(people: [Person]) -> List<Int> {
+  var turns = List<Int>()
+  for person in people {
+    turns.push(person.life.born.year - 1)
+    if person.life.died is some(died) { turns.push(died) }
+  }
+
+  turns.sort()
+  turns.dedup()
+  turns
+}
+
+data Spell { until: Int, arms: Text }
+
+// Returns the spells of someone's life before the one that `last` is in, oldest first.
+fn earlier_spells(realm: Realm, at: Size, last: Int) -> List<Spell> {
+  born = realm.people[at].life.born.year
+  var spells = List<Spell>(), later = describe_arms(realm, at, last)
+  for year in reverse turning_years(realm.people).filter(year => born <= year < last) {
+    arms = describe_arms(realm, at, year)
+    if arms != later { spells.push(Spell { until: year, arms }) }
+    later = arms
+  }
+
+  spells.reversed()
+}
+
 fn summary(person: Person, houses: Size, year: Int) -> Text {
   arms = if houses == 0 { "no arms" } else { "the arms of {houses.with_noun("house", "houses")}" }
   died = person.life.death_before(year) else return "{person.name} has {arms}.\n"
@@ -45,6 +82,10 @@ pub fn trace_person(realm: Realm, at: Size, year: Int) -> Text {
   for mark in marks {
     text.add("   {mark.describe()}, added by {realm.people[mark.added_by].name}\n")
   }
+
+  spells = earlier_spells(realm, at, inheritance.year)
+  if not spells.is_empty() { text.add("\nEarlier arms:\n") }
+  for spell in spells { text.add("   until {spell.until}: {spell.arms}\n") }
 
   text
 }

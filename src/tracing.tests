@@ -12,6 +12,25 @@ fn line_in_words(tree: Tree, line: [Size]) -> Text {
   links.join(" ")
 }
 
+fn arms_in_words(tree: Tree, at: Size) -> Text {
+  houses = tree.houses_of(at).map(house => "H{house}").join(", ")
+  marks = tree.marks_of(at).map(mark => cadency.Mark { added_by: 0, place: mark.place }.describe())
+  if houses.is_empty() { return "no arms" }
+  [houses, marks.join(", ")].filter(words => not words.is_empty()).join("; ")
+}
+
+// Compares each year of a life with the next.
+fn earlier_lines(tree: Tree, at: Size) -> List<Text> {
+  dates = tree.years().born + tree.people.filter_map(person => person.died)
+  var lines = List<Text>()
+  for year in tree.years().born[at]..min(tree.year, (dates.max() else 0) + 2) {
+    arms = arms_in_words(tree.in_year(year), at)
+    if arms != arms_in_words(tree.in_year(year + 1), at) { lines.push("   until {year}: {arms}") }
+  }
+
+  if lines.is_empty() { [] } else { ["", "Earlier arms:"] + lines }
+}
+
 fn expected_lines(asked: Tree, at: Size) -> List<Text> {
   person = asked.people[at]
   tree = asked.in_year(min(asked.year, person.died else asked.year))
@@ -43,7 +62,7 @@ fn expected_lines(asked: Tree, at: Size) -> List<Text> {
     lines.push("   {picture}, added by {tree.people[mark.child].name}")
   }
 
-  lines
+  lines + earlier_lines(tree, at)
 }
 
 fn expect_traces_of(tree: Tree) {
@@ -59,7 +78,8 @@ test "a trace gives every quarter's whole line, and every mark" (seed: u64) {
   expect_traces_of(Tree.dynasty(seed, 40))
 }
 
-test "the same holds in any year, for the living and the dead" (seed: u64) {
+test "the same holds in any year, with the earlier arms of the living and the dead" (seed: u64) {
+  set_time_limit(120s)
   tree = Tree.dynasty(seed, 25).dated(seed)
   expect_traces_of(each(tree.in_some_year(seed), tree.in_year(10_000)))
 }
