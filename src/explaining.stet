@@ -200,7 +200,9 @@ fn founder_name(person: Person) -> Text {
 }
 
 pub fn explain_house(herald: Herald, house: Size, bearing: Bearing) -> Caption {
-  founders = herald.realm.people.filter(person => person.origin == :founder(house))
+  founders = herald.realm.people.filter(
+    person => person.origin == :founder(house) and person.life.born.has_come(herald.year)
+  )
   text = if founders.is_empty() {
     "Borne by nobody in this tree."
   } else {

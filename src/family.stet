@@ -131,6 +131,19 @@ pub fn Realm.reordered(self, order: [Size]) -> Realm {
   Realm { title: @title, precedence: @precedence, houses: @houses, people, marriages }
 }
 
+// A marriage that a death has ended keeps the arms of its last year.
+pub fn Realm.year_of_marriage_arms(self, marriage: Marriage, asked: Int) -> Int {
+  claim result == min(
+    asked,
+    min(
+      @people[marriage.dexter].life.died else asked,
+      @people[marriage.sinister].life.died else asked,
+    ),
+  )
+
+  @people[marriage.sinister].life.year_of_arms(@people[marriage.dexter].life.year_of_arms(asked))
+}
+
 pub fn Realm.find_person(self, name: Str) -> Size? {
   key = name_key(name)
   @people.find_where(person => name_key(person.name) == key)

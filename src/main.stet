@@ -18,8 +18,9 @@ type Command =
   | trace(file: cli.FileOrDash, name: Text, TraceOptions)
 
 data RollOptions {
-  out: cli.File?,     // save the roll here, in place of printing it
+  out: cli.File?,  // save the roll here, in place of printing it
   size: Width = 180,  // the width of a shield in pixels; a larger one has room for more quarters
+  year: Year?,  // show the arms as they stood in this year, and not after everything in the file
 }
 
 data TraceOptions {
@@ -27,7 +28,11 @@ data TraceOptions {
 }
 
 Options is cli.Cli { command as "COMMAND" }
-RollOptions is cli.Cli { out as "-o --out FILE", size as "--size PIXELS" }
+
+RollOptions is cli.Cli {
+  out as "-o --out FILE", size as "--size PIXELS", year as "--year YEAR"
+}
+
 TraceOptions is cli.Cli { year as "--year YEAR" }
 
 table Trouble  | exit_code: u8 {
@@ -79,7 +84,7 @@ fn write_roll(file: cli.FileOrDash, options: RollOptions) {
     }
   }
 
-  write_output(out, roll.draw_roll(realm, options.size))
+  write_output(out, roll.draw_roll(realm, options.size, options.year))
 }
 
 fn print_trace(file: cli.FileOrDash, name: Str, options: TraceOptions) {

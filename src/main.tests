@@ -253,3 +253,25 @@ test "a daughter moves down when sons are born, if sons come first" with scenari
     expect trace_of(two_wives, "Bea --year 296") == CommandResult { stdout: expected }
   })
 }
+
+test "roll takes a year, and refuses an impossible file whatever that is" with scenarios {
+  family = """
+    house Varr: Azure, a lion or
+    house Thorne: Argent, three roses gules
+    man Aldric: house Varr, died 300
+    woman Maud
+    marriage Aldric + Maud: married 290
+      son Edric: born 302
+    """
+  with_tool(() => {
+    expect run_command("roll - --year 295", input: dated_brothers).stdout
+      .contains(">In the year 295<")
+    expect run_command("roll - --year 295", input: family) == CommandResult {
+      exit_code: 1,
+      stderr: "arms: line 6: Edric would be born in 302, more than a year after Aldric dies in 300\n",
+    }
+
+    expect run_command("roll family --year 0")
+      == CommandResult { exit_code: 2, stderr: "arms: --year must be 1 to 9999 (see --help)\n" }
+  })
+}

@@ -65,14 +65,18 @@ data Space { area: Shape, room: Room, layouts: List<List<Shape>> }
 // is most of the work, so each design is only made once.
 data PanelKey { house: Size, part: Part, compartments: Room, position: Size, mark_slots: Int }
 
+// `year` is the one that was asked for. `inheritance` is for the year of the shield in hand, which
+// is earlier for the dead.
 pub type Herald {
   pub readonly realm: Realm,
+  pub readonly year: Int,
   pub readonly inheritance: Inheritance,
   pub readonly width: Width,
   spaces: Map<Part, Space>,
   designs: Map<PanelKey, Design> = Map(),
 }
   claim @inheritance.people == @realm.people and has_houses_below(@realm.people, @realm.houses.size)
+  claim @inheritance.precedence == @realm.precedence
   claim every part, space in @spaces { space.is_for(part, @width, @realm.houses.size) }
 
   // A design that's used again is the one that would have been made afresh.
@@ -109,9 +113,10 @@ fn room_for(part: Part, width: Width, houses: Size) -> Room {
   quartering.room_in(area_of(part, F64(width)), houses)
 }
 
-pub fn Herald.new(take realm: Realm, width: Width) -> Herald {
+pub fn Herald.new(take realm: Realm, width: Width, year: Int = years.afterward) -> Herald {
   require has_houses_below(realm.people, realm.houses.size)
   claim result.realm == old realm and result.width == width
+  claim result.year == year and result.inheritance.year == year
 
   spaces = Map.of(Part.all, part => {
     area = area_of(part, F64(width))
@@ -125,7 +130,14 @@ pub fn Herald.new(take realm: Realm, width: Width) -> Herald {
     (part, Space { area, room, layouts })
   })
 
-  Herald { inheritance: Inheritance(realm, years.afterward), realm, width, spaces }
+  Herald { inheritance: Inheritance(realm, year), realm, year, width, spaces }
+}
+
+pub fn Herald.turn_to(edit self, year: Int) {
+  claim @inheritance.year == year
+  claim identical(self, Herald { ..old self, inheritance: @inheritance })
+
+  if @inheritance.year != year { @inheritance = Inheritance(@realm, year) }
 }
 
 // Marks sit side by side in the middle of the top edge, and shrink if three wouldn't fit on a half.

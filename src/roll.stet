@@ -2,10 +2,11 @@
 import markup
 import ./drawing { draw_shield, number }
 import ./explaining { Caption }
-import ./family { Marriage, Realm }
+import ./family { Birth, Marriage, Realm }
 import ./lettering { Block, Style, paragraph }
 import ./marshalling { Bearing, Herald, Width }
 import ./shape
+import ./years { Year }
 
 const margin = 48.0
 const gap = 20.0
@@ -61,9 +62,7 @@ fn side_by_side(herald: Herald, bearings: [Bearing], caption: Caption, ground: S
   Card { content, ground }
 }
 
-// Returns none for someone whose parents aren't in the tree. They're named with the houses instead.
-fn child_card(edit herald: Herald, person: Size) -> Card? {
-  :child(birth) = herald.realm.people[person].origin else return none
+fn child_card(edit herald: Herald, person: Size, birth: Birth) -> Card {
   bearing = herald.bearing(person, :whole)
   side_by_side(
     herald,
@@ -124,8 +123,9 @@ fn add_remark(edit page: Block, text: Str, width: F64) {
 fn add_houses(edit page: Block, edit herald: Herald) {
   width = content_width(herald)
   add_heading(edit page, "The Founding Houses", width)
-  unarmed =
-    herald.realm.people.filter(person => person.origin is :unarmed).map(person => person.name)
+  unarmed = herald.realm.people
+    .filter(person => person.origin is :unarmed and person.life.born.has_come(herald.year))
+    .map(person => person.name)
   if not unarmed.is_empty() {
     add_remark(edit page, "Of no house: {explaining.listed(unarmed)}.", width)
   }
@@ -138,17 +138,52 @@ fn add_houses(edit page: Block, edit herald: Herald) {
   add_cards(edit page, cards, columns, house_width)
 }
 
-// A marriage comes after the children of the later spouse's generation.
-fn add_generations(edit page: Block, edit herald: Herald) {
-  people = herald.realm.people
-  var generations = List.filled(people.last()?.generation else 0, List<Card>())
+type Subject = child(Size, Birth) | marriage(Marriage)
+
+// `year` is the one whose arms the card shows.
+data Entry { subject: Subject, generation: Int, year: Int }
+
+// Someone whose parents aren't in the tree has no card, and is named with the houses instead. A
+// marriage comes after the children of the later spouse's generation.
+fn entries_in(realm: Realm, asked: Int) -> List<Entry> {
+  people = realm.people
+  var entries = List<Entry>()
   for at, person in people {
-    if child_card(edit herald, at) is some(card) { generations[person.generation - 1].push(card) }
+    if person.origin is :child(birth) and person.life.born.has_come(asked) {
+      year = person.life.year_of_arms(asked)
+      entries.push(Entry { subject: :child(at, birth), generation: person.generation, year })
+    }
   }
 
-  for marriage in copy herald.realm.marriages {
+  for marriage in realm.marriages {
+    if not marriage.married.has_come(asked) { continue }
     generation = max(people[marriage.dexter].generation, people[marriage.sinister].generation)
-    generations[generation - 1].push(marriage_card(edit herald, marriage))
+    year = realm.year_of_marriage_arms(marriage, asked)
+    entries.push(Entry { subject: :marriage(marriage), generation, year })
+  }
+
+  entries
+}
+
+// The cards are drawn in order of year, so that each year's arms are only worked out once.
+fn draw_cards(edit herald: Herald, entries: [Entry]) -> List<Card> {
+  var cards = List.filled(entries.size, Card { content: Block.empty(), ground: "" })
+  for at in List.filled_by(entries.size, at => at).sorted_by(at => entries[at].year) {
+    herald.turn_to(entries[at].year)
+    cards[at] = match entries[at].subject {
+      :child(person, birth) => child_card(edit herald, person, birth)
+      :marriage(marriage) => marriage_card(edit herald, marriage)
+    }
+  }
+
+  cards
+}
+
+fn add_generations(edit page: Block, edit herald: Herald) {
+  entries = entries_in(herald.realm, herald.year)
+  var generations = List.filled(herald.realm.people.last()?.generation else 0, List<Card>())
+  for at, card in draw_cards(edit herald, entries) {
+    generations[entries[at].generation - 1].push(card)
   }
 
   for at, cards in generations {
@@ -158,10 +193,15 @@ fn add_generations(edit page: Block, edit herald: Herald) {
   }
 }
 
-pub fn draw_roll(take realm: Realm, shield_width: Width) -> Text {
-  var herald = Herald(realm, shield_width)
+pub fn draw_roll(take realm: Realm, shield_width: Width, year: Year? = none) -> Text {
+  var herald = Herald(realm, shield_width, year else years.afterward)
   title = herald.realm.title
   var page = paragraph(title, Style { size: 44.0, is_centered: true }, content_width(herald))
+  if year is some(asked) {
+    style = Style { size: 27.0, color: rubric, is_centered: true }
+    page.append(paragraph("In the year {asked}", style, content_width(herald)), 0.0)
+  }
+
   add_remark(
     edit page,
     "Quarters run from left to right and from top to bottom, with the most senior first. Two houses fill four quarters crosswise.",

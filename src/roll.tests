@@ -2,7 +2,7 @@ import vectors { vec2 }
 import ./blazon { Blazon, Stripes, Tincture }
 import ./family_file
 import ./measuring { is_within }
-import ./sample_trees { Quarter, Step, Tree, cousins, family_text, heiress_line }
+import ./sample_trees { Quarter, Step, Tree, cousins, dated_brothers, family_text, heiress_line }
 import ./shape { Shape, across, down }
 import ./svg_reading { Element, read_svg }
 import ./cadency
@@ -380,9 +380,12 @@ fn Share.half_caption(self, card: Seen, tree: Tree, side: Str, spouse: Size) -> 
 }
 
 fn founders_of(tree: Tree, house: Size) -> Text {
-  names = tree.everyone().filter(at => tree.people[at].house == house).map(at => {
-    "{if tree.is_heiress(at) { "the heiress " } else { "" }}{tree.people[at].name}"
-  })
+  born = tree.years().born
+  names = tree.everyone()
+    .filter(at => tree.people[at].house == house and born[at] <= tree.year)
+    .map(at => {
+      "{if tree.is_heiress(at) { "the heiress " } else { "" }}{tree.people[at].name}"
+    })
 
   "Borne by {if names.is_empty() { "nobody in this tree" } else { in_words(names) }}."
 }
@@ -393,9 +396,12 @@ fn card_called(cards: [Seen], title: Str) -> Seen {
 }
 
 fn expect_roll_of(tree: Tree, scale: Scale) {
-  cards = cards_in(draw_roll(family_file.parse(tree.text()), scale.width))
-  children = tree.everyone().filter(at => tree.people[at].parents is not none)
-  expect cards.size == tree.blazons.size + children.size + tree.couples.size
+  cards = cards_in(draw_roll(family_file.parse(tree.text()), scale.width, Year.of(tree.year)))
+  dates = tree.years()
+  children = tree.everyone()
+    .filter(at => tree.people[at].parents is not none and dates.born[at] <= tree.year)
+  expect cards.size
+    == tree.blazons.size + children.size + dates.married.count(year => year <= tree.year)
 
   width = F64(scale.width)
   for house in 0..tree.blazons.size {
@@ -408,28 +414,53 @@ fn expect_roll_of(tree: Tree, scale: Scale) {
 
   for child in children {
     card = card_called(cards, tree.people[child].name)
-    share = share_of(tree, child, scale.room, 0.0, width)
+    then = tree.while_living([child])
+    share = share_of(then, child, scale.room, 0.0, width)
     share.expect_drawn(card, tree, width)
     expect card.paragraphs[1..]
-      == descent_of(tree, child, scale.room) + mark_notes(tree, child) + share.losses(card, tree)
+      == descent_of(then, child, scale.room) + mark_notes(then, child) + share.losses(card, tree)
   }
 
-  for couple in tree.couples {
+  for at, couple in tree.couples {
+    if dates.married[at] > tree.year { continue }
     (left, right) = tree.sides_of(couple)
+    then = tree.while_living([left, right])
     card = card_called(cards, tree.names([left, right]).join(" and "))
-    dexter = share_of(tree, left, scale.half_room, 0.0, width / 2.0)
-    sinister = share_of(tree, right, scale.half_room, width / 2.0, width)
+    dexter = share_of(then, left, scale.half_room, 0.0, width / 2.0)
+    sinister = share_of(then, right, scale.half_room, width / 2.0, width)
     dexter.expect_drawn(card, tree, width)
     sinister.expect_drawn(card, tree, width)
     expect card.paragraphs[2..]
-      == dexter.half_caption(card, tree, "Left", left)
-        + sinister.half_caption(card, tree, "Right", right)
+      == dexter.half_caption(card, then, "Left", left)
+        + sinister.half_caption(card, then, "Right", right)
   }
 }
 
 test "every card of a dynasty shows what the rules give it" (seed: u64, scale: Scale) {
   set_time_limit(120s)
   expect_roll_of(Tree.dynasty(seed, 30), scale)
+}
+
+test "the same holds in any year, and after them all" (seed: u64, is_past: Bool) {
+  set_time_limit(120s)
+  tree = Tree.dynasty(seed, 20).dated(seed)
+  expect_roll_of(if is_past { tree.in_year(10_000) } else { tree.in_some_year(seed) }, :smallest)
+}
+
+test "nothing later changes a year's roll" (seed: u64) {
+  set_time_limit(120s)
+  tree = Tree.dynasty(seed, 20).dated(seed).in_some_year(seed)
+  expect draw_roll(family_file.parse(tree.text()), 90, tree.year)
+    == draw_roll(family_file.parse(tree.text_so_far()), 90, tree.year)
+}
+
+test "the year is under the title, and what's still to come is nowhere" {
+  words = words_in(read_svg(draw_roll(family_file.parse(dated_brothers), 180, 298)))
+  expect words.starts_with("A Roll of Arms In the year 298 Quarters run")
+  expect words.contains("Edric and Anne")
+  expect not ["Tam and Joan", "Ada", "Giles", "Third", "300", "308"].any(
+    later => words.contains(later)
+  )
 }
 
 test "the same holds at each size, for a dynasty with many quarters and marks" {

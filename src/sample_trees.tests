@@ -281,6 +281,33 @@ pub fn Tree.in_year(self, year: Int) -> Tree {
   Tree { ..self, year, lineless }
 }
 
+// Returns the tree in the last year that all of these people lived to see.
+pub fn Tree.while_living(self, people: [Size]) -> Tree {
+  @in_year((people.filter_map(at => @people[at].died) + [@year]).min() else @year)
+}
+
+// Returns the file as it would have been written in the tree's year, with nothing that comes later.
+pub fn Tree.text_so_far(self) -> Text {
+  years = @years()
+  var tree = copy self
+  for edit person in tree.people {
+    if person.died is some(died) and died >= @year { person.died = none }
+  }
+
+  for edit couple in tree.couples { couple.children.retain(child => years.born[child] <= @year) }
+  tree.couples = List
+    .filled_by(@couples.size, at => at)
+    .filter(at => years.married[at] <= @year)
+    .map(at => tree.couples[at])
+  outsiders = @everyone().filter(at => @people[at].parents is none and years.born[at] <= @year)
+  (
+    tree.house_lines()
+      + tree.succession_lines()
+      + outsiders.map(at => tree.people[at].line())
+      + tree.marriage_lines()
+  ).join("\n")
+}
+
 // The year may be before the first birth, or after the last death.
 pub fn Tree.in_some_year(self, seed: u64) -> Tree {
   var rng = random.new(seed)

@@ -1,5 +1,6 @@
 import ./family_file
 import ./sample_trees { Tree }
+import ./years
 
 fn line_in_words(tree: Tree, line: [Size]) -> Text {
   links = line.map(at => {
@@ -33,7 +34,7 @@ fn earlier_lines(tree: Tree, at: Size) -> List<Text> {
 
 fn expected_lines(asked: Tree, at: Size) -> List<Text> {
   person = asked.people[at]
-  tree = asked.in_year(min(asked.year, person.died else asked.year))
+  tree = asked.while_living([at])
   quarters = tree.quarters_of(at)
   arms = match quarters.size {
     0 => "no arms"
@@ -82,4 +83,16 @@ test "the same holds in any year, with the earlier arms of the living and the de
   set_time_limit(120s)
   tree = Tree.dynasty(seed, 25).dated(seed)
   expect_traces_of(each(tree.in_some_year(seed), tree.in_year(10_000)))
+}
+
+test "nothing later changes a trace, and the trace of the dead never changes" (seed: u64) {
+  tree = Tree.dynasty(seed, 25).dated(seed).in_some_year(seed)
+  whole = family_file.parse(tree.text())
+  so_far = family_file.parse(tree.text_so_far())
+  for at, person in so_far.people {
+    same = whole.find_person(person.name) else panic("nobody is lost")
+    text = trace_person(whole, same, tree.year)
+    expect text == trace_person(so_far, at, tree.year)
+    if person.life.died is not none { expect text == trace_person(whole, same, years.afterward) }
+  }
 }
