@@ -3,6 +3,7 @@ import ./cadency { MarkRow }
 import ./family { Birth, Marriage, Person }
 import ./marshalling { Bearing, Herald }
 import ./refitting { Simplification }
+import ./years { Life }
 
 // `lead` is the start of the sentence, which is set in bold. A loss is something that the shield
 // leaves out.
@@ -32,6 +33,27 @@ pub fn ordinal(number: Int) -> Text {
 }
 
 fn name_of(herald: Herald, person: Size) -> Text { herald.realm.people[person].name }
+
+// Returns words such as "born 278, died 305", with only what's written and is past.
+fn years_of(life: Life, asked: Int) -> Text {
+  var facts = List<Text>()
+  if life.born.is_written { facts.push("born {life.born.year}") }
+  if life.death_before(asked) is some(died) { facts.push("died {died}") }
+  facts.join(", ")
+}
+
+// This is for those who have no card of their own.
+pub fn name_with_years(person: Person, asked: Int) -> Text {
+  facts = years_of(person.life, asked)
+  if facts.is_empty() { person.name } else { "{person.name} ({facts})" }
+}
+
+fn life_notes(life: Life, asked: Int) -> List<Note> {
+  facts = years_of(life, asked)
+  if facts.is_empty() { return [] }
+  shown = if life.is_living(asked) { "" } else { ", and shown as in that year" }
+  [Note { text: "{facts[..1].upper_ascii()}{facts[1..]}{shown}." }]
+}
 
 fn house_names(herald: Herald, houses: [Size]) -> Text {
   listed(houses.map(house => herald.realm.houses[house].name))
@@ -140,7 +162,8 @@ fn mark_notes(herald: Herald, bearer: Size, marks: MarkRow) -> List<Note> {
 
 pub fn explain_child(herald: Herald, child: Size, birth: Birth, bearing: Bearing) -> Caption {
   person = herald.realm.people[child]
-  var notes: List<Note> = [Note { text: rule_for(herald, child, birth) }]
+  var notes = life_notes(person.life, herald.year)
+  notes.push(Note { text: rule_for(herald, child, birth) })
   for at, house in bearing.quartering.shown {
     lead = "{at + 1}. {herald.realm.houses[house].name},"
     notes.push(Note { lead, text: source_of(herald, child, house) })
@@ -187,16 +210,26 @@ pub fn explain_marriage(
   dexter: Bearing,
   sinister: Bearing,
 ) -> Caption {
+  when = if marriage.married.is_written { " in {marriage.married.year}" } else { "" }
+  var notes = List<Note>()
+  if herald.inheritance.year < herald.year {
+    notes.push(Note {
+      text: "Shown as in {herald.inheritance.year}, when a death ended the marriage.",
+    })
+  }
+
   Caption {
     title: "{name_of(herald, marriage.dexter)} and {name_of(herald, marriage.sinister)}",
-    subtitle: "Married, with their arms side by side",
-    notes: explain_half(herald, "Left", marriage.dexter, dexter)
+    subtitle: "Married{when}, with their arms side by side",
+    notes: notes
+      + explain_half(herald, "Left", marriage.dexter, dexter)
       + explain_half(herald, "Right", marriage.sinister, sinister),
   }
 }
 
-fn founder_name(person: Person) -> Text {
-  if person.stated_heiress == true { "the heiress {person.name}" } else { person.name }
+fn founder_name(person: Person, asked: Int) -> Text {
+  name = name_with_years(person, asked)
+  if person.stated_heiress == true { "the heiress {name}" } else { name }
 }
 
 pub fn explain_house(herald: Herald, house: Size, bearing: Bearing) -> Caption {
@@ -206,7 +239,7 @@ pub fn explain_house(herald: Herald, house: Size, bearing: Bearing) -> Caption {
   text = if founders.is_empty() {
     "Borne by nobody in this tree."
   } else {
-    "Borne by {listed(founders.map(person => founder_name(person)))}."
+    "Borne by {listed(founders.map(person => founder_name(person, herald.year)))}."
   }
 
   Caption {

@@ -125,7 +125,7 @@ fn add_houses(edit page: Block, edit herald: Herald) {
   add_heading(edit page, "The Founding Houses", width)
   unarmed = herald.realm.people
     .filter(person => person.origin is :unarmed and person.life.born.has_come(herald.year))
-    .map(person => person.name)
+    .map(person => explaining.name_with_years(person, herald.year))
   if not unarmed.is_empty() {
     add_remark(edit page, "Of no house: {explaining.listed(unarmed)}.", width)
   }

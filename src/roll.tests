@@ -2,7 +2,9 @@ import vectors { vec2 }
 import ./blazon { Blazon, Stripes, Tincture }
 import ./family_file
 import ./measuring { is_within }
-import ./sample_trees { Quarter, Step, Tree, cousins, dated_brothers, family_text, heiress_line }
+import ./sample_trees {
+  Couple, Quarter, Step, Tree, cousins, dated_brothers, family_text, heiress_line,
+}
 import ./shape { Shape, across, down }
 import ./svg_reading { Element, read_svg }
 import ./cadency
@@ -379,12 +381,40 @@ fn Share.half_caption(self, card: Seen, tree: Tree, side: Str, spouse: Size) -> 
   ["{side}, {tree.people[spouse].name}: {shown}."] + mark_notes(tree, spouse) + @losses(card, tree)
 }
 
+fn written_years(tree: Tree, at: Size) -> List<Text> {
+  person = tree.people[at]
+  [person.born].filter_map(born => born.map(year => "born {year}"))
+    + [person.died]
+      .filter_map(died => died)
+      .filter(year => year < tree.year)
+      .map(year => "died {year}")
+}
+
+fn life_lines(tree: Tree, at: Size) -> List<Text> {
+  facts = written_years(tree, at).join(", ")
+  if facts.is_empty() { return [] }
+  ending = if facts.contains("died") { ", and shown as in that year." } else { "." }
+  ["{facts.first_bytes(1).upper_ascii()}{facts[1..]}{ending}"]
+}
+
+fn marriage_lines(couple: Couple, shown: Int, asked: Int) -> List<Text> {
+  start = couple.married.map(year => "Married in {year}") else "Married"
+  var lines: List<Text> = ["{start}, with their arms side by side"]
+  if shown != asked {
+    lines.push("Shown as in {shown}, when a death ended the marriage.")
+  }
+
+  lines
+}
+
 fn founders_of(tree: Tree, house: Size) -> Text {
   born = tree.years().born
   names = tree.everyone()
     .filter(at => tree.people[at].house == house and born[at] <= tree.year)
     .map(at => {
-      "{if tree.is_heiress(at) { "the heiress " } else { "" }}{tree.people[at].name}"
+      facts = written_years(tree, at)
+      dates = if facts.is_empty() { "" } else { " ({facts.join(", ")})" }
+      "{if tree.is_heiress(at) { "the heiress " } else { "" }}{tree.people[at].name}{dates}"
     })
 
   "Borne by {if names.is_empty() { "nobody in this tree" } else { in_words(names) }}."
@@ -417,8 +447,13 @@ fn expect_roll_of(tree: Tree, scale: Scale) {
     then = tree.while_living([child])
     share = share_of(then, child, scale.room, 0.0, width)
     share.expect_drawn(card, tree, width)
+    descent = descent_of(then, child, scale.room)
     expect card.paragraphs[1..]
-      == descent_of(then, child, scale.room) + mark_notes(then, child) + share.losses(card, tree)
+      == descent[..1]
+        + life_lines(tree, child)
+        + descent[1..]
+        + mark_notes(then, child)
+        + share.losses(card, tree)
   }
 
   for at, couple in tree.couples {
@@ -430,8 +465,9 @@ fn expect_roll_of(tree: Tree, scale: Scale) {
     sinister = share_of(then, right, scale.half_room, width / 2.0, width)
     dexter.expect_drawn(card, tree, width)
     sinister.expect_drawn(card, tree, width)
-    expect card.paragraphs[2..]
-      == dexter.half_caption(card, then, "Left", left)
+    expect card.paragraphs[1..]
+      == marriage_lines(couple, then.year, tree.year)
+        + dexter.half_caption(card, then, "Left", left)
         + sinister.half_caption(card, then, "Right", right)
   }
 }
@@ -461,6 +497,20 @@ test "the year is under the title, and what's still to come is nowhere" {
   expect not ["Tam and Joan", "Ada", "Giles", "Third", "300", "308"].any(
     later => words.contains(later)
   )
+}
+
+test "cards give the years that are written, and a death once it's past" {
+  text = dated_brothers.replace("woman Anne", "woman Anne: born 279")
+  svg = draw_roll(family_file.parse(text), 180, 308)
+  cards = cards_in(svg)
+  expect card_called(cards, "Tam").paragraphs[2] == "Born 278, died 305, and shown as in that year."
+  expect card_called(cards, "Ada").paragraphs[2] == "Born 301."
+  expect card_called(cards, "Varr").paragraphs[2] == "Borne by Aldric (born 250)."
+  expect card_called(cards, "Tam and Joan").paragraphs[1..3] == [
+    "Married in 299, with their arms side by side",
+    "Shown as in 305, when a death ended the marriage.",
+  ]
+  expect words_in(read_svg(svg)).contains("Of no house: Anne (born 279) and Joan.")
 }
 
 test "the same holds at each size, for a dynasty with many quarters and marks" {
