@@ -1,5 +1,5 @@
 // The words that go beside each shield on the roll.
-import ./cadency { MarkRow }
+import ./cadency { MarkRow, Succession }
 import ./family { Birth, Marriage, Person }
 import ./marshalling { Bearing, Herald }
 import ./refitting { Simplification }
@@ -142,6 +142,20 @@ fn rule_for(herald: Herald, child: Size, birth: Birth) -> Text {
   "Bears {their} father's arms."
 }
 
+// Returns words such as "Aldric's second child", or "Aldric's second in line" for someone who
+// wasn't born second.
+fn describe_place(herald: Herald, child: Size, link: Succession) -> Text {
+  places = herald.places_by_birth[child]
+  by_birth = if herald.realm.people[link.parent].sex is :man {
+    places.by_father
+  } else {
+    places.by_mother
+  }
+
+  noun = if link.place == by_birth { "child" } else { "in line" }
+  "{name_of(herald, link.parent)}'s {ordinal(link.place).lower_ascii()} {noun}"
+}
+
 fn mark_notes(herald: Herald, bearer: Size, marks: MarkRow) -> List<Note> {
   if marks.newest.is_empty() { return [] }
   var texts = marks.newest.map(mark => {
@@ -150,7 +164,7 @@ fn mark_notes(herald: Herald, bearer: Size, marks: MarkRow) -> List<Note> {
     }
 
     link = cadency.succession(herald.inheritance, bearer) else panic("only a child adds a mark")
-    "{mark.describe()} as {name_of(herald, link.parent)}'s {ordinal(mark.place).lower_ascii()} child"
+    "{mark.describe()} as {describe_place(herald, bearer, link)}"
   })
 
   if marks.older_count > 0 {

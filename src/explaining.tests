@@ -33,6 +33,18 @@ test "marks are credited to whoever added them" {
   expect child_lines(cousins, "Isolde")[1] == "Daughter of Tam and Nan, and an heiress"
 }
 
+test "a place that isn't the order of birth is a place in line" {
+  start = "house Varr: Or\nman Aldric: house Varr\nwoman Maud\nwoman Nan\nmarriage Aldric + Maud"
+  (children, words) = each(
+    ("son Edric\nson Robin\nson Tam: died 300", "second child"),
+    ("son Edric: died 300\nson Tam\nson Robin", "second in line"),
+    ("daughter Robin\nson Tam\nsuccession sons first", "second in line"),
+    ("son Tam: born 290\nmarriage Aldric + Nan\nson Robin: born 280", "second in line"),
+  )
+  expect child_lines("{start}\n{children}", "Robin").last()
+    == "Mark: a crescent as Aldric's {words}."
+}
+
 test "the rule that applied is given" {
   (parents, rule) = each(
     ("Aldric + Joan", "Bears her father's arms alone, as her mother is no heiress."),

@@ -5,6 +5,7 @@ import ./inheritance { Inheritance, has_houses_below }
 import ./quartering { Quartering, Room, are_readable, compartments }
 import ./refitting { Design }
 import ./shape { Shape, Span, across }
+import ./succession { Places }
 import ./years
 
 // In pixels. Half of the smallest shield is just wide enough for one compartment, and the largest
@@ -71,6 +72,7 @@ pub type Herald {
   pub readonly realm: Realm,
   pub readonly year: Int,
   pub readonly inheritance: Inheritance,
+  pub readonly places_by_birth: List<Places>,
   pub readonly width: Width,
   spaces: Map<Part, Space>,
   designs: Map<PanelKey, Design> = Map(),
@@ -130,7 +132,8 @@ pub fn Herald.new(take realm: Realm, width: Width, year: Int = years.afterward) 
     (part, Space { area, room, layouts })
   })
 
-  Herald { inheritance: Inheritance(realm, year), realm, year, width, spaces }
+  places_by_birth = succession.places_by_birth(realm.people)
+  Herald { inheritance: Inheritance(realm, year), places_by_birth, realm, year, width, spaces }
 }
 
 pub fn Herald.turn_to(edit self, year: Int) {

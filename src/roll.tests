@@ -299,7 +299,10 @@ fn mark_notes(tree: Tree, bearer: Size) -> List<Text> {
     picture = cadency.Mark { added_by: 0, place: mark.place }.describe()
     place = explaining.ordinal(mark.place).lower_ascii()
     if mark.child == bearer {
-      "{picture} as {tree.people[mark.parent].name}'s {place} child"
+      born = tree.years().born
+      by_birth = tree.children_of(mark.parent).sorted_by(child => born[child])
+      noun = if by_birth[mark.place - 1] == bearer { "child" } else { "in line" }
+      "{picture} as {tree.people[mark.parent].name}'s {place} {noun}"
     } else {
       "{picture} from {tree.people[mark.child].name}"
     }

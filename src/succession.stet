@@ -80,6 +80,8 @@ pub data Places { by_father: Int, by_mother: Int }
 
 pub spec fn is_ahead(one: Person, other: Person, precedence: Precedence) -> Bool {
   if precedence is :sons_first and one.sex != other.sex { return one.sex is :man }
+  (born, other_born) = (one.life.born.year, other.life.born.year)
+  if precedence is :by_birth and born != other_born { return born < other_born }
   one.listed < other.listed
 }
 
@@ -119,6 +121,7 @@ fn rank_of(person: Person, precedence: Precedence) -> (Int, Int) {
   match precedence {
     :as_listed => (0, person.listed)
     :sons_first => (if person.sex is :man { 0 } else { 1 }, person.listed)
+    :by_birth => (person.life.born.year, person.listed)
   }
 }
 
@@ -140,4 +143,9 @@ pub fn count_places(people: [Person], precedence: Precedence, lines: [Bool]) -> 
   }
 
   places
+}
+
+// Here everyone counts, whether or not their line is living.
+pub fn places_by_birth(people: [Person]) -> List<Places> {
+  count_places(people, :by_birth, List.filled(people.size, true))
 }
