@@ -1,6 +1,7 @@
 // The words that go beside each shield on the roll.
 import ./cadency { MarkRow, Succession }
 import ./family { Birth, Marriage, Person }
+import ./inheritance { Inheritance }
 import ./marshalling { Bearing, Herald }
 import ./refitting { Simplification }
 import ./years { Life }
@@ -174,10 +175,55 @@ fn mark_notes(herald: Herald, bearer: Size, marks: MarkRow) -> List<Note> {
   [Note { lead: if texts.size == 1 { "Mark:" } else { "Marks:" }, text: "{listed(texts)}." }]
 }
 
-pub fn explain_child(herald: Herald, child: Size, birth: Birth, bearing: Bearing) -> Caption {
+// What a shield shows, before any of it is dropped.
+pub data Arms { houses: List<Size>, marks: List<Int> }
+
+pub fn Arms.new(inheritance: Inheritance, at: Size) -> Arms {
+  marks = cadency.marks_of(inheritance, at).map(mark => Int(mark.place))
+  Arms { houses: inheritance.quarters[at], marks }
+}
+
+// What the dead pass on can change, so "his father's arms" may not be those on his father's card.
+fn changed_parent_notes(
+  herald: Herald,
+  child: Size,
+  birth: Birth,
+  died_with: Map<Size, Arms>,
+) -> List<Note> {
+  inheritance = herald.inheritance
+  when = if inheritance.year == years.afterward {
+    "at the story's end"
+  } else {
+    "in {inheritance.year}"
+  }
+
+  [birth.father, birth.mother].filter_map(parent => {
+    before = try died_with.get(parent)
+    now = Arms(inheritance, parent)
+    gives_marks = cadency.succession(inheritance, child)?.parent == parent
+    if now.houses == before.houses and (now.marks == before.marks or not gives_marks) {
+      return none
+    }
+
+    person = herald.realm.people[parent]
+    Note {
+      text: "{person.name}'s arms are taken as they would be {when}, and not as at {person.sex.possessive} death.",
+    }
+  })
+}
+
+// `died_with` has the arms of those with cards who died by this shield's year.
+pub fn explain_child(
+  herald: Herald,
+  child: Size,
+  birth: Birth,
+  bearing: Bearing,
+  died_with: Map<Size, Arms>,
+) -> Caption {
   person = herald.realm.people[child]
   var notes = life_notes(person.life, herald.year)
   notes.push(Note { text: rule_for(herald, child, birth) })
+  notes.append(changed_parent_notes(herald, child, birth, died_with))
   for at, house in bearing.quartering.shown {
     lead = "{at + 1}. {herald.realm.houses[house].name},"
     notes.push(Note { lead, text: source_of(herald, child, house) })

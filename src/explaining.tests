@@ -12,7 +12,7 @@ fn child_lines(text: Str, name: Str, width: Width = 180) -> List<Text> {
   child = herald.realm.find_person(name) else panic("the name is in the tree")
   :child(birth) = herald.realm.people[child].origin else panic("the test names a child")
   bearing = herald.bearing(child, :whole)
-  lines_of(explain_child(herald, child, birth, bearing))
+  lines_of(explain_child(herald, child, birth, bearing, Map()))
 }
 
 test "each quarter is traced, and those inherited twice are named" {

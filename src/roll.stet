@@ -1,7 +1,7 @@
 // Lays out the roll: the founding houses, and then each generation's children and marriages.
 import markup
 import ./drawing { draw_shield, number }
-import ./explaining { Caption }
+import ./explaining { Arms, Caption }
 import ./family { Birth, Marriage, Realm }
 import ./lettering { Block, Style, paragraph }
 import ./marshalling { Bearing, Herald, Width }
@@ -62,12 +62,12 @@ fn side_by_side(herald: Herald, bearings: [Bearing], caption: Caption, ground: S
   Card { content, ground }
 }
 
-fn child_card(edit herald: Herald, person: Size, birth: Birth) -> Card {
+fn child_card(edit herald: Herald, person: Size, birth: Birth, died_with: Map<Size, Arms>) -> Card {
   bearing = herald.bearing(person, :whole)
   side_by_side(
     herald,
     [bearing],
-    explaining.explain_child(herald, person, birth, bearing),
+    explaining.explain_child(herald, person, birth, bearing, died_with),
     child_ground,
   )
 }
@@ -165,13 +165,18 @@ fn entries_in(realm: Realm, asked: Int) -> List<Entry> {
   entries
 }
 
-// The cards are drawn in order of year, so that each year's arms are only worked out once.
+// The cards are drawn in order of year, so that each year's arms are only worked out once, and
+// so that what the dead died with is known by the time of their heirs' cards.
 fn draw_cards(edit herald: Herald, entries: [Entry]) -> List<Card> {
   var cards = List.filled(entries.size, Card { content: Block.empty(), ground: "" })
+  var died_with = Map<Size, Arms>()
   for at in List.filled_by(entries.size, at => at).sorted_by(at => entries[at].year) {
     herald.turn_to(entries[at].year)
     cards[at] = match entries[at].subject {
-      :child(person, birth) => child_card(edit herald, person, birth)
+      :child(person, birth) => {
+        if entries[at].year < herald.year { died_with[person] = Arms(herald.inheritance, person) }
+        child_card(edit herald, person, birth, died_with)
+      }
       :marriage(marriage) => marriage_card(edit herald, marriage)
     }
   }

@@ -344,6 +344,22 @@ table rule_for(
   true  | true  | true  | true  => "Quarters his father's arms with those of his mother, an heiress."
 }
 
+fn changed_parents(tree: Tree, child: Size, parents: [Size]) -> List<Text> {
+  giver = tree.quarters_of(child).first().map(quarter => quarter.line[1])
+  changed = parents.filter(parent => {
+    then = tree.while_living([parent])
+    are_marks_same =
+      then.marks_of(parent).map(mark => mark.place) == tree.marks_of(parent).map(mark => mark.place)
+    then.houses_of(parent) != tree.houses_of(parent) or (giver == parent and not are_marks_same)
+  })
+
+  when = if tree.year > 9999 { "at the story's end" } else { "in {tree.year}" }
+  changed.map(parent => {
+    their = if tree.people[parent].is_woman { "her" } else { "his" }
+    "{tree.people[parent].name}'s arms are taken as they would be {when}, and not as at {their} death."
+  })
+}
+
 // Returns a child's caption, as far as the marks.
 fn descent_of(tree: Tree, child: Size, room: Int) -> List<Text> {
   person = tree.people[child]
@@ -367,6 +383,7 @@ fn descent_of(tree: Tree, child: Size, room: Int) -> List<Text> {
     "{relation} of {in_words(tree.names([parents.father, parents.mother]))}{standing}",
     rule.replace(" his ", if person.is_woman { " her " } else { " his " }),
   ]
+  lines.append(changed_parents(tree, child, [parents.father, parents.mother]))
   for at, quarter in quarters.first_items(room) {
     lines.push("{at + 1}. H{quarter.house}, {source_of(tree, quarter)}")
   }
@@ -514,6 +531,15 @@ test "cards give the years that are written, and a death once it's past" {
     "Shown as in 305, when a death ended the marriage.",
   ]
   expect words_in(read_svg(svg)).contains("Of no house: Anne (born 279) and Joan.")
+}
+
+test "a caption says when a dead parent's card shows other arms than those passed on" {
+  year = each(310, 311)
+  cards = cards_in(draw_roll(family_file.parse(dated_brothers), 180, year))
+  expect card_called(cards, "Tam").words.ends_with("a crescent as Aldric's second child.")
+  expect card_called(cards, "Giles").words
+      .contains("Tam's arms are taken as they would be in {year}, and not as at his death.")
+    == (year == 311)
 }
 
 test "the same holds at each size, for a dynasty with many quarters and marks" {
