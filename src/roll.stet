@@ -187,7 +187,7 @@ fn draw_cards(edit herald: Herald, entries: [Entry]) -> List<Card> {
 fn add_generations(edit page: Block, edit herald: Herald) {
   entries = entries_in(herald.realm, herald.year)
   var generations = List.filled(herald.realm.people.last()?.generation else 0, List<Card>())
-  for at, card in draw_cards(edit herald, entries) {
+  for at, card in take draw_cards(edit herald, entries) {
     generations[entries[at].generation - 1].push(card)
   }
 
