@@ -2,6 +2,7 @@
 import ./blazon { Emblem }
 import ./family { are_siblings, has_sound_births }
 import ./inheritance { Inheritance, has_right }
+import ./succession { is_ahead, living_line_is_counted }
 
 // The marks of the second child to the ninth.
 const pictures: List<Emblem> = [
@@ -117,4 +118,19 @@ pub proof fn siblings_differ(inheritance: Inheritance, one: Size, other: Size) {
   claim if marks_of(inheritance, one) returns ones and marks_of(inheritance, other) returns others {
     not look_alike(MarkRow(ones), MarkRow(others))
   }
+
+  people = inheritance.people
+  :child(birth) = people[one].origin else return
+  (first, second) = if is_ahead(people[one], people[other], inheritance.precedence) {
+    (one, other)
+  } else {
+    (other, one)
+  }
+
+  living_line_is_counted(
+    people, inheritance.precedence, inheritance.lines, first, second, birth.father,
+  )
+  living_line_is_counted(
+    people, inheritance.precedence, inheritance.lines, first, second, birth.mother,
+  )
 }

@@ -9,12 +9,20 @@ fn date_of(written: Year?, earliest: Year) -> Date {
   Date { year: written else earliest, is_written: written is not none }
 }
 
+spec fn is_as_written(date: Date, written: Year?) -> Bool {
+  if written is some(year) { date.is_written and date.year == year } else { not date.is_written }
+}
+
 fn wedding_date(written: Year?, marriage: Spouses, births: [Date]) -> Date {
   date_of(written, max(births[marriage.dexter].year, births[marriage.sinister].year))
 }
 
 // Deaths only set latest years, so they play no part in this.
 fn Draft.earliest_dates(self, marriages: [Spouses], generations: [Int]) -> Dates {
+  claim result.births.size == @people.size and result.weddings.size == marriages.size
+  claim every at, born in result.births { is_as_written(born, @people[at].born) }
+  claim every at, wedding in result.weddings { is_as_written(wedding, @marriages[at].married) }
+
   var births = @people.map(person => date_of(person.born, 1))
   var latest_births: List<Year> = List.filled(marriages.size, 1)
 
@@ -99,6 +107,21 @@ fn Draft.check_lives(self, marriages: [Spouses], dates: Dates) {
 
   var youngest: List<Size?> = List.filled(marriages.size, none)
   for at, person in @people {
+    invariant every done in 0..at { @is_life_possible(done, marriages, dates) }
+    invariant every marriage, child in youngest {
+      if child is some(last) {
+        last < at and @people[last].descent == :of_marriage(marriage)
+      }
+    }
+
+    invariant every elder in 0..at {
+      if @people[elder].descent is :of_marriage(marriage) {
+        marriage < youngest.size
+          and youngest[marriage] is some(last)
+          and dates.births[elder].year <= dates.births[last].year
+      }
+    }
+
     born = dates.births[at]
     if person.died is some(died) and died < born.year {
       fail person.impossible_birth(born, "but dies in {died}")
@@ -128,4 +151,27 @@ fn Draft.check_lives(self, marriages: [Spouses], dates: Dates) {
 
     youngest[marriage] = at
   }
+}
+
+// The years are those that the file gives, and those that were filled in are possible too.
+spec fn Draft.is_dated_by(self, marriages: [Spouses], dates: Dates) -> Bool {
+  dates.births.size == @people.size
+    and dates.weddings.size == marriages.size == @marriages.size
+    and (every at, born in dates.births {
+      is_as_written(born, @people[at].born) and @is_life_possible(at, marriages, dates)
+    })
+    and every at, wedding in dates.weddings {
+      is_as_written(wedding, @marriages[at].married)
+        and @is_wedding_possible(marriages[at], wedding.year, dates.births)
+    }
+}
+
+fn Draft.link_dates(self, marriages: [Spouses], generations: [Int]) -> Dates {
+  require marriages.size == @marriages.size
+  claim if succeeds { @is_dated_by(marriages, result) }
+
+  dates = @earliest_dates(marriages, generations)
+  @check_weddings(marriages, dates)
+  @check_lives(marriages, dates)
+  dates
 }

@@ -354,9 +354,7 @@ fn Draft.link(self) -> Realm {
   couples = @link_marriages()
   origins = @link_origins(couples)
   generations = @count_generations(origins)
-  dates = @earliest_dates(couples, generations)
-  @check_weddings(couples, dates)
-  @check_lives(couples, dates)
+  dates = @link_dates(couples, generations)
   people = List.filled_by(@people.size, at => Person {
     name: @people[at].name,
     sex: @people[at].sex,
@@ -393,12 +391,17 @@ spec fn Draft.is_linked_as(self, realm: Realm) -> Bool {
     and realm.people.size == @people.size
     and realm.marriages.size == @marriages.size
     and (every at, couple in couples { @is_marriage_of(couple, @marriages[at]) })
+    and (every at, marriage in realm.marriages {
+      is_as_written(marriage.married, @marriages[at].married)
+    })
     and every at, person in realm.people {
       person.name == @people[at].name
         and person.sex == @people[at].sex
         and @is_origin_of(person.origin, at, couples)
         and person.stated_heiress == @people[at].is_heiress
         and person.listed == at
+        and is_as_written(person.life.born, @people[at].born)
+        and person.life.died == @people[at].died
     }
 }
 

@@ -62,8 +62,10 @@ pub type Inheritance {
   claim @lines.size == @heiresses.size == @places.size == @quarters.size == @people.size
   claim every at in 0..@people.size { @lines[at] == succession.has_living_line(@people, @year, at) }
   claim every at in 0..@people.size { @heiresses[at] == succession.is_heiress(@people, @lines, at) }
-  claim every at in 0..@people.size {
-    succession.has_places(@people, @precedence, @lines, at, @places[at])
+  claim if family.has_sound_births(@people) {
+    every at in 0..@people.size {
+      succession.has_places(@people, @precedence, @lines, at, @places[at])
+    }
   }
   claim every at in 0..@people.size { is_settled(@people, @heiresses, @quarters, at) }
 

@@ -1,6 +1,6 @@
 // Works out who is an heiress in some year, and each child's place. Both depend on whose lines are
 // living.
-import ./family { Person, Precedence }
+import ./family { Person, Precedence, has_sound_births }
 
 pub spec fn is_child_of(person: Person, parent: Int) -> Bool {
   person.origin is :child(birth) and (birth.father == parent or birth.mother == parent)
@@ -26,6 +26,15 @@ pub fn living_lines(people: [Person], year: Int) -> List<Bool> {
 
   var lines = people.map(person => person.life.is_living(year))
   for at, person in reverse people {
+    invariant lines.size == people.size
+    invariant every done in at..people.size { lines[done] == has_living_line(people, year, done) }
+    invariant every parent in 0..at {
+      lines[parent]
+        == (people[parent].life.is_living(year) or any child in at..people.size {
+          is_child_of(people[child], parent) and has_living_line(people, year, child)
+        })
+    }
+
     if lines[at] and person.origin is :child(birth) {
       lines[birth.father] = true
       lines[birth.mother] = true
@@ -85,6 +94,10 @@ pub spec fn is_ahead(one: Person, other: Person, precedence: Precedence) -> Bool
   one.listed < other.listed
 }
 
+spec fn is_counted(people: [Person], lines: [Bool], child: Int, parent: Int) -> Bool {
+  0 <= child < people.size == lines.size and lines[child] and is_child_of(people[child], parent)
+}
+
 // A child's place counts only those ahead whose lines are living.
 pub spec fn place_of(
   people: [Person],
@@ -95,10 +108,7 @@ pub spec fn place_of(
 ) -> Int {
   if not 0 <= at < people.size == lines.size { return 0 }
   1 + range_list(0, people.size).count(other => {
-    0 <= other < people.size
-      and lines[other]
-      and is_child_of(people[other], parent)
-      and is_ahead(people[other], people[at], precedence)
+    is_counted(people, lines, other, parent) and is_ahead(people[other], people[at], precedence)
   })
 }
 
@@ -116,6 +126,22 @@ pub spec fn has_places(
     }
 }
 
+// Whoever is ahead with a living line has an earlier place.
+pub proof fn living_line_is_counted(
+  people: [Person],
+  precedence: Precedence,
+  lines: [Bool],
+  one: Int,
+  other: Int,
+  parent: Int,
+) {
+  require is_counted(people, lines, one, parent), 0 <= other < people.size
+  require is_ahead(people[one], people[other], precedence)
+  claim 1
+    <= place_of(people, precedence, lines, one, parent)
+    < place_of(people, precedence, lines, other, parent)
+}
+
 // Those with lower ranks are ahead.
 fn rank_of(person: Person, precedence: Precedence) -> (Int, Int) {
   match precedence {
@@ -125,16 +151,88 @@ fn rank_of(person: Person, precedence: Precedence) -> (Int, Int) {
   }
 }
 
+// `order` has everyone once, each after all who are ahead of them.
+spec fn is_line_up(order: [Int], people: [Person], precedence: Precedence) -> Bool {
+  is_permutation(order, range_list(0, people.size))
+    and order.size == people.size
+    and (every at in order { 0 <= at < people.size })
+    and (every at in 0..people.size { order.has(at) })
+    and every i in 0..order.size {
+      every j in 0..order.size {
+        is_ahead(people[order[j]], people[order[i]], precedence) == (j < i)
+      }
+    }
+}
+
+fn line_up(people: [Person], precedence: Precedence) -> List<Int> {
+  claim if has_sound_births(people) { is_line_up(result, people, precedence) }
+
+  positions = List.filled_by(people.size, at => at)
+  positions.sorted_by(at => rank_of(people[at], precedence))
+}
+
+proof fn place_counts_those_before(
+  people: [Person],
+  precedence: Precedence,
+  lines: [Bool],
+  order: [Int],
+  step: Int,
+  parent: Int,
+) {
+  require is_line_up(order, people, precedence), lines.size == people.size, 0 <= step < order.size
+  claim place_of(people, precedence, lines, order[step], parent)
+    == 1 + order[..step].count(other => is_counted(people, lines, other, parent))
+
+  at = order[step]
+  count_join(order[..step], order[step..], other => {
+    is_counted(people, lines, other, parent) and is_ahead(people[other], people[at], precedence)
+  })
+
+  count_same(
+    order[..step],
+    other => is_counted(people, lines, other, parent),
+    other => {
+      is_counted(people, lines, other, parent) and is_ahead(people[other], people[at], precedence)
+    },
+  )
+}
+
 pub fn count_places(people: [Person], precedence: Precedence, lines: [Bool]) -> List<Places> {
   require lines.size == people.size
   claim result.size == people.size
-  claim every at in 0..people.size { has_places(people, precedence, lines, at, result[at]) }
+  claim if has_sound_births(people) {
+    every at in 0..people.size { has_places(people, precedence, lines, at, result[at]) }
+  }
 
-  positions: List<Size> = List.filled_by(people.size, at => at)
+  order = line_up(people, precedence)
   var places = List.filled(people.size, Places { by_father: 1, by_mother: 1 })
   var ahead = List.filled(people.size, 0)
-  for at in positions.sorted_by(at => rank_of(people[at], precedence)) {
+  for step, at in order {
+    invariant if has_sound_births(people) {
+      every parent in 0..people.size {
+        ahead[parent] == order[..step].count(other => is_counted(people, lines, other, parent))
+      }
+    }
+
+    invariant if has_sound_births(people) {
+      every done in 0..step {
+        has_places(people, precedence, lines, order[done], places[order[done]])
+      }
+    }
+
     :child(birth) = people[at].origin else continue
+    prove if has_sound_births(people) {
+      place_of(people, precedence, lines, at, birth.father) == ahead[birth.father] + 1
+    } by {
+      place_counts_those_before(people, precedence, lines, order, step, birth.father)
+    }
+
+    prove if has_sound_births(people) {
+      place_of(people, precedence, lines, at, birth.mother) == ahead[birth.mother] + 1
+    } by {
+      place_counts_those_before(people, precedence, lines, order, step, birth.mother)
+    }
+
     places[at] = Places { by_father: ahead[birth.father] + 1, by_mother: ahead[birth.mother] + 1 }
     if lines[at] {
       ahead[birth.father] += 1
