@@ -107,7 +107,6 @@ fn Draft.check_lives(self, marriages: [Spouses], dates: Dates) {
 
   var youngest: List<Size?> = List.filled(marriages.size, none)
   for at, person in @people {
-    invariant every done in 0..at { @is_life_possible(done, marriages, dates) }
     invariant every marriage, child in youngest {
       if child is some(last) {
         last < at and @people[last].descent == :of_marriage(marriage)

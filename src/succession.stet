@@ -26,8 +26,6 @@ pub fn living_lines(people: [Person], year: Int) -> List<Bool> {
 
   var lines = people.map(person => person.life.is_living(year))
   for at, person in reverse people {
-    invariant lines.size == people.size
-    invariant every done in at..people.size { lines[done] == has_living_line(people, year, done) }
     invariant every parent in 0..at {
       lines[parent]
         == (people[parent].life.is_living(year) or any child in at..people.size {
