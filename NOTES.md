@@ -1,11 +1,7 @@
 # Notes
 
 ## Open questions
-- **May the messages for an unknown word name the new ones?** A file that uses no years has to give
-  the same output as before, so they don't. `son Tam: b. 278` is told to expect a house or
-  `heiress`, and isn't told of `born`.
-- **Should a house have a card before its founder is born?** Only people and marriages are said to
-  be "still to come", so it does, and nobody bears it.
+None.
 
 ## Rules that must always hold
 1. In any year, every quarter traces to an ancestor of that house, through fathers and that year's
@@ -19,7 +15,12 @@
    small to read is simplified, and the roll says so.
 7. Nothing dated later changes a year's arms, and the arms of the dead never change.
 8. A file with no years and no `succession` line gives the same output as it did before there were
-   any, unless `--year` is given.
+   any, unless `--year` is given. Only the messages for an unknown keyword or detail differ: they
+   name `succession`, `born` and `died` in any file.
+9. `shield` draws a person's arms just as their card in the roll does, or their house's card if they
+   have none, at the same size and year.
+10. No part of that shield or its marks is cut off, at any size. Everyone's picture has the same
+    dimensions at one size, with a margin of at most 20 pixels on each side.
 
 ## Other rules
 - A man without arms passes on none. If his wife is an heiress, her principal house is their
@@ -53,5 +54,9 @@
 - Emblems are rearranged in whichever rows let them be largest, so three may stand in a line.
 - Someone whose parents aren't in the tree is named under their house, with their years, and has no
   card of their own.
+- A house has its card even before its founder is born, since it may be older than anyone in the
+  tree.
+- `shield` never shows a spouse's half. It has no caption, so it doesn't say what was dropped or
+  simplified, and the person's card in the roll does.
 - A child is one generation after the later parent, and a marriage is in the later spouse's.
 - `--out` refuses to replace the family file, or an exact copy of it, even if it came through a pipe.
