@@ -91,7 +91,7 @@ fn Draft.read_line(edit self, line: Int, text: Str) {
     "daughter" => @read_person(line, rest, :woman, @latest_marriage(line))
     else => fail Mistake {
       line,
-      message: "expected title, house, man, woman, marriage, son or daughter, but found '{keyword}'",
+      message: "expected title, succession, house, man, woman, marriage, son or daughter, but found '{keyword}'",
     }
   }
 }
@@ -221,7 +221,7 @@ fn PersonLine.read_detail(edit self, detail: Str) {
   } else {
     fail Mistake {
       line,
-      message: "expected 'house NAME', 'heiress' or 'not heiress', but found '{detail}'",
+      message: "expected 'house NAME', 'heiress', 'not heiress', 'born YEAR' or 'died YEAR', but found '{detail}'",
     }
   }
 }

@@ -87,7 +87,7 @@ test "a tree is read as it was written, in whatever order" (steps: List<Step>, s
 }
 
 table Slip       | lines: Str                                 | message: Str {
-  keyword        | "king Hugh"                                | "5: expected title, house, man, woman, marriage, son or daughter, but found 'king'"
+  keyword        | "king Hugh"                                | "5: expected title, succession, house, man, woman, marriage, son or daughter, but found 'king'"
   control        | "man \u{1b}Hugh"                           | "5: the line has a control character in it"
   two_titles     | "title A\ntitle B"                         | "6: the roll already has a title"
   no_name        | "son"                                      | "5: a name is missing"
@@ -100,7 +100,7 @@ table Slip       | lines: Str                                 | message: Str {
   male_heiress   | "son Hugh: heiress"                        | "5: only a woman can be an heiress"
   both_ways      | "daughter Ada: heiress, not heiress"       | "5: 'heiress' is there twice"
   house_of_child | "son Hugh: house Varr"                     | "5: Hugh already has a house, or parents to inherit from"
-  detail         | "son Hugh: tall"                           | "5: expected 'house NAME', 'heiress' or 'not heiress', but found 'tall'"
+  detail         | "son Hugh: tall"                           | "5: expected 'house NAME', 'heiress', 'not heiress', 'born YEAR' or 'died YEAR', but found 'tall'"
   unknown_house  | "man Hugh: house Mor"                      | "5: no house is called Mor"
   one_spouse     | "marriage Maud"                            | "5: expected a line such as 'marriage Aldric + Maud'"
   unknown_spouse | "marriage Hugh + Maud"                     | "5: no man, woman, son or daughter is called Hugh"

@@ -275,3 +275,23 @@ test "roll takes a year, and refuses an impossible file whatever that is" with s
       == CommandResult { exit_code: 2, stderr: "arms: --year must be 1 to 9999 (see --help)\n" }
   })
 }
+
+test "the messages for an unknown word name those for years, even in a file with none"
+    with scenarios {
+  with_tool(() => {
+    write_file(
+      "family.txt",
+      "sucession sons first\nhouse Varr: Azure, a lion or\nman Tam: house Varr\n",
+    )
+    expect run_command("roll family.txt") == CommandResult {
+      exit_code: 1,
+      stderr: "arms: line 1: expected title, succession, house, man, woman, marriage, son or daughter, but found 'sucession'\n",
+    }
+
+    write_file("family.txt", "house Varr: Azure, a lion or\nman Tam: house Varr, b. 278\n")
+    expect run_command("trace family.txt Tam") == CommandResult {
+      exit_code: 1,
+      stderr: "arms: line 2: expected 'house NAME', 'heiress', 'not heiress', 'born YEAR' or 'died YEAR', but found 'b. 278'\n",
+    }
+  })
+}
