@@ -28,6 +28,17 @@ pub fn Block.place(edit self, block: Block, x: F64, y: F64) {
 
 pub fn Block.append(edit self, block: Block, gap: F64) { @place(block, 0.0, @height + gap) }
 
+// Returns a whole SVG file. All that's drawn in it takes its font and its corners from here.
+pub fn document(width: F64, height: F64, content: Html) -> Text {
+  svg: Html = """
+    <svg xmlns="http://www.w3.org/2000/svg" width="{number(width)}" height="{number(height)}" viewBox="0 0 {number(width)} {number(height)}" font-family="{font_family}" stroke-linejoin="round">
+    {content}
+    </svg>
+
+    """
+  svg.xml()
+}
+
 // This errs on the wide side, so that it will do for bold type too.
 fn em_width(c: Char) -> F64 {
   match c {

@@ -215,16 +215,13 @@ pub fn draw_roll(take realm: Realm, shield_width: Width, year: Year? = none) -> 
   add_houses(edit page, edit herald)
   add_generations(edit page, edit herald)
 
-  width = number(content_width(herald) + 2.0 * margin)
-  height = number((page.height + 2.0 * margin).ceil())
-  document: Html = """
-    <svg xmlns="http://www.w3.org/2000/svg" width="{width}" height="{height}" viewBox="0 0 {width} {height}" font-family="{lettering.font_family}" stroke-linejoin="round">
+  width = content_width(herald) + 2.0 * margin
+  height = (page.height + 2.0 * margin).ceil()
+  content: Html = """
     <title>{title}</title>
-    {drawing.emblem_pictures}<rect width="{width}" height="{height}" fill="{parchment}"/>
+    {drawing.emblem_pictures}<rect width="{number(width)}" height="{number(height)}" fill="{parchment}"/>
     <g transform="translate({number(margin)} {number(margin)})">
     {page.svg}</g>
-    </svg>
-
     """
-  document.xml()
+  lettering.document(width, height, content)
 }

@@ -2,33 +2,13 @@ import vectors { vec2 }
 import ./blazon { Blazon, Stripes, Tincture }
 import ./family_file
 import ./measuring { is_within }
+import ./roll_reading { Seen, card_called, cards_in, words_in }
 import ./sample_trees {
   Couple, Quarter, Step, Tree, cousins, dated_brothers, family_text, heiress_line,
 }
 import ./shape { Shape, across, down }
 import ./svg_reading { Element, read_svg }
 import ./cadency
-
-// What a reader sees on a card: the shield, the house in each compartment, and the words beside it.
-data Seen { shield: Element, houses: List<Text>, paragraphs: List<Text>, words: Text }
-
-fn words_in(element: Element) -> Text { element.find_all("text").map(line => line.text).join(" ") }
-
-fn paragraphs_in(element: Element) -> List<Text> {
-  if element.attributes.has("font-size") { return [words_in(element)] }
-  element.children.flat_map(child => paragraphs_in(child))
-}
-
-fn cards_below(element: Element) -> List<Seen> {
-  if element.children is [ground, shield, caption] and ground.name == "rect" {
-    houses = shield.find_all("title").map(title => title.text)
-    return [Seen { shield, houses, paragraphs: paragraphs_in(caption), words: words_in(caption) }]
-  }
-
-  element.children.flat_map(child => cards_below(child))
-}
-
-fn cards_in(svg: Str) -> List<Seen> { cards_below(read_svg(svg)) }
 
 test "the roll has the houses, and then each generation's children and marriages" {
   svg = draw_roll(family_file.parse("{cousins}\nman Wat"), 180)
@@ -438,11 +418,6 @@ fn founders_of(tree: Tree, house: Size) -> Text {
     })
 
   "Borne by {if names.is_empty() { "nobody in this tree" } else { in_words(names) }}."
-}
-
-fn card_called(cards: [Seen], title: Str) -> Seen {
-  [card] = cards.filter(card => card.paragraphs[0] == title) else panic("there is one such card")
-  card
 }
 
 fn expect_roll_of(tree: Tree, scale: Scale) {

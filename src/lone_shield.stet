@@ -1,0 +1,22 @@
+// Draws one person's shield by itself, on a transparent ground.
+import ./drawing { draw_shield }
+import ./family { Realm }
+import ./lettering { Block }
+import ./marshalling { Herald, Width }
+import ./shape
+
+// Marks stand up to 6 pixels above the top edge, at any size. Everyone has this margin, with marks
+// or without, so that their pictures line up.
+const margin = 8.0
+
+pub fn draw_alone(take realm: Realm, person: Size, width: Width, year: Int) -> Text {
+  require realm.people[person].life.born.has_come(year)
+
+  var herald = Herald(realm, width, year)
+  herald.turn_to(herald.realm.people[person].life.year_of_arms(year))
+  bearing = herald.bearing(person, :whole)
+  height = F64(width) * shape.shield_height_ratio
+  var picture = Block { svg: drawing.emblem_pictures, height: 0.0 }
+  picture.place(Block { svg: draw_shield(herald, [bearing]), height }, margin, margin)
+  lettering.document(F64(width) + 2.0 * margin, (picture.height + margin).ceil(), picture.svg)
+}
