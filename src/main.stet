@@ -4,10 +4,13 @@ import io
 import system
 import ./family { Realm }
 import ./family_file
+import ./lone_shield
 import ./marshalling { Width }
 import ./roll
 import ./tracing
 import ./years { Year }
+
+const default_width = 180
 
 // Works out the arms of a dynasty from its family file.
 data Options { command: Command }
@@ -16,15 +19,25 @@ type Command =
   | roll(file: cli.FileOrDash, RollOptions)  // draw everyone's arms, with explanations, as SVG
   // print how each quarter came down to one person
   | trace(file: cli.FileOrDash, name: Text, TraceOptions)
+  // draw one person's shield alone, as SVG
+  | shield(file: cli.FileOrDash, name: Text, ShieldOptions)
 
 data RollOptions {
   out: cli.File?,  // save the roll here, in place of printing it
-  size: Width = 180,  // the width of a shield in pixels; a larger one has room for more quarters
+  // the width of a shield in pixels; a larger one has room for more quarters
+  size: Width = default_width,
   year: Year?,  // show the arms as they stood in this year, and not after everything in the file
 }
 
 data TraceOptions {
   year: Year?,  // trace the arms as they stood in this year, and not after everything in the file
+}
+
+data ShieldOptions {
+  out: cli.File?,  // save the shield here, in place of printing it
+  // the width of the shield in pixels; a larger one has room for more quarters
+  size: Width = default_width,
+  year: Year?,  // show the arms as they stood in this year, and not after everything in the file
 }
 
 Options is cli.Cli { command as "COMMAND" }
@@ -34,6 +47,10 @@ RollOptions is cli.Cli {
 }
 
 TraceOptions is cli.Cli { year as "--year YEAR" }
+
+ShieldOptions is cli.Cli {
+  out as "-o --out FILE", size as "--size PIXELS", year as "--year YEAR"
+}
 
 table Trouble  | exit_code: u8 {
   bad_family   | 1
@@ -70,28 +87,20 @@ fn is_family_file(output: Path, input: Path?, contents: [u8]) -> Bool {
   stat.kind is :file and 0 < stat.size == contents.size and io.read(output) == contents
 }
 
-fn write_roll(file: cli.FileOrDash, options: RollOptions) {
-  contents = read_input(file)
-  realm = read_realm(contents)
-  out = options.out?.path()
-  if out is some(output) {
-    is_input = is_family_file(output, file.path(), contents) catch e {
-      fail Failure { trouble: :lost_output, message: "{e}" }
-    }
-
-    if is_input {
-      fail Failure { trouble: :bad_argument, message: "--out would replace the family file" }
-    }
+fn refuse_family_file(out: Path?, file: cli.FileOrDash, contents: [u8]) {
+  output = out else return
+  is_input = is_family_file(output, file.path(), contents) catch e {
+    fail Failure { trouble: :lost_output, message: "{e}" }
   }
 
-  write_output(out, roll.draw_roll(realm, options.size, options.year))
+  if is_input {
+    fail Failure { trouble: :bad_argument, message: "--out would replace the family file" }
+  }
 }
 
-fn print_trace(file: cli.FileOrDash, name: Str, options: TraceOptions) {
-  realm = read_realm(read_input(file))
+fn find_born(realm: Realm, name: Str, year: Int) -> Size {
   at = realm.find_person(name)
     else fail Failure { trouble: :bad_argument, message: "nobody is called {name}" }
-  year = options.year else years.afterward
   if not realm.people[at].life.born.has_come(year) {
     fail Failure {
       trouble: :bad_argument,
@@ -99,13 +108,38 @@ fn print_trace(file: cli.FileOrDash, name: Str, options: TraceOptions) {
     }
   }
 
-  write_output(none, tracing.trace_person(realm, at, year))
+  at
+}
+
+fn write_roll(file: cli.FileOrDash, options: RollOptions) {
+  contents = read_input(file)
+  realm = read_realm(contents)
+  out = options.out?.path()
+  refuse_family_file(out, file, contents)
+  write_output(out, roll.draw_roll(realm, options.size, options.year))
+}
+
+fn print_trace(file: cli.FileOrDash, name: Str, options: TraceOptions) {
+  realm = read_realm(read_input(file))
+  year = options.year else years.afterward
+  write_output(none, tracing.trace_person(realm, find_born(realm, name, year), year))
+}
+
+fn write_shield(file: cli.FileOrDash, name: Str, options: ShieldOptions) {
+  contents = read_input(file)
+  realm = read_realm(contents)
+  year = options.year else years.afterward
+  person = find_born(realm, name, year)
+  out = options.out?.path()
+  refuse_family_file(out, file, contents)
+  write_output(out, lone_shield.draw_alone(realm, person, options.size, year))
 }
 
 fn run(command: Command) {
   match command {
     :roll(file, options) => write_roll(file, options)
     :trace(file, name, options) => print_trace(file, name, options)
+    :shield(file, name, options) => write_shield(file, name, options)
   }
 }
 

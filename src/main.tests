@@ -1,6 +1,6 @@
 // These tests run the real main on a simulated machine.
 import server/scenarios { CommandResult, read_file, run_command, write_file }
-import ./sample_trees { cousins, dated_brothers }
+import ./sample_trees { cousins, dated_brothers, titles_in }
 
 fn with_tool(scene: fn()) {
   scenarios.run(main, autostart: false, files: [("family", cousins)], scene)
@@ -289,9 +289,89 @@ test "the messages for an unknown word name those for years, even in a file with
     }
 
     write_file("family.txt", "house Varr: Azure, a lion or\nman Tam: house Varr, b. 278\n")
-    expect run_command("trace family.txt Tam") == CommandResult {
+    expect run_command("{each("trace", "shield")} family.txt Tam") == CommandResult {
       exit_code: 1,
       stderr: "arms: line 2: expected 'house NAME', 'heiress', 'not heiress', 'born YEAR' or 'died YEAR', but found 'b. 278'\n",
     }
+  })
+}
+
+const narrators = """
+  house Varr: Azure, a lion or
+  house Thorne: Argent, three roses gules
+  man Aldric: house Varr, born 250, died 308
+  woman Maud: house Thorne, heiress, born 255
+  woman Anne: born 279
+  marriage Aldric + Maud: married 275
+    son Edric: born 277, died 310
+    son Tam: born 278, died 305
+  marriage Tam + Anne: married 299
+    son Giles: born 300
+    son Odo: born 302
+
+  """
+
+fn saved_shield(arguments: Str, input: Str = "") -> Text {
+  write_file("family.txt", narrators)
+  expect run_command("shield {arguments} -o head.svg", input: input) == CommandResult {}
+  read_file("head.svg") else panic("the shield was saved")
+}
+
+test "shield saves someone's arms for a year, or as they were at their death" with scenarios {
+  crosswise: List<Text> = ["Varr", "Thorne", "Thorne", "Varr"]
+  with_tool(() => {
+    odo = saved_shield("family.txt Odo --year 310")
+    expect titles_in(odo) == crosswise and odo.count("#crescent") == 2
+    expect odo.contains(`width="196" height="232"`) and not odo.contains("Odo")
+    expect saved_shield("family.txt Odo").count("#crescent") == 1
+
+    tam = saved_shield("family.txt Tam --size 400")
+    expect titles_in(tam) == crosswise and tam.count("#crescent") == 1
+    expect tam.contains(`width="416" height="496"`)
+  })
+}
+
+test "a founder has their house's shield, and someone with no arms a blank one" with scenarios {
+  with_tool(() => {
+    expect titles_in(saved_shield("- maud", input: narrators)) == ["Thorne"]
+    anne = saved_shield("family.txt Anne")
+    expect titles_in(anne).is_empty() and anne.contains(`fill="#e4d9bd"`)
+    expect run_command("shield family.txt Anne") == CommandResult { stdout: anne }
+  })
+}
+
+test "shield refuses whatever trace does, in the same words, and saves nothing" with scenarios {
+  (arguments, exit_code, reason) = each(
+    ("family.txt Odo --year 301", 2, "Odo is not yet born in 301"),
+    ("family.txt Maud --year 254", 2, "Maud is not yet born in 254"),
+    ("family.txt Varr", 2, "nobody is called Varr"),
+    ("family.txt Odo --year 0", 2, "--year must be 1 to 9999"),
+    ("missing Odo", 2, "no such file"),
+    ("- Odo", 1, "line 1: expected title"),
+  )
+  with_tool(() => {
+    write_file("family.txt", narrators)
+    refusal = run_command("trace {arguments}", input: "king Odo")
+    expect refusal.exit_code == exit_code and refusal.stderr.contains(reason)
+    expect run_command("shield {arguments}", input: "king Odo") == refusal
+    expect run_command("shield {arguments} -o head.svg", input: "king Odo") == refusal
+    expect read_file("head.svg") is none
+  })
+}
+
+test "shield refuses the same sizes and outputs as roll" with scenarios {
+  (file, options, exit_code, reason) = each(
+    ("family.txt", "-o family.txt", 2, "--out would replace the family file"),
+    ("-", "--out family.txt", 2, "--out would replace the family file"),
+    ("family.txt", "--size 89", 2, "--size must be 90 to 1000"),
+    ("family.txt", "--size 1001", 2, "--size must be 90 to 1000"),
+    ("family.txt", "-o missing/head.svg", 3, "no such file"),
+  )
+  with_tool(() => {
+    write_file("family.txt", narrators)
+    refusal = run_command("roll {file} {options}", input: narrators)
+    expect refusal.exit_code == exit_code and refusal.stderr.contains(reason)
+    expect run_command("shield {file} Odo {options}", input: narrators) == refusal
+    expect read_file("family.txt") == narrators
   })
 }
