@@ -1,7 +1,8 @@
 # Notes
 
 ## Open questions
-None.
+- **Should `shield` say which quarters it drops?** Its picture has no caption, but every dropped
+  quarter has to be listed (rule 3). So it lists them on standard error, and still exits with 0.
 
 ## Rules that must always hold
 1. In any year, every quarter traces to an ancestor of that house, through fathers and that year's
@@ -56,7 +57,6 @@ None.
   card of their own.
 - A house has its card even before its founder is born, since it may be older than anyone in the
   tree.
-- `shield` never shows a spouse's half. It has no caption, so it doesn't say what was dropped or
-  simplified, and the person's card in the roll does.
+- `shield` never shows a spouse's half. What it simplifies is said only in the roll.
 - A child is one generation after the later parent, and a marriage is in the later spouse's.
 - `--out` refuses to replace the family file, or an exact copy of it, even if it came through a pipe.

@@ -9,7 +9,11 @@ import ./shape
 // or without, so that their pictures line up.
 const margin = 8.0
 
-pub fn draw_alone(take realm: Realm, person: Size, width: Width, year: Int) -> Text {
+// `dropped` names the houses that there's no room for, since the picture has no caption to list
+// them.
+pub data LoneShield { svg: Text, dropped: List<Text> }
+
+pub fn draw_alone(take realm: Realm, person: Size, width: Width, year: Int) -> LoneShield {
   require realm.people[person].life.born.has_come(year)
 
   var herald = Herald(realm, width, year)
@@ -18,5 +22,12 @@ pub fn draw_alone(take realm: Realm, person: Size, width: Width, year: Int) -> T
   height = F64(width) * shape.shield_height_ratio
   var picture = Block { svg: drawing.emblem_pictures, height: 0.0 }
   picture.place(Block { svg: draw_shield(herald, [bearing]), height }, margin, margin)
-  lettering.document(F64(width) + 2.0 * margin, (picture.height + margin).ceil(), picture.svg)
+  LoneShield {
+    svg: lettering.document(
+      F64(width) + 2.0 * margin,
+      (picture.height + margin).ceil(),
+      picture.svg,
+    ),
+    dropped: bearing.quartering.dropped.map(house => herald.realm.houses[house].name),
+  }
 }

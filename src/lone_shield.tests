@@ -2,14 +2,14 @@ import vectors { vec2 }
 import ./family_file
 import ./roll { draw_roll }
 import ./roll_reading { card_called, cards_in }
-import ./sample_trees { Tree }
+import ./sample_trees { Tree, titles_in }
 import ./shape { Point, Shape, across, down }
 import ./svg_reading { Element, read_svg }
 import ./years { Year }
 
 fn picture_of(realm: Realm, name: Str, width: Width, year: Int = years.afterward) -> Element {
   person = realm.find_person(name) else panic("the name is in the tree")
-  read_svg(draw_alone(realm, person, width, year)).children[0]
+  read_svg(draw_alone(realm, person, width, year).svg).children[0]
 }
 
 fn shield_in(picture: Element) -> Element {
@@ -54,6 +54,23 @@ test "the same holds in any year, for the living and the dead" (seed: u64, is_pa
   set_time_limit(120s)
   tree = Tree.dynasty(seed, 20).dated(seed)
   expect_as_in_roll(if is_past { tree.in_year(10_000) } else { tree.in_some_year(seed) }, 90)
+}
+
+// The smallest shield has room for four quarters.
+test "every quarter is drawn or named as dropped, and the most junior go first" (seed: u64) {
+  set_time_limit(120s)
+  undated = Tree.dynasty(seed, 40)
+  tree = each(undated, undated.dated(seed).in_some_year(seed))
+  realm = family_file.parse(tree.text())
+  for at, born in tree.years().born {
+    if born > tree.year { continue }
+    person = realm.find_person(tree.people[at].name) else panic("nobody is lost")
+    shield = draw_alone(realm, person, 90, tree.year)
+    houses = tree.while_living([at]).houses_of(at).map(house => "H{house}")
+    expect shield.dropped == houses[min(houses.size, 4)..]
+    expect titles_in(shield.svg)
+      == if houses.size == 2 { houses + houses.reversed() } else { houses.first_items(4) }
+  }
 }
 
 // Returns the corners of a box around all that an element paints, with its lines. No letter is

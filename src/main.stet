@@ -2,6 +2,7 @@
 import cli
 import io
 import system
+import ./explaining
 import ./family { Realm }
 import ./family_file
 import ./lone_shield
@@ -132,7 +133,11 @@ fn write_shield(file: cli.FileOrDash, name: Str, options: ShieldOptions) {
   person = find_born(realm, name, year)
   out = options.out?.path()
   refuse_family_file(out, file, contents)
-  write_output(out, lone_shield.draw_alone(realm, person, options.size, year))
+  shield = lone_shield.draw_alone(realm, person, options.size, year)
+  write_output(out, shield.svg)
+  if not shield.dropped.is_empty() {
+    io.print_error("arms: dropped for lack of room: {explaining.listed(shield.dropped)}")
+  }
 }
 
 fn run(command: Command) {

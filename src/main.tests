@@ -1,6 +1,6 @@
 // These tests run the real main on a simulated machine.
 import server/scenarios { CommandResult, read_file, run_command, write_file }
-import ./sample_trees { cousins, dated_brothers, titles_in }
+import ./sample_trees { cousins, dated_brothers, heiress_line, titles_in }
 
 fn with_tool(scene: fn()) {
   scenarios.run(main, autostart: false, files: [("family", cousins)], scene)
@@ -373,5 +373,16 @@ test "shield refuses the same sizes and outputs as roll" with scenarios {
     expect refusal.exit_code == exit_code and refusal.stderr.contains(reason)
     expect run_command("shield {file} Odo {options}", input: narrators) == refusal
     expect read_file("family.txt") == narrators
+  })
+}
+
+test "shield lists the quarters that it drops, outside the picture" with scenarios {
+  with_tool(() => {
+    write_file("family.txt", heiress_line(7).replace("Lord 6", "Hugh"))
+    small = run_command("shield family.txt Hugh --size 90")
+    expect small.exit_code == 0
+      and small.stderr == "arms: dropped for lack of room: H4, H5 and H6\n"
+    expect titles_in(small.stdout) == ["H0", "H1", "H2", "H3"] and not small.stdout.contains(">H4")
+    expect run_command("shield family.txt Hugh -o head.svg") == CommandResult {}
   })
 }
