@@ -49,3 +49,4 @@ lines = ["house Varr: Or", "man Aldric: house Varr", "woman Maud", "marriage Ald
 wide = "\n".join(lines + [f"son Son {n}: born {n}, died {5000 + n}" for n in range(1, 1201)])
 assert words_of_roll(wide, "--year", "5601").endswith("the number 600 as Aldric's 600th in line.")
 assert run(wide, "trace", "-", "Son 1200").count("\n   until ") == 1199
+assert ">600</text>" in run(wide, "shield", "-", "Son 1200", "--year", "5601")

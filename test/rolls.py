@@ -1,5 +1,5 @@
 #!/usr/bin/env python3
-"""Reads the built program's rolls with a real XML parser: the example, odd names and a large tree."""
+"""Reads the built program's SVG with a real XML parser: the example, odd names and a large tree."""
 import os
 import pathlib
 import subprocess
@@ -43,3 +43,15 @@ large = "\n".join(lines)
 dropped = ", ".join(f"H{n}" for n in range(14, 500))
 assert words_of_roll(large).endswith(f"Dropped for lack of room: {dropped} and H500.")
 assert run(large, "trace", "-", "Lord 500").startswith(b"Lord 500 has the arms of 501 houses.")
+
+# The last lord's shield stands by itself, and its only lettering is the count of his older marks.
+for size in 90, 1000:
+    command = [os.environ["PROGRAM"], "shield", "-", "Lord 500", "--size", str(size)]
+    done = subprocess.run(command, input=large.encode(), capture_output=True, check=True)
+    shield = xml.fromstring(done.stdout)
+    ids = {"#" + element.get("id") for element in shield.iter() if element.get("id")}
+    assert all(use.get("href") in ids for use in shield.iter(SVG + "use"))
+    assert [text.text for text in shield.iter(SVG + "text")] == ["+498"]
+    drawn = [title.text for title in shield.iter(SVG + "title")]
+    listed = done.stderr.decode().removeprefix("arms: dropped for lack of room: ")
+    assert drawn + listed.strip().replace(" and ", ", ").split(", ") == [f"H{n}" for n in range(501)]

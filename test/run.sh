@@ -43,6 +43,8 @@ for output in family ./family "$PWD/family" soft_link hard_link; do
   for command in \
     '"$PROGRAM" roll family -o "$1"' \
     '"$PROGRAM" roll soft_link -o "$1"' \
+    '"$PROGRAM" shield family Edric -o "$1"' \
+    'cat family | "$PROGRAM" shield - Edric -o "$1"' \
     '"$PROGRAM" roll /dev/stdin -o "$1" < family' \
     '"$PROGRAM" roll - -o "$1" < family' \
     'cat family | "$PROGRAM" roll - -o "$1"' \
