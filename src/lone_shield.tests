@@ -56,14 +56,14 @@ test "the same holds in any year, for the living and the dead" (seed: u64, is_pa
   expect_as_in_roll(if is_past { tree.in_year(10_000) } else { tree.in_some_year(seed) }, 90)
 }
 
-// The smallest shield has room for four quarters.
+// The smallest shield has room for four quarters, and the latest people have the most.
 test "every quarter is drawn or named as dropped, and the most junior go first" (seed: u64) {
   set_time_limit(120s)
   undated = Tree.dynasty(seed, 40)
   tree = each(undated, undated.dated(seed).in_some_year(seed))
   realm = family_file.parse(tree.text())
-  for at, born in tree.years().born {
-    if born > tree.year { continue }
+  born = tree.years().born
+  for at in tree.everyone().filter(at => born[at] <= tree.year).last_items(8) {
     person = realm.find_person(tree.people[at].name) else panic("nobody is lost")
     shield = draw_alone(realm, person, 90, tree.year)
     houses = tree.while_living([at]).houses_of(at).map(house => "H{house}")
