@@ -47,3 +47,48 @@ None of these breaks a written rule, but each could give the novelist a shield t
 7. **A larger shield may hold no more quarters.** Every size from 295 to 365 shows 39, though at 365
    most compartments are about 73 by 50 pixels, and 40 is enough. An earlier ticket said that the
    layouts stay, so this is only for the record.
+
+## 2027-01-07, at ed0f45a
+
+**No bug found.** This review looked where the one above didn't.
+
+What was tried, all through the built program:
+- The captions' words, on 83,000 cards from random dated trees, against a new model. Heiresses,
+  "second child" or "second in line", the notes on dead parents, each quarter's ancestor and the
+  year that ended a marriage all agreed. Nobody unborn was named.
+- 27,000 marriage shields, measured from their SVG. Nothing crossed into the other half, and no
+  emblem was too small, left its compartment or touched another, a mark or the band beside it.
+- Every size from 90 to 1000. A larger whole shield never showed fewer quarters, and none of 312
+  house shields lost an emblem by growing.
+- 1,000 undated files, half with a typing slip, against builds from before years and before
+  `shield`. Only error messages differed: the two that the ticket changed, and those for a stray colon
+  on a marriage line, which is still refused with exit code 1.
+- One line of 600 dated generations and 600 houses. A roll takes 2 seconds, or 8 at size 1000.
+- Invisible, combining and reserved characters in names, which all gave well-formed SVG. Long names in
+  several scripts stayed on their cards in Chromium.
+- `-o` to a named pipe and to `/dev/stdout`, two runs saving to one file, a run interrupted, and a
+  write that fails halfway. A saved file was always the old one or a whole new one.
+
+### For the owner to decide
+These break no written rule either. The seven above are still open.
+
+8. **A child belongs to the last marriage above, whatever the indentation or the lines between.**
+   Written as an outline, this makes Tam the son of his brother Edric, with Anne's quarter, and there
+   is no warning:
+
+       marriage Aldric + Maud
+         son Edric
+           marriage Edric + Anne
+             daughter Ada
+         son Tam
+
+   Likewise, `son Wat` indented under `woman Joan` goes to the couple above her. And if
+   `marriage Tam + Joan Harrow` is commented out in examples/ardenmere.txt, Odo becomes the son of
+   Edric the Bold. Should a child be refused who is indented less than their marriage, or who comes
+   straight after a `man` or `woman` line?
+9. **Marks can hide a plain chief, and no caption says so.** Give someone 14 quarters and three marks
+   at the default size, with `Gules, a chief or` as the second. The marks cover all but a few specks
+   of the chief, so that house looks like plain `Gules`. Should a covered band be listed as a loss?
+10. **Marks don't grow with the shield.** They are 21 pixels wide at size 1000, as at 180. If she
+    chooses a large size to keep all her quarters, and prints it 3 cm wide at the head of a chapter,
+    a mark is 0.6 mm wide, and brothers look alike. Should marks be a share of the width?
