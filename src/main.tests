@@ -386,3 +386,41 @@ test "shield lists the quarters that it drops, outside the picture" with scenari
     expect run_command("shield family.txt Hugh -o head.svg") == CommandResult {}
   })
 }
+
+const founders = """
+  house Varr: Azure, a lion or
+  house Thorne: Argent, three roses gules
+  man Aldric: house Varr
+  woman Maud
+  woman Anne: house Thorne, heiress
+
+  """
+
+fn expect_refused(arguments: Str, lines: Str, message: Str) {
+  with_tool(() => {
+    write_file("family.txt", founders + lines)
+    expect run_command(arguments) == CommandResult { exit_code: 1, stderr: "arms: {message}\n" }
+  })
+}
+
+test "a son isn't taken for his brother's child, or for the child of a couple further up"
+    with scenarios {
+  (arguments, lines, message) = each(
+    (
+      "trace family.txt Tam",
+      "  son Edric\n    marriage Edric + Anne\n      daughter Ada\n  son Tam\n",
+      "line 10: a child of the marriage on line 8 can't be indented less than that marriage",
+    ),
+    (
+      "roll family.txt",
+      "  son Edric\n  marriage Edric + Anne\n    daughter Ada\n  son Tam\n",
+      "line 10: a child of the marriage on line 8 has to be indented like its first child, on line 9",
+    ),
+    (
+      "trace family.txt Wat",
+      "  son Edric\n\nwoman Joan\n  son Wat\n",
+      "line 10: a child of the marriage on line 6 can't be indented under the man or woman on line 9",
+    ),
+  )
+  expect_refused(arguments, "marriage Aldric + Maud\n{lines}", message)
+}
