@@ -86,6 +86,101 @@ test "a tree is read as it was written, in whatever order" (steps: List<Step>, s
   })
 }
 
+fn parents_of(realm: Realm, name: Str) -> List<Text> {
+  at = realm.find_person(name) else panic("nobody is lost")
+  :child(birth) = realm.people[at].origin else return []
+  [realm.people[birth.father].name, realm.people[birth.mother].name]
+}
+
+test "an outline is either refused, or gives everyone the parents that were meant" (
+  steps: List<Step>,
+) {
+  tree = Tree(steps)
+  realm = parse(tree.outline_text()) catch e {
+    expect e.message.contains("indented")
+    return
+  }
+
+  for relative in tree.people {
+    if relative.parents is some(parents) {
+      expect parents_of(realm, relative.name) == tree.names([parents.father, parents.mother])
+    }
+  }
+}
+
+table Indent     | text: Str      | width: Int {
+  flush          | ""             | 0
+  two            | "  "           | 2
+  no_break       | "\u{a0}\u{a0}" | 2
+  four           | "    "         | 4
+  tab            | "\t"           | 4
+  space_then_tab | " \t"          | 5
+}
+
+type Kind = marriage | son | daughter | man | woman | house | comment | blank
+data Row { kind: Kind, indent: Indent }
+
+// Looks upward from a row, and returns the position of its marriage if it's in line with it.
+fn marriage_above(rows: [Row], at: Size) -> Size? {
+  marriage = try rows[..at].find_last_where(row => row.kind is :marriage)
+  between = rows[marriage + 1..at]
+  first = between.first_where(row => row.kind is :son | :daughter) else rows[at]
+  width = rows[at].indent.width
+  if width < rows[marriage].indent.width or width != first.indent.width { return none }
+  if between.any(row => row.kind is :man | :woman and width > row.indent.width) { return none }
+  marriage
+}
+
+fn expect_read_by_indentation(rows: [Row]) {
+  var text = "", spouses = "man Aldric"
+  for at, row in rows {
+    spouses.add("\nwoman Wife {at}")
+    words = match row.kind {
+      :marriage => "marriage Aldric + Wife {at}"
+      :house => "house H{at}: Or, {at + 1} keys vert"
+      :comment => "# woman P{at}"
+      :blank => ""
+      else => "{row.kind} P{at}"
+    }
+
+    text.add("{row.indent.text}{words}\n")
+  }
+
+  children = List.filled_by(rows.size, at => at).filter(at => rows[at].kind is :son | :daughter)
+  if children.first_where(at => marriage_above(rows, at) is none) is some(stray) {
+    expect refusal(text + spouses).starts_with("{stray + 1}: a child ")
+    return
+  }
+
+  realm = parse(text + spouses)
+  for child in children {
+    expect marriage_above(rows, child) is some(marriage)
+      and parents_of(realm, "P{child}") == ["Aldric", "Wife {marriage}"]
+  }
+}
+
+type FewRows = List<Row> where it.size <= 10
+
+test "a child is refused just when it's out of line, and is otherwise the last marriage's" (
+  start: Indent,
+  rows: FewRows,
+) {
+  expect_read_by_indentation([Row { kind: :marriage, indent: start }] + rows)
+}
+
+test "the same holds for every indentation of a marriage and a child, with any line between" {
+  kinds = [Kind.marriage, each(Kind.all), Kind.son]
+  expect_read_by_indentation(kinds.map(kind => Row { kind, indent: each(Indent.all) }))
+}
+
+test "the same holds where a later man or woman is indented more or less than an earlier one" {
+  kinds = [Kind.marriage, Kind.man, Kind.woman, Kind.daughter]
+  expect_read_by_indentation(kinds.map(kind => Row {
+    kind,
+    indent: each(Indent.flush, Indent.tab),
+  }))
+}
+
 table Slip       | lines: Str                                 | message: Str {
   keyword        | "king Hugh"                                | "5: expected title, succession, house, man, woman, marriage, son or daughter, but found 'king'"
   control        | "man \u{1b}Hugh"                           | "5: the line has a control character in it"

@@ -237,12 +237,15 @@ fn Tree.outsider_lines(self) -> List<Text> {
   @people.filter(person => person.parents is none).map(person => person.line())
 }
 
+fn Tree.marriage_line(self, couple: Couple) -> Text {
+  detail = if couple.married is some(year) { ": married {year}" } else { "" }
+  "marriage {@people[couple.first].name} + {@people[couple.second].name}{detail}"
+}
+
 fn Tree.marriage_lines(self) -> List<Text> {
-  @couples.flat_map(couple => {
-    detail = if couple.married is some(year) { ": married {year}" } else { "" }
-    ["marriage {@people[couple.first].name} + {@people[couple.second].name}{detail}"]
-      + couple.children.map(child => @people[child].line())
-  })
+  @couples.flat_map(
+    couple => [@marriage_line(couple)] + couple.children.map(child => @people[child].line())
+  )
 }
 
 pub fn Tree.text(self) -> Text {
@@ -256,6 +259,27 @@ pub fn Tree.scattered_text(self, seed: u64) -> Text {
     lines.insert(rng.below(lines.size + 1), line)
   }
 
+  lines.join("\n")
+}
+
+fn Tree.outline_of(self, at: Size, indent: Str, edit written: Set<Size>) -> List<Text> {
+  if not written.add(at) { return [] }
+  var lines: List<Text> = [indent + @marriage_line(@couples[at])]
+  for child in @couples[at].children {
+    lines.push("{indent}  {@people[child].line()}")
+    for index, couple in @couples {
+      if couple.has(child) { lines.append(@outline_of(index, "{indent}    ", edit written)) }
+    }
+  }
+
+  lines
+}
+
+// The same tree, with children indented under their parents' marriage, and their own marriages
+// indented under them.
+pub fn Tree.outline_text(self) -> Text {
+  var lines = @house_lines() + @outsider_lines(), written = Set<Size>()
+  for at in 0..@couples.size { lines.append(@outline_of(at, "", edit written)) }
   lines.join("\n")
 }
 
