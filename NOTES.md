@@ -1,8 +1,7 @@
 # Notes
 
 ## Open questions
-- **Should `shield` say which quarters it drops?** Its picture has no caption, but every dropped
-  quarter has to be listed (rule 3). So it lists them on standard error, and still exits with 0.
+None.
 
 ## Rules that must always hold
 1. In any year, every quarter traces to an ancestor of that house, through fathers and that year's
@@ -16,12 +15,15 @@
    small to read is simplified, and the roll says so.
 7. Nothing dated later changes a year's arms, and the arms of the dead never change.
 8. A file with no years and no `succession` line gives the same output as it did before there were
-   any, unless `--year` is given. Only the messages for an unknown keyword or detail differ: they
-   name `succession`, `born` and `died` in any file.
+   any, unless `--year` is given. The messages for an unknown keyword or detail differ: they name
+   `succession`, `born` and `died` in any file. The rules from 11 on also hold for any file, and
+   outrank this one, but a file that's accepted keeps its traces, quarters and dropped lists.
 9. `shield` draws a person's arms just as their card in the roll does, or their house's card if they
    have none, at the same size and year.
 10. No part of that shield or its marks is cut off, at any size. Everyone's picture has the same
     dimensions at one size, with a margin of at most 20 pixels on each side.
+11. A child whose line is indented less than its marriage's, differently from that marriage's first
+    child, or further than a `man` or `woman` line between them is refused, in any year.
 
 ## Other rules
 - A man without arms passes on none. If his wife is an heiress, her principal house is their
@@ -40,6 +42,7 @@
 - Two men or two women can marry, and the first named is on the left. They can't be given children,
   since the rules need a father and a mother.
 - Any of Unicode's line breaks ends a line of the family file, including a word processor's.
+- In a line's indentation, any space but a tab counts as one, even a word processor's no-break space.
 - Names match whatever their case or spacing.
 - Two houses can't have the same arms. A band or an emblem can't have the tincture of a plain ground.
   A band that shares a tincture with the field's stripes has a thin line around it.

@@ -9,7 +9,7 @@ fn marks_in(text: Str, name: Str) -> Text {
 }
 
 test "each younger child has a mark of their own, however many there are" {
-  text = cousins + List.filled_by(10, child => "\ndaughter D{child + 2}").join("")
+  text = cousins + List.filled_by(10, child => "\n  daughter D{child + 2}").join("")
   expect marks_in(text, "Hugh") == ""
   expect List.filled_by(10, child => marks_in(text, "D{child + 2}")).join(", ")
     == "a crescent, a mullet, a martlet, an annulet, a fleur-de-lis, a rose, a cross-moline, "

@@ -100,7 +100,7 @@ test "marks are drawn as pictures, as a number after the ninth, and as a count w
   expect not drawn(cousins, "Edric").contains("<circle")
   expect drawn(cousins, "Tam").count("#crescent") == 1
 
-  large_family = cousins + List.filled_by(9, child => "\nson S{child + 2}").join("")
+  large_family = cousins + List.filled_by(9, child => "\n  son S{child + 2}").join("")
   expect drawn(large_family, "S8").contains("#moline")
   expect drawn(large_family, "S10").contains(">10</text>")
 

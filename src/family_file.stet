@@ -1,5 +1,5 @@
 // Reads the novelist's family file. README.md describes its lines.
-part dating
+part dating, indenting
 
 import graph
 import unicode
@@ -36,6 +36,7 @@ type Draft {
   houses: List<House> = [],
   people: List<PersonLine> = [],
   marriages: List<MarriageLine> = [],
+  household: Household? = none,  // This is the latest marriage's.
   house_by_name: Map<Text, Size> = Map(),
   person_by_name: Map<Text, Size> = Map(),
 }
@@ -48,7 +49,7 @@ pub fn parse(text: Str) -> Realm {
   var draft = Draft {}
   for index, line in lines_of(text.trim_prefix("\u{feff}")) {
     (content, _) = line.cut('#')
-    draft.read_line(index + 1, unicode.words(content).join(" "))
+    draft.read_line(Start(index + 1, content), unicode.words(content).join(" "))
   }
 
   realm = draft.link()
@@ -72,7 +73,8 @@ fn lines_of(text: Str) -> List<Text> {
   plain.split('\n').map(line => "{line}")
 }
 
-fn Draft.read_line(edit self, line: Int, text: Str) {
+fn Draft.read_line(edit self, start: Start, text: Str) {
+  line = start.line
   if text.is_empty() { return }
   if text.chars.any(c => unicode.category(c).label == "Cc") {
     fail Mistake { line, message: "the line has a control character in it" }
@@ -84,11 +86,11 @@ fn Draft.read_line(edit self, line: Int, text: Str) {
     "title" => @read_title(line, rest)
     "succession" => @read_succession(line, rest)
     "house" => @read_house(line, rest)
-    "marriage" => @read_marriage(line, rest)
-    "man" => @read_person(line, rest, :man, :unarmed)
-    "woman" => @read_person(line, rest, :woman, :unarmed)
-    "son" => @read_person(line, rest, :man, @latest_marriage(line))
-    "daughter" => @read_person(line, rest, :woman, @latest_marriage(line))
+    "marriage" => @read_marriage(start, rest)
+    "man" => @read_outsider(start, rest, :man)
+    "woman" => @read_outsider(start, rest, :woman)
+    "son" => @read_child(start, rest, :man)
+    "daughter" => @read_child(start, rest, :woman)
     else => fail Mistake {
       line,
       message: "expected title, succession, house, man, woman, marriage, son or daughter, but found '{keyword}'",
@@ -141,7 +143,8 @@ fn Draft.read_house(edit self, line: Int, text: Str) {
   @houses.push(House { name, description: description.trim().trim_suffix("."), blazon: arms })
 }
 
-fn Draft.read_marriage(edit self, line: Int, text: Str) {
+fn Draft.read_marriage(edit self, start: Start, text: Str) {
+  line = start.line
   (names, detail) = text.cut(':')
   [first, second] = names.split('+').list()
     else fail Mistake { line, message: "expected a line such as 'marriage Aldric + Maud'" }
@@ -151,6 +154,8 @@ fn Draft.read_marriage(edit self, line: Int, text: Str) {
     second: read_name(line, second),
     married: if detail is some(words) { read_wedding(line, words.trim()) } else { none },
   })
+
+  @household = Household { marriage: start }
 }
 
 fn read_wedding(line: Int, detail: Str) -> Year {
@@ -168,12 +173,16 @@ fn read_year(line: Int, detail: Str) -> Year {
   fail Mistake { line, message: "expected a year from 1 to 9999 in '{detail}'" }
 }
 
-fn Draft.latest_marriage(self, line: Int) -> Descent {
-  if @marriages.is_empty() {
-    fail Mistake { line, message: "a child has to come below a marriage" }
-  }
+fn Draft.read_outsider(edit self, start: Start, text: Str, sex: Sex) {
+  if edit @household is some(household) { household.add_outsider(start) }
+  @read_person(start.line, text, sex, :unarmed)
+}
 
-  :of_marriage(@marriages.size - 1)
+fn Draft.read_child(edit self, start: Start, text: Str, sex: Sex) {
+  edit household = @household
+    else fail Mistake { line: start.line, message: "a child has to come below a marriage" }
+  household.add_child(start)
+  @read_person(start.line, text, sex, :of_marriage(@marriages.size - 1))
 }
 
 fn Draft.read_person(edit self, line: Int, text: Str, sex: Sex, descent: Descent) {

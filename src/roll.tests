@@ -82,7 +82,7 @@ test "a damaged family file is refused or drawn, and never crashes" (
   position: u16,
   new_char: Char?,
 ) {
-  var chars = "title Kings\n{cousins}\ndaughter Ada: not heiress # Her line ends.".char_list()
+  var chars = "title Kings\n{cousins}\n  daughter Ada: not heiress # Her line ends.".char_list()
   at = Int(position) % chars.size
   if new_char is some(c) { chars[at] = c } else { chars.truncate(at) }
   realm = family_file.parse(chars.map(c => "{c}").join("")) catch _ { return }

@@ -268,7 +268,9 @@ fn Tree.outline_of(self, at: Size, indent: Str, edit written: Set<Size>) -> List
   for child in @couples[at].children {
     lines.push("{indent}  {@people[child].line()}")
     for index, couple in @couples {
-      if couple.has(child) { lines.append(@outline_of(index, "{indent}    ", edit written)) }
+      if couple.has(child) {
+        lines.append(@outline_of(index, "{indent}    ", edit written))
+      }
     }
   }
 
