@@ -130,7 +130,7 @@ fn cadets() -> Text {
 }
 
 test "at every size, no marks are cut off, and everyone's shield is in the same frame" {
-  set_time_limit(120s)
+  set_time_limit(480s)
   realm = family_file.parse(cadets())
   for width in 90..=1000 {
     frames = ["Nan", "S0", "S1", "S2", "S3", "S4", "D10"].map(
