@@ -424,3 +424,11 @@ test "a son isn't taken for his brother's child, or for the child of a couple fu
   )
   expect_refused(arguments, "marriage Aldric + Maud\n{lines}", message)
 }
+
+test "a missing colon doesn't lose a death" with scenarios {
+  expect_refused(
+    "trace family.txt Tam --year 310",
+    "marriage Aldric + Maud: married 275\n  son Edric, born 277, died 300\n  son Tam: born 278\n",
+    "line 7: a colon is missing between the name and the years in 'Edric, born 277, died 300'",
+  )
+}
