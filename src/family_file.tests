@@ -235,6 +235,54 @@ test "a name that's accepted can be used, whatever sign is in it" {
   }
 }
 
+test "a year is never taken as part of a name, whatever is typed in place of the colon" (
+  seed: u64,
+) {
+  lines = Tree.dynasty(seed, 5).dated(seed).text().lines().map(line => "{line}")
+  slip = each(" ", ",", ", ", "; ", ". ", "\t", " (", " - ", "\u{2014}", "\u{ff1a}")
+  for at, line in lines {
+    if not ["born", "died", "married"].any(word => line.contains(word)) { continue }
+    var damaged = copy lines
+    damaged[at] = line.replace(": ", slip)
+    message = refusal(damaged.join("\n"))
+    expect message.starts_with("{at + 1}: ")
+    expect message.contains("colon") or line.starts_with("marriage")
+  }
+}
+
+test "a name is refused just when it has the whole word born or died, a space and a digit" {
+  (before, starts_word) = each(
+    ("", true),
+    ("Wat ", true),
+    ("Wat,", true),
+    ("Osborn 2 the Twice Born (", true),
+    ("Os", false),
+    ("Wat 2", false),
+    ("\u{c9}", false),
+    ("E\u{301}", false),
+  )
+  (word, is_detail) = each(("born", true), ("DIED", true), ("Born", true), ("married", false))
+  (after, has_year) = each(
+    (" 2", true),
+    (" \t277, heiress: died 300", true),
+    ("\u{a0}0", true),
+    (" \u{ff12}", true),
+    ("", false),
+    ("2", false),
+    ("e 2", false),
+    (" II", false),
+    (": born 2", false),
+  )
+  message = refusal("{couple}{each("woman", "daughter")} {before}{word}{after}")
+  if starts_word and is_detail and has_year {
+    expect message.starts_with("5: a colon is missing")
+  } else {
+    expect message == "accepted"
+  }
+}
+
+expect refusal("title Born 2 Rule\nhouse Died 1: Or\nman Wat: house Died 1 # born 2") == "accepted"
+
 test "a year is a whole number from 1 to 9999" {
   (start, word) =
     each(("son Hugh", "born"), ("son Hugh", "Died"), ("man Wat\nmarriage Wat + Maud", "MARRIED"))
