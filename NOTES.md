@@ -24,6 +24,8 @@ None.
     dimensions at one size, with a margin of at most 20 pixels on each side.
 11. A child whose line is indented less than its marriage's, differently from that marriage's first
     child, or further than a `man` or `woman` line between them is refused, in any year.
+12. So is a person whose name has the whole word `born` or `died`, in any case, followed by a space
+    and a digit. The message says that a colon is missing. No other name is refused for that.
 
 ## Other rules
 - A man without arms passes on none. If his wife is an heiress, her principal house is their
@@ -43,6 +45,8 @@ None.
   since the rules need a father and a mother.
 - Any of Unicode's line breaks ends a line of the family file, including a word processor's.
 - In a line's indentation, any space but a tab counts as one, even a word processor's no-break space.
+- `born` or `died` is a whole word unless a letter, an accent or a digit comes just before it, so
+  `Wat the Twice-born 2` is refused. Letters and digits may be of any script.
 - Names match whatever their case or spacing.
 - Two houses can't have the same arms. A band or an emblem can't have the tincture of a plain ground.
   A band that shares a tincture with the field's stripes has a thin line around it.

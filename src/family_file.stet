@@ -185,11 +185,31 @@ fn Draft.read_child(edit self, start: Start, text: Str, sex: Sex) {
   @read_person(start.line, text, sex, :of_marriage(@marriages.size - 1))
 }
 
+// An accent may be typed as a character of its own.
+fn is_part_of_word(c: Char) -> Bool {
+  unicode.is_letter(c) or unicode.is_digit(c) or unicode.category(c).label.starts_with("M")
+}
+
+// Looks for words such as "born 277", which belong after the colon.
+fn has_year_in(name: Str) -> Bool {
+  var previous = ""
+  for word in unicode.words(name) {
+    if previous is "born" | "died" and unicode.is_digit(word.char_list()[0]) { return true }
+    previous = unicode.split_suffix_where(word, c => is_part_of_word(c)).1.lower_ascii()
+  }
+
+  false
+}
+
 fn Draft.read_person(edit self, line: Int, text: Str, sex: Sex, descent: Descent) {
   (before, details) = text.cut(':')
   name = read_name(line, before)
   if name.has('+') {
     fail Mistake { line, message: "a person's name can't have a + in it" }
+  }
+
+  if has_year_in(name) {
+    fail Mistake { line, message: "a colon is missing between the name and the years in '{name}'" }
   }
 
   if @person_by_name.get(name_key(name)) is some(other) {
