@@ -432,3 +432,49 @@ test "a missing colon doesn't lose a death" with scenarios {
     "line 7: a colon is missing between the name and the years in 'Edric, born 277, died 300'",
   )
 }
+
+test "a baby doesn't displace a grown heir" with scenarios {
+  lines = """
+    marriage Aldric + Anne: married 300
+      son Wat: born 301
+    marriage Maud + Aldric: married 270
+      son Edric: born 271
+
+    """
+  expect_refused(
+    "trace family.txt Edric --year 280",
+    lines,
+    "line 8: Aldric's marriage of 270 has to come above the marriage of 300, on line 6",
+  )
+}
+
+test "tabs, commas in names, and marriages with equal or missing years are allowed" with scenarios {
+  family = """
+    house Varr: Azure, a lion or
+    house Thorne: Argent, three roses gules
+    man Aldric: house Varr
+    marriage Aldric + Maud, Lady of Thorne: married 270
+    \twoman Maud, Lady of Thorne: house Thorne, heiress
+    \tson Edric the Twice Born: born 271
+        son Osborn 2: born 272
+    marriage Aldric + Joan
+    woman Joan
+    marriage Aldric + Anne: married 270
+    woman Anne
+    son Tam: born 280
+
+    """
+  expected = """
+    Tam has the arms of 1 house.
+
+    1. Varr: Azure, a lion or
+       Tam, son of Aldric, of house Varr.
+
+    Marks of younger children:
+       a mullet, added by Tam
+
+    """
+  with_tool(() => {
+    expect trace_of(family, "Tam") == CommandResult { stdout: expected }
+  })
+}
