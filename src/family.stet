@@ -59,6 +59,21 @@ spec fn is_born_to_couple(people: [Person], person: Person) -> Bool {
     and people[birth.mother].sex is :woman
 }
 
+// Children are counted in the order of their parent's marriages, so nobody's marriage may come
+// before one whose written year is earlier.
+pub spec fn are_in_order(marriages: [Marriage]) -> Bool {
+  every below, later in marriages {
+    every above in 0..below {
+      earlier = marriages[above]
+      is_remarriage = [later.dexter, later.sinister].has(earlier.dexter)
+        or [later.dexter, later.sinister].has(earlier.sinister)
+      if is_remarriage and earlier.married.is_written and later.married.is_written {
+        earlier.married.year <= later.married.year
+      }
+    }
+  }
+}
+
 pub spec fn are_siblings(a: Person, b: Person) -> Bool {
   a.origin is :child(first)
     and b.origin is :child(second)

@@ -45,6 +45,7 @@ type Draft {
 
 pub fn parse(text: Str) -> Realm {
   claim if succeeds { has_sound_births(result.people) }
+  claim if succeeds { family.are_in_order(result.marriages) }
 
   var draft = Draft {}
   for index, line in lines_of(text.trim_prefix("\u{feff}")) {

@@ -85,7 +85,7 @@ fn Tree.take_step(edit self, step: Step, name: Str) {
   }
 }
 
-fn Couple.has(self, spouse: Size) -> Bool { @first == spouse or @second == spouse }
+pub fn Couple.has(self, spouse: Size) -> Bool { @first == spouse or @second == spouse }
 
 // Returns the couple's position, whether or not they were married already.
 fn Tree.marry(edit self, first: Size, second: Size) -> Size {

@@ -77,3 +77,31 @@ test "heiresses and places match a search for the living" (steps: List<Step>, se
     }
   }
 }
+
+type FewSteps = List<Step> where it.size <= 20
+
+test "in no file is a later marriage's child ahead of an earlier one's" (
+  steps: FewSteps,
+  seed: u64,
+) {
+  var tree = Tree { ..Tree(steps).dated(seed).shuffled(seed), is_sons_first: false }
+  for edit person in tree.people { person.died = none }
+  text = tree.text()
+  _ = family_file.parse(text) catch e {
+    expect e.message.contains("has to come above")
+    return
+  }
+
+  for parent, person in tree.people {
+    var heirs = List<(Int, Int)>()
+    for pair in tree.couples.filter(pair => pair.has(parent)) {
+      married = pair.married else continue
+      for name in tree.names(pair.children) {
+        found = places(text, name)
+        heirs.push((married, if person.is_woman { found.by_mother } else { found.by_father }))
+      }
+    }
+
+    expect heirs.sorted().map(heir => heir.1).is_sorted()
+  }
+}
