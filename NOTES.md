@@ -26,12 +26,14 @@ None.
     child, or further than a `man` or `woman` line between them is refused, in any year.
 12. So is a person whose name has the whole word `born` or `died`, in any case, followed by a space
     and a digit. The message says that a colon is missing. No other name is refused for that.
+13. So is a marriage whose written year is earlier than that of any marriage above it that shares a
+    spouse. The message is for the lower line, and names that spouse and the other line.
 
 ## Other rules
 - A man without arms passes on none. If his wife is an heiress, her principal house is their
   children's, and so are her marks. Otherwise a mother's marks don't pass on with her quarters.
 - A child's place is counted over all the marriages of the parent who gives the principal arms, in
-  the order of the file, even where their years say otherwise. Daughters count too.
+  the order of the file, even where the children's years say otherwise. Daughters count too.
 - The order of birth, which decides between "second child" and "second in line", goes by year,
   whether or not it's written, and then by the order of the file.
 - Someone who dies in the year that's asked for is still living, so their death isn't given.

@@ -1,5 +1,5 @@
 // Works out the years of birth and marriage that the family file leaves out, and refuses years
-// that are impossible.
+// that are impossible or out of order.
 part of family_file
 
 // These are in the order of the file.
@@ -149,6 +149,61 @@ fn Draft.check_lives(self, marriages: [Spouses], dates: Dates) {
     }
 
     youngest[marriage] = at
+  }
+}
+
+spec fn Spouses.has(self, person: Int) -> Bool { @dexter == person or @sinister == person }
+
+// Marriages with no written year aren't compared.
+spec fn Draft.is_in_order(self, marriages: [Spouses], above: Int, below: Int) -> Bool {
+  if not 0 <= above < below < marriages.size == @marriages.size { return false }
+  first = @marriages[above].married else return true
+  second = @marriages[below].married else return true
+  couple = marriages[below]
+  first <= second
+    or not (marriages[above].has(couple.dexter) or marriages[above].has(couple.sinister))
+}
+
+// A marriage that has a written year, by its position in the file.
+data Wedding { at: Size, year: Year }
+
+fn Draft.check_remarriage(self, spouse: Size, previous: Wedding?, wedding: Wedding) {
+  if previous is some(above) and wedding.year < above.year {
+    start = "{@people[spouse].name}'s marriage of {wedding.year}"
+    fail Mistake {
+      line: @marriages[wedding.at].line,
+      message: "{start} has to come above the marriage of {above.year}, on line {@marriages[above.at].line}",
+    }
+  }
+}
+
+fn Draft.check_marriage_order(self, marriages: [Spouses]) {
+  require marriages.size == @marriages.size
+  claim succeeds == every below in 0..marriages.size {
+    every above in 0..below { @is_in_order(marriages, above, below) }
+  }
+
+  var latest: List<Wedding?> = List.filled(@people.size, none)
+  for at, couple in marriages {
+    invariant every spouse, wedding in latest {
+      if wedding is some(last) {
+        last.at < at and marriages[last.at].has(spouse) and @marriages[last.at].married == last.year
+      }
+    }
+
+    invariant every above in 0..at {
+      if @marriages[above].married is some(year) {
+        every spouse in [marriages[above].dexter, marriages[above].sinister] {
+          spouse < latest.size and latest[spouse] is some(last) and year <= last.year
+        }
+      }
+    }
+
+    wedding = Wedding { at, year: @marriages[at].married else continue }
+    @check_remarriage(couple.dexter, latest[couple.dexter], wedding)
+    @check_remarriage(couple.sinister, latest[couple.sinister], wedding)
+    latest[couple.dexter] = wedding
+    latest[couple.sinister] = wedding
   }
 }
 

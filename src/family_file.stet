@@ -380,11 +380,13 @@ fn Draft.count_generations(self, origins: [Origin]) -> List<Int> {
 fn Draft.link(self) -> Realm {
   claim if succeeds { @is_linked_as(result) }
   claim if succeeds { has_sound_births(result.people) }
+  claim if succeeds { family.are_in_order(result.marriages) }
 
   couples = @link_marriages()
   origins = @link_origins(couples)
   generations = @count_generations(origins)
   dates = @link_dates(couples, generations)
+  @check_marriage_order(couples)
   people = List.filled_by(@people.size, at => Person {
     name: @people[at].name,
     sex: @people[at].sex,

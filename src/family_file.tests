@@ -311,7 +311,7 @@ test "a missing year is the earliest that the order allows" {
 }
 
 test "a tree's years are as written, or else the earliest" (steps: List<Step>, seed: u64) {
-  tree = Tree(steps).dated(seed).shuffled(seed)
+  tree = Tree(steps).shuffled(seed).dated(seed)
   realm = parse(tree.scattered_text(seed))
   earliest = tree.years()
   for at, relative in tree.people {
@@ -361,7 +361,7 @@ test "moving one year is refused just when no order allows it" (
   who: u8,
   shift: Shift,
 ) {
-  var tree = Tree(steps).dated(seed).shuffled(seed)
+  var tree = Tree(steps).shuffled(seed).dated(seed)
   expect tree.has_possible_years()
   at = Int(who) % tree.people.size
   year = max(tree.years().born[at] + shift + Int(who) % 4, 1)
@@ -371,5 +371,38 @@ test "moving one year is refused just when no order allows it" (
     else => if at < tree.couples.size { tree.couples[at].married = year }
   }
 
-  expect (refusal(tree.scattered_text(seed)) == "accepted") == tree.has_possible_years()
+  expect (refusal(tree.scattered_text(seed)) == "accepted")
+    == (tree.has_possible_years() and tree.first_out_of_order() is none)
+}
+
+test "the first marriage that's out of order is refused on its line, and no other is" (
+  steps: List<Step>,
+  seed: u64,
+) {
+  tree = Tree(steps).dated_in_any_order(seed).shuffled(seed)
+  text = tree.text()
+  at = tree.first_out_of_order() else {
+    expect refusal(text) == "accepted"
+    return
+  }
+
+  lines = text.lines()
+  numbers = List
+    .filled_by(lines.size, index => index + 1)
+    .filter(number => lines[number - 1].starts_with("marriage"))
+  expect refusal(text).starts_with("{numbers[at]}: ")
+}
+
+test "the message names the shared spouse and the other line, past marriages with no year" {
+  (names, spouse) = each(("Nan + Aldric", "Aldric"), ("Maud + Wat", "Maud"))
+  text = """
+    marriage Maud + Aldric: married 300
+    marriage Aldric + Wat
+    marriage Maud + Nan
+    marriage {names}: married 299
+    {mortals}man Wat
+    woman Nan
+    """
+  expect refusal(text)
+    == "4: {spouse}'s marriage of 299 has to come above the marriage of 300, on line 1"
 }

@@ -130,8 +130,8 @@ pub fn Tree.shuffled(self, seed: u64) -> Tree {
 }
 
 // Gives the tree years that are possible, and close enough for many to tie. Some are left out.
-// Half of these trees put sons first.
-pub fn Tree.dated(self, seed: u64) -> Tree {
+// Half of these trees put sons first. Someone's marriages may be listed out of order.
+pub fn Tree.dated_in_any_order(self, seed: u64) -> Tree {
   var rng = random.new(seed), tree = copy self
   tree.is_sons_first = rng.chance(0.5)
   for at in @everyone() {
@@ -159,6 +159,24 @@ pub fn Tree.dated(self, seed: u64) -> Tree {
   }
 
   tree
+}
+
+// Leaves out the year of any marriage that's listed out of order, so that the file is accepted.
+pub fn Tree.dated(self, seed: u64) -> Tree {
+  var tree = @dated_in_any_order(seed)
+  while tree.first_out_of_order() is some(at) { tree.couples[at].married = none }
+  tree
+}
+
+// Looks for a marriage whose written year is before that of either spouse's marriage further up.
+pub fn Tree.first_out_of_order(self) -> Size? {
+  for at, couple in @couples {
+    year = couple.married else continue
+    above = @couples[..at].filter(other => other.has(couple.first) or other.has(couple.second))
+    if above.any(other => other.married is some(later) and later > year) { return at }
+  }
+
+  none
 }
 
 pub data Years { born: List<Int>, married: List<Int> }

@@ -84,7 +84,7 @@ test "in no file is a later marriage's child ahead of an earlier one's" (
   steps: FewSteps,
   seed: u64,
 ) {
-  var tree = Tree { ..Tree(steps).dated(seed).shuffled(seed), is_sons_first: false }
+  var tree = Tree { ..Tree(steps).dated_in_any_order(seed).shuffled(seed), is_sons_first: false }
   for edit person in tree.people { person.died = none }
   text = tree.text()
   _ = family_file.parse(text) catch e {
