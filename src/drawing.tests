@@ -2,9 +2,8 @@ import vectors { vec2 }
 import ./blazon { Count, Ordinary, Pattern }
 import ./family_file
 import ./marshalling { Part, Width }
-import ./measuring { depth_in }
 import ./sample_trees { Tree, cousins, titles_in }
-import ./svg_reading { Element, outlines_in, read_svg }
+import ./svg_reading { Element, outlines_in, paint_at, read_svg }
 
 fn drawn(text: Str, name: Str) -> Text {
   var herald = Herald(family_file.parse(text), 180)
@@ -122,11 +121,6 @@ fn shield_of(description: Str) -> Element {
 test "a chief can be seen on a stripe of its own tincture" {
   chief = shield_of("Per fess or and vert, a chief or").find_all("g")[0].find_all("path")[2]
   expect chief.get("stroke") == ink
-}
-
-// Returns the paint that these paths leave at a point.
-fn paint_at(paths: [Element], point: shape.Point) -> Text? {
-  paths.last_where(path => path.shapes().any(piece => depth_in(piece, point) > 0.0))?.get("fill")
 }
 
 test "wherever a band lies on its own paint, a line of another color shows its edge" (

@@ -1,6 +1,9 @@
 // These tests run the real main on a simulated machine.
+import vectors { vec2 }
 import server/scenarios { CommandResult, read_file, run_command, write_file }
+import ./blazon { Tincture }
 import ./sample_trees { cousins, dated_brothers, heiress_line, titles_in }
+import ./svg_reading { paint_at, read_svg }
 
 fn with_tool(scene: fn()) {
   scenarios.run(main, autostart: false, files: [("family", cousins)], scene)
@@ -476,5 +479,27 @@ test "tabs, commas in names, and marriages with equal or missing years are allow
     """
   with_tool(() => {
     expect trace_of(family, "Tam") == CommandResult { stdout: expected }
+  })
+}
+
+test "all the stripes show below a chief or inside a bordure, and are equal" with scenarios {
+  (count, band) = each((6, "chief"), (12, "bordure"))
+  family =
+    "house Morwen: Barry of {count} argent and azure, a {band} gules\nman Osric: house Morwen"
+  with_tool(() => {
+    write_file("family.txt", family)
+    expect run_command("shield family.txt Osric -o morwen.svg") == CommandResult {}
+    paths =
+      read_svg(read_file("morwen.svg") else "").children[0].children[1].children[0].find_all("path")
+
+    // This looks at each row of pixels, down the middle of the shield.
+    stripes = List
+      .filled_by(216, row => paint_at(paths, vec2(90.01, F64(row) + 0.5)) else "")
+      .filter(paint => paint != Tincture.gules.paint)
+      .chunks_by(paint => paint)
+      .map(rows => (rows[0], rows.size))
+    expect stripes.map(stripe => stripe.0)
+      == List.filled_by(count, at => "{[Tincture.argent, Tincture.azure][at % 2].paint}")
+    expect stripes.all(stripe => (stripe.1 - stripes[0].1).abs() <= 1)
   })
 }

@@ -2,6 +2,7 @@
 // at anything that it doesn't know, so that nothing new goes unmeasured.
 import math { tau }
 import vectors { vec2 }
+import ./measuring { depth_in }
 import ./shape { Point, Shape }
 
 // `text` is all the text inside the element, including its children's. Only an apostrophe is
@@ -155,6 +156,11 @@ pub fn outlines_in(path: Str) -> List<List<Point>> {
 
 pub fn Element.shapes(self) -> List<Shape> {
   outlines_in(@get("d")).map(corners => Shape { corners })
+}
+
+// Returns the paint that these paths leave at a point.
+pub fn paint_at(paths: [Element], point: Point) -> Text? {
+  paths.last_where(path => path.shapes().any(piece => depth_in(piece, point) > 0.0))?.get("fill")
 }
 
 // Returns points all around what an element draws. `pictures` holds what a `use` can refer to.
