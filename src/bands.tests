@@ -6,8 +6,9 @@ test "a band and its gaps cover a compartment, and no gap lies under the band" {
   area = if each(true, false) { shield } else { shield.before(across, 90.0) }
   cells = quartering.compartments(area, each(1, 3, 4, 7))
   ordinary = each(Ordinary.all)
+  is_carrying = ordinary.can_carry and each(false, true)
   for cell in cells {
-    fitted = fit(ordinary, cell, is_carrying: false)
+    fitted = fit(ordinary, cell, is_carrying)
     expect (fitted.pieces + fitted.gaps).all(part => not part.is_empty() and is_within(part, cell))
     for x in 0..180 by 5 {
       for y in 0..216 by 5 {

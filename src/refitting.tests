@@ -227,43 +227,53 @@ fn expect_alternating(shapes: [Shape], cell: Shape, direction: Point, count: Int
   }
 }
 
-fn expect_readable_stripes(pattern: Pattern, count: Count, cell: Shape) {
-  stripes = Stripes { pattern, count, first: :gold, second: :vert }
-  design = refit(Blazon { field: :striped(stripes) }, cell, none)
-  expect design.layers.map(layer => layer.tincture) == [:gold, :vert]
+// `charges` are the words that follow the field's description. The stripes have to fill all that a
+// chief or a bordure leaves to be seen, and otherwise the whole compartment.
+fn expect_readable_stripes(pattern: Pattern, count: Count, cell: Shape, charges: Str = "") {
+  arms = blazon.parse("{pattern} of {count} or and vert {charges}")
+  design = refit(arms, cell, none)
+  expect design.layers.map(layer => layer.tincture)
+    == if charges.is_empty() { [:gold, :vert] } else { [:gold, :vert, :gules] }
   expect design.layers[0].shapes == [cell]
+
+  var field = cell
+  if arms.band is some(band) and band.ordinary is :chief | :bordure {
+    fitted = bands.fit(band.ordinary, cell, is_carrying: charges.starts_with("on"))
+    expect design.layers[2].shapes == fitted.pieces
+    field = fitted.gaps[0]
+  }
 
   direction = match pattern {
     :barry => down
     :paly | :chequy => across
-    :bendy => bands.across_bend(cell)
+    :bendy => bands.across_bend(field)
   }
 
-  length = cell.span(direction).length()
+  length = field.span(direction).length()
   most = List
       .filled_by(count, at => at + 1)
       .last_where(fewer => (count - fewer) % 2 == 0 and length / F64(fewer) >= least_width(pattern))
     else panic("a compartment has room for two or three stripes")
-  expect design.simplifications
+  expect design.simplifications.filter(change => change != :fewer_emblems(:key, 1, 0))
     == if most == count { [] } else { [:fewer_stripes(pattern, count, most)] }
 
   shapes = design.layers[1].shapes
-  expect shapes.all(stripe => is_within(stripe, cell))
+  expect shapes.all(stripe => is_within(stripe, field))
   if pattern is :chequy {
     heights = shapes.map(check => check.span(down).length())
     height = heights.max_by(height => height) else panic("there are checks")
     expect height >= least_width(pattern)
     expect 0.6 < height / (length / F64(most)) < 1.5 or most <= 3
-    rows = (cell.span(down).length() / height).round().to_int() else panic("a check has a height")
-    expect_alternating(shapes, cell, direction, most, rows)
+    rows = (field.span(down).length() / height).round().to_int() else panic("a check has a height")
+    expect_alternating(shapes, field, direction, most, rows)
   } else if most == 2 {
     // The line goes through the center of gravity, which isn't halfway across a shield's base.
-    expect shapes is [half] and is_near(half.span(direction).low, cell.center().dot(direction))
+    expect shapes is [half] and is_near(half.span(direction).low, field.center().dot(direction))
     expect least_width(pattern)
       <= shapes[0].span(direction).length()
       <= length - least_width(pattern)
   } else {
-    expect_alternating(shapes, cell, direction, most, 1)
+    expect_alternating(shapes, field, direction, most, 1)
   }
 }
 
@@ -285,6 +295,31 @@ test "the same holds for all stripes, in every compartment of a full shield" {
   pattern = each(Pattern.all)
   for cell in quartering.compartments(area, quartering.room_in(area, 99)) {
     for count in 2..=12 { expect_readable_stripes(pattern, count, cell) }
+  }
+}
+
+const edges: List<Text> = ["a chief gules", "on a chief gules a key or", "a bordure gules"]
+
+test "stripes are fitted below a chief or inside a bordure, and lie under any other band" (
+  pattern: Pattern,
+  count: Count,
+  width: Width,
+  part: Part,
+  wanted_cells: Cells,
+  which: u8,
+) {
+  area = area_of(part, F64(width))
+  cells = quartering.compartments(area, min(wanted_cells, quartering.room_in(area, wanted_cells)))
+  for charges in edges + Ordinary.all.map(ordinary => "a {ordinary} gules") {
+    expect_readable_stripes(pattern, max(count, 2), cells[Int(which) % cells.size], charges)
+  }
+}
+
+test "no chief or bordure hides a stripe, in any compartment of a full shield" {
+  area = area_of(each(Part.whole, Part.sinister), each(90.0, 113.0, 180.0))
+  (pattern, charges) = (each(Pattern.all), each(edges))
+  for cell in quartering.compartments(area, quartering.room_in(area, 99)) {
+    for count in 2..=12 { expect_readable_stripes(pattern, count, cell, charges) }
   }
 }
 
