@@ -28,6 +28,8 @@ None.
     and a digit. The message says that a colon is missing. No other name is refused for that.
 13. So is a marriage whose written year is earlier than that of any marriage above it that shares a
     spouse. The message is for the lower line, and names that spouse and the other line.
+14. Neither a chief nor a bordure hides a stripe. Stripes and checks keep their least sizes in the
+    space that's left, and the roll lists any that are left out.
 
 ## Other rules
 - A man without arms passes on none. If his wife is an heiress, her principal house is their

@@ -1,7 +1,7 @@
 // Redraws a house's shield to suit one compartment, and simplifies what would be too small to read.
 import vectors { vec2 }
 import ./bands
-import ./blazon { Blazon, Count, Emblem, Emblems, Field, Ordinary, Pattern, Stripes, Tincture }
+import ./blazon { Blazon, Count, Emblem, Emblems, Ordinary, Pattern, Stripes, Tincture }
 import ./quartering { share_out, smallest_radius }
 import ./shape { Point, Shape, Span, across, down }
 
@@ -56,7 +56,7 @@ spec fn are_too_fine(pattern: Pattern, count: Count, cell: Shape) -> Bool {
 fn readable_count(stripes: Stripes, cell: Shape) -> Count {
   claim min(stripes.count, 2) <= result <= stripes.count and (stripes.count - result) % 2 == 0
 
-  // Any compartment that can be read has room for three.
+  // Any compartment that can be read has room for three, even beside a chief or a bordure.
   claim result <= 3 or not are_too_fine(stripes.pattern, result, cell)
   claim every more: Count {
     if result < more <= stripes.count and (more - result) % 2 == 0 {
@@ -105,15 +105,27 @@ fn alternate_stripes(pattern: Pattern, count: Int, cell: Shape) -> List<Shape> {
   shapes
 }
 
-fn Design.add_field(edit self, field: Field, cell: Shape) {
-  match field {
+fn is_band_carrying(blazon: Blazon) -> Bool { blazon.emblems?.is_on_band else false }
+
+// Stripes are fitted below a chief or inside a bordure. Any other band lies over them.
+fn striped_area(blazon: Blazon, cell: Shape) -> Shape {
+  if blazon.band is some(band) and band.ordinary.is_at_edge {
+    return bands.fit(band.ordinary, cell, is_band_carrying(blazon)).gaps[0]
+  }
+
+  cell
+}
+
+fn Design.add_field(edit self, blazon: Blazon, cell: Shape) {
+  match blazon.field {
     :plain(tincture) => @layers.push(Layer { tincture, shapes: [cell] })
     :striped(stripes) => {
-      count = readable_count(stripes, cell)
+      area = striped_area(blazon, cell)
+      count = readable_count(stripes, area)
       @layers.push(Layer { tincture: stripes.first, shapes: [cell] })
       @layers.push(Layer {
         tincture: stripes.second,
-        shapes: alternate_stripes(stripes.pattern, count, cell),
+        shapes: alternate_stripes(stripes.pattern, count, area),
       })
 
       if count < stripes.count {
@@ -242,7 +254,7 @@ pub fn refit(blazon: Blazon, cell: Shape, marked: Span?) -> Design {
     result.simplifications.has(change) == match change {
       :fewer_stripes(pattern, from, to) => blazon.field is :striped(stripes)
         and (pattern, from) == (stripes.pattern, stripes.count)
-        and to == readable_count(stripes, cell)
+        and to == readable_count(stripes, striped_area(blazon, cell))
         and to < from
       :fewer_emblems(emblem, from, to) => blazon.emblems is some(emblems)
         and (emblem, from) == (emblems.emblem, emblems.count)
@@ -252,11 +264,11 @@ pub fn refit(blazon: Blazon, cell: Shape, marked: Span?) -> Design {
   }
 
   var design = Design { layers: [], spots: [], simplifications: [] }
-  design.add_field(blazon.field, cell)
+  design.add_field(blazon, cell)
 
   var regions: List<Shape> = [cell]
   if blazon.band is some(band) {
-    is_carrying = blazon.emblems?.is_on_band else false
+    is_carrying = is_band_carrying(blazon)
     fitted = bands.fit(band.ordinary, cell, is_carrying)
     design.layers.push(Layer { tincture: band.tincture, shapes: fitted.pieces })
     regions = if is_carrying { fitted.pieces } else { fitted.gaps }

@@ -263,8 +263,11 @@ fn expect_readable_stripes(pattern: Pattern, count: Count, cell: Shape, charges:
     heights = shapes.map(check => check.span(down).length())
     height = heights.max_by(height => height) else panic("there are checks")
     expect height >= least_width(pattern)
-    expect 0.6 < height / (length / F64(most)) < 1.5 or most <= 3
     rows = (field.span(down).length() / height).round().to_int() else panic("a check has a height")
+
+    // It takes two rows to make checks, however low the field is.
+    tallness = height / (length / F64(most))
+    expect ((0.6 < tallness or rows == 2) and tallness < 1.5) or most <= 3
     expect_alternating(shapes, field, direction, most, rows)
   } else if most == 2 {
     // The line goes through the center of gravity, which isn't halfway across a shield's base.
@@ -321,6 +324,10 @@ test "no chief or bordure hides a stripe, in any compartment of a full shield" {
   for cell in quartering.compartments(area, quartering.room_in(area, 99)) {
     for count in 2..=12 { expect_readable_stripes(pattern, count, cell, charges) }
   }
+}
+
+test "a low field below a chief still has two rows of checks" {
+  expect_readable_stripes(:chequy, 4, rectangle(110.0, 50.0), "on a chief gules a key or")
 }
 
 test "checks are tall enough to read, as well as wide enough" {

@@ -7,7 +7,7 @@ import ./sample_trees {
   Couple, Quarter, Step, Tree, cousins, dated_brothers, family_text, heiress_line,
 }
 import ./shape { Shape, across, down }
-import ./svg_reading { Element, read_svg }
+import ./svg_reading { Element, paint_at, read_svg }
 import ./cadency
 
 test "the roll has the houses, and then each generation's children and marriages" {
@@ -230,19 +230,25 @@ fn in_words(items: [Text]) -> Text {
 fn house_list(houses: [Size]) -> Text { in_words(houses.map(house => "H{house}")) }
 
 // Counts the stripes in the picture. Only every other one is drawn, over the first tincture.
-fn stripes_on(panel: Element, stripes: Stripes) -> Int {
-  pieces = panel.find_all("path")[1].shapes()
+fn stripes_on(panel: Element, stripes: Stripes, has_bordure: Bool) -> Int {
+  paths = panel.find_all("path")
+  pieces = paths[1].shapes()
   if stripes.pattern is not :chequy { return 2 * pieces.size + stripes.count % 2 }
-  widest = pieces.map(check => check.span(across).length()).max_by(width => width)
-    else panic("there are checks")
-  (cell_of(panel).span(across).length() / widest).round().to_int() else panic("a check has a width")
+
+  // Checks are counted along their top row, which may end with one of the first tincture.
+  top = pieces[0].span(down).low
+  row = pieces.filter(check => check.span(down).low < top + 0.02)
+  beyond = vec2(row[row.size - 1].span(across).high + 2.0, top + 0.3)
+  ending = paint_at(if has_bordure { paths } else { paths[..2] }, beyond)
+  2 * row.size + if ending == paths[0].get("fill") { 1 } else { 0 }
 }
 
 fn missing_from(panel: Element, arms: Blazon) -> List<Text> {
   var missing = List<Text>()
-  if arms.field is :striped(stripes) and stripes_on(panel, stripes) != stripes.count {
+  if arms.field is :striped(stripes) {
+    shown = stripes_on(panel, stripes, arms.band?.ordinary == :bordure)
     noun = if stripes.pattern is :chequy { "checks across" } else { "stripes" }
-    missing.push("{stripes_on(panel, stripes)} of its {stripes.count} {noun}")
+    if shown != stripes.count { missing.push("{shown} of its {stripes.count} {noun}") }
   }
 
   drawn = panel.find_all("use").size
