@@ -503,3 +503,17 @@ test "all the stripes show below a chief or inside a bordure, and are equal" wit
     expect stripes.all(stripe => (stripe.1 - stripes[0].1).abs() <= 1)
   })
 }
+
+test "a younger son's mark grows with his shield, in a picture of the same size" with scenarios {
+  with_tool(() => {
+    write_file("family.txt", "{founders}marriage Aldric + Anne\n  son Edric\n  son Tam\n")
+    expect run_command("shield family.txt Tam --size 1000 -o tam.svg") == CommandResult {}
+    picture = read_svg(read_file("tam.svg") else "").children[0]
+    expect picture.get("viewBox") == "0 0 1016 1216"
+
+    shield = picture.children[1]
+    [disk] = shield.find_all("circle") else panic("Tam has one mark")
+    center = shield.transformed(vec2(disk.number("cx"), disk.number("cy")))
+    expect 2.0 * disk.number("r") >= 83.0 and center.y > disk.number("r")
+  })
+}
