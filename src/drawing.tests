@@ -2,7 +2,8 @@ import vectors { vec2 }
 import ./blazon { Count, Ordinary, Pattern }
 import ./family_file
 import ./marshalling { Part, Width }
-import ./sample_trees { Tree, cousins, titles_in }
+import ./measuring { is_mark_width }
+import ./sample_trees { Tree, cousins, heiress_line, titles_in }
 import ./svg_reading { Element, outlines_in, paint_at, read_svg }
 
 fn drawn(text: Str, name: Str) -> Text {
@@ -110,6 +111,56 @@ test "marks are drawn as pictures, as a number after the ninth, and as a count w
 
   expect drawn(cadets, "S3").count("#crescent") == 3 and not drawn(cadets, "S3").contains("<text")
   expect drawn(cadets, "S5").count("#crescent") == 2 and drawn(cadets, "S5").contains(">+3</text>")
+}
+
+// Each of these houses has one emblem, which no mark should touch or push out.
+fn expect_marked_clearly(houses: Int, marks: Int, width: Width, part: Part) {
+  var text = heiress_line(houses) + "woman Nan"
+  for lord in houses..houses + marks {
+    text.add("\nmarriage Lord {lord - 1} + Nan\nson Elder {lord}\nson Lord {lord}")
+  }
+
+  var herald = Herald(family_file.parse(text), width)
+  bearing = herald.bearing(herald.realm.people.size - 1, part)
+  shield = read_svg(draw_shield(herald, [bearing]).xml())
+  pictures = read_svg(emblem_pictures.xml())
+  emblems = shield.find_all("g").flat_map(panel => panel.find_all("use"))
+  expect emblems.size == bearing.panels.size
+  points = emblems.flat_map(emblem => emblem.outline(pictures))
+
+  disks = shield.find_all("circle")
+  expect disks.size == min(marks, 3)
+  edge = bearing.area.span(shape.across)
+  for disk in disks {
+    (center, radius) = (vec2(disk.number("cx"), disk.number("cy")), disk.number("r"))
+    expect is_mark_width(
+      2.0 * radius,
+      F64(width),
+      part is not :whole,
+      bearing.quartering.shown.size,
+    )
+    expect edge.low < center.x - radius and center.x + radius < edge.high
+    expect points.all(point => (point - center).length() > radius + 0.5)
+  }
+}
+
+type Houses = Int where 1 <= it <= 20
+type Marks = Int where 1 <= it <= 4
+
+test "marks grow with a shield that isn't crowded, and leave every quarter its emblem" (
+  houses: Houses,
+  marks: Marks,
+  width: Width,
+  part: Part,
+) {
+  set_time_limit(120s)
+  expect_marked_clearly(houses, marks, width, part)
+}
+
+test "the same holds on either side of 14 quarters, or 7 on a half" {
+  set_time_limit(120s)
+  (part, most) = each((Part.whole, 14), (Part.dexter, 7), (Part.sinister, 7))
+  expect_marked_clearly(most + each(0, 1), 3, each(181, 253, 500, 1000), part)
 }
 
 expect [number(1.0), number(2.346), number(-0.001)] == ["1", "2.35", "0"]

@@ -1,5 +1,6 @@
 import vectors { vec2 }
 import ./family_file
+import ./measuring { is_mark_width }
 import ./roll { draw_roll }
 import ./roll_reading { card_called, cards_in }
 import ./sample_trees { Tree, titles_in }
@@ -146,4 +147,13 @@ test "the same holds whatever is on the shield" (seed: u64, width: Width) {
   [first, .., last] = realm.people else panic("a tree starts with two people")
   expect expect_framed(picture_of(realm, last.name, width), width)
     == expect_framed(picture_of(realm, first.name, width), width)
+}
+
+test "at every size, a mark is large enough for its shield" {
+  set_time_limit(120s)
+  realm = family_file.parse(cadets())
+  for width in 90..=1000 {
+    [disk] = shield_in(picture_of(realm, "S1", width)).find_all("circle") else panic("S1 has one")
+    expect is_mark_width(2.0 * disk.number("r"), F64(width), is_half: false, shown: 1)
+  }
 }

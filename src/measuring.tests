@@ -17,3 +17,14 @@ pub fn depth_in(shape: Shape, point: Point) -> F64 {
 pub fn is_within(inner: Shape, outer: Shape) -> Bool {
   inner.corners.all(corner => depth_in(outer, corner) > -0.01)
 }
+
+// Says whether a mark's disk is as wide as it should be, on a shield or a half that shows this many
+// quarters. The SVG rounds a radius to two places.
+pub fn is_mark_width(diameter: F64, width: F64, is_half: Bool, shown: Int) -> Bool {
+  least = min(21.0, width / 6.5 - 1.0)
+  if width <= 180.0 or shown > if is_half { 7 } else { 14 } {
+    return (diameter - least).abs() <= 0.01
+  }
+
+  max(least, width / 12.0) <= diameter <= max(least, width / 12.0 + 1.0)
+}

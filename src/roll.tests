@@ -1,7 +1,7 @@
 import vectors { vec2 }
 import ./blazon { Blazon, Stripes, Tincture }
 import ./family_file
-import ./measuring { is_within }
+import ./measuring { is_mark_width, is_within }
 import ./roll_reading { Seen, card_called, cards_in, words_in }
 import ./sample_trees {
   Couple, Quarter, Step, Tree, cousins, dated_brothers, family_text, heiress_line,
@@ -194,13 +194,19 @@ const mark_pictures: List<Text> = [
   "#crescent", "#mullet", "#martlet", "#annulet", "#fleur", "#rose", "#moline", "#octofoil",
 ]
 
-fn Share.expect_marks(self, shield: Element) {
+fn Share.expect_marks(self, shield: Element, width: F64) {
   var wanted = @marks.map(place => mark_pictures.get(place - 2) else "{place}")
   if wanted.size > 3 { wanted = ["+{wanted.size - 2}"] + wanted.last_items(2) }
 
   var drawn = List<Text>(), free_from = @left
   for at, disk in shield.children {
     if disk.name != "circle" or not @has_x(disk.number("cx")) { continue }
+    expect is_mark_width(
+      2.0 * disk.number("r"),
+      width,
+      is_half: @right - @left < width,
+      shown: min(@houses.size, @room),
+    )
     expect disk.number("cx") - disk.number("r") > free_from
     free_from = disk.number("cx") + disk.number("r")
     mark = shield.children[at + 1]
@@ -215,7 +221,7 @@ fn Share.expect_drawn(self, card: Seen, tree: Tree, width: F64) {
   houses = @placed()
   expect panels.map(panel => panel.find_all("title")[0].text) == houses.map(house => "H{house}")
   @expect_compartments(panels.map(panel => cell_of(panel)), width)
-  @expect_marks(card.shield)
+  @expect_marks(card.shield, width)
   disks = card.shield.find_all("circle")
   for at, panel in panels {
     expect_painted(panel, blazon.parse(tree.blazons[houses[at]]), Shape.shield(width), disks)
