@@ -30,6 +30,8 @@ None.
     spouse. The message is for the lower line, and names that spouse and the other line.
 14. Neither a chief nor a bordure hides a stripe. Stripes and checks keep their least sizes in the
     space that's left, and the roll lists any that are left out.
+15. Above size 180, a mark's disk is at least 21 pixels wide and, unless more than 14 quarters are
+    shown, or 7 on a half, at least a twelfth of the shield's width. No mark touches an emblem.
 
 ## Other rules
 - A man without arms passes on none. If his wife is an heiress, her principal house is their
@@ -58,7 +60,10 @@ None.
   each way, and emblems 13, or 20 for a lion, an eagle or a dragon. Stripes are left out in pairs.
 - Beside a band, each gap keeps as many of its own emblems as can be read, and the two sides of a
   chevron match. The last emblem stands in any gap that has room, and goes if none has.
-- If an emblem would touch a mark, all of its compartment's emblems keep below the marks.
+- If an emblem would touch a mark, all of its compartment's emblems keep below the marks. So a
+  larger mark can cost a shallow chief or gap its emblems, which the roll lists as simplified.
+- A mark grows downward, to a whole number of pixels. Each half of a marriage goes by its own
+  quarters, so their marks may differ in size.
 - Compartments have about the same area, unless that would make the last row too small to read. Then
   they take the rows of a fuller shield, so the most junior may be the largest.
 - Four compartments are always two by two, so a half that's too narrow for that shows three at most.

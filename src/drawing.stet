@@ -1,9 +1,10 @@
 // Draws shields as SVG, with the top left corner of each at the origin.
 import markup
 import ./blazon { Emblem, Tincture }
+import ./disks { Disks }
 import ./marshalling { Bearing, Herald, Panel }
-import ./refitting { Layer, Spot, mark_depth }
-import ./shape { Shape, Span }
+import ./refitting { Layer, Spot }
+import ./shape { Shape }
 
 // The pictures that shields refer to. A document has to include these once.
 pub const emblem_pictures: Html = embed "emblems.svg"
@@ -87,18 +88,17 @@ fn draw_mark_label(label: Str, spot: Spot) -> Html {
 }
 
 // Each mark is on a pale disk, so that it shows against any quarter.
-fn draw_marks(bearing: Bearing, marked: Span) -> Html {
+fn draw_marks(bearing: Bearing, marked: Disks) -> Html {
   slots = bearing.marks.slots_used()
-  radius = marked.length() / F64(slots) / 2.0 - 0.5
+  radius = marked.radius
   var parts = List<Html>()
   for slot in 0..slots {
-    x = marked.at((F64(slot) + 0.5) / F64(slots))
-    y = min(mark_depth - radius, radius / 2.0)
+    center = marked.center(slot, slots)
     parts.push("""
-      <circle cx="{number(x)}" cy="{number(y)}" r="{number(radius)}" fill="{mark_ground}" stroke="{ink}"/>
+      <circle cx="{number(center.x)}" cy="{number(center.y)}" r="{number(radius)}" fill="{mark_ground}" stroke="{ink}"/>
       """)
 
-    spot = Spot { center: shape.Point { x, y }, radius: radius * 0.72, stretch: 1.0 }
+    spot = Spot { center, radius: radius * 0.72, stretch: 1.0 }
     mark = bearing.marks.newest.get(slot - (slots - bearing.marks.newest.size)) else {
       parts.push(draw_mark_label("+{bearing.marks.older_count}", spot))
       continue

@@ -1,10 +1,11 @@
 // Puts together what one person shows on a shield, or on their half of a marriage's shield.
 import ./cadency { MarkRow }
+import ./disks { Disks }
 import ./family { House, Realm }
 import ./inheritance { Inheritance, has_houses_below }
 import ./quartering { Quartering, Room, are_readable, compartments }
 import ./refitting { Design }
-import ./shape { Shape, Span, across }
+import ./shape { Shape, across }
 import ./succession { Places }
 import ./years
 
@@ -15,13 +16,13 @@ pub type Width = Int where 90 <= it <= 1000
 pub type Part = whole | dexter | sinister
 pub data Panel { house: Size, cell: Shape, design: Design }
 
-// `marked` is the part of the top edge that the marks take up.
+// `marked` is where the marks are drawn.
 pub data Bearing {
   area: Shape,
   quartering: Quartering,
   panels: List<Panel>,
   marks: MarkRow,
-  marked: Span?,
+  marked: Disks?,
 }
 
 // The panels start with the principal house, and hold just the houses that are shown. Those are the
@@ -41,7 +42,7 @@ spec fn Bearing.accounts_for(self, quarters: [Size], room: Room) -> Bool {
 }
 
 // The panel is in the compartment for its position, and is its own house's arms, refitted to that.
-spec fn Panel.is_fitted(self, at: Int, cells: [Shape], houses: [House], marked: Span?) -> Bool {
+spec fn Panel.is_fitted(self, at: Int, cells: [Shape], houses: [House], marked: Disks?) -> Bool {
   0 <= at < cells.size
     and identical(@cell, cells[at])
     and @house < houses.size
@@ -96,7 +97,7 @@ spec fn Space.is_for(self, part: Part, width: Width, houses: Size) -> Bool {
 spec fn PanelKey.has_design(self, design: Design, houses: [House], width: Width) -> Bool {
   area = area_of(@part, F64(width))
   cells = compartments(area, @compartments)
-  marked = marked_span(area, @mark_slots, width)
+  marked = disks_for(area, @part, @compartments, @mark_slots, width)
   @house < houses.size
     and @position < cells.size
     and identical(design, refitting.refit(houses[@house].blazon, cells[@position], marked))
@@ -143,12 +144,11 @@ pub fn Herald.turn_to(edit self, year: Int) {
   if @inheritance.year != year { @inheritance = Inheritance(@realm, year) }
 }
 
-// Marks sit side by side in the middle of the top edge, and shrink if three wouldn't fit on a half.
-fn marked_span(area: Shape, slots: Int, width: Width) -> Span? {
+// Marks sit side by side in the middle of the top edge.
+fn disks_for(area: Shape, part: Part, compartments: Int, slots: Int, width: Width) -> Disks? {
   if slots == 0 { return none }
-  length = F64(slots) * min(22.0, F64(width) / 6.5)
   middle = area.span(across).at(0.5)
-  Span { low: middle - length / 2.0, high: middle + length / 2.0 }
+  Disks(middle, slots, width, is_crowded: compartments > if part is :whole { 14 } else { 7 })
 }
 
 fn Herald.space(self, part: Part) -> read Space {
@@ -162,14 +162,14 @@ fn Herald.panel(edit self, key: PanelKey) -> Panel {
     key.position,
     compartments(area, key.compartments),
     @realm.houses,
-    marked_span(area, key.mark_slots, @width),
+    disks_for(area, key.part, key.compartments, key.mark_slots, @width),
   )
   claim identical(self, Herald { ..old self, designs: @designs })
 
   space = @space(key.part)
   cell = space.layouts[key.compartments][key.position]
   blazon = @realm.houses[key.house].blazon
-  marked = marked_span(space.area, key.mark_slots, @width)
+  marked = disks_for(space.area, key.part, key.compartments, key.mark_slots, @width)
   design = @designs.get_or_insert_by(key, () => refitting.refit(blazon, cell, marked))
   Panel { house: key.house, cell, design }
 }
@@ -183,9 +183,9 @@ fn Herald.bearing_of(edit self, quarters: [Size], marks: MarkRow, part: Part) ->
   area = @space(part).area
   chosen = Quartering(quarters, @space(part).room)
   mark_slots = marks.slots_used()
-  marked = marked_span(area, mark_slots, @width)
-  var panels = List<Panel>()
   count = chosen.placed.size
+  marked = disks_for(area, part, count, mark_slots, @width)
+  var panels = List<Panel>()
   for position, house in chosen.placed {
     invariant panels.size == position
     invariant every at, panel in panels {

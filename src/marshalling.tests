@@ -15,7 +15,7 @@ test "a spouse's quarters and marks keep to their own half" {
     and is_near(bearing.area.span(across).length(), 90.0)
   expect bearing.panels.map(panel => panel.house) == [0, 1, 2]
   expect bearing.panels.all(panel => is_within(panel.cell, bearing.area))
-  expect bearing.marked is some(span) and is_near(span.at(0.5), low + 45.0)
+  expect bearing.marked is some(disks) and is_near(disks.span.at(0.5), low + 45.0)
 }
 
 test "a smaller space keeps fewer quarters, and always the most senior" {
@@ -32,9 +32,9 @@ test "a smaller space keeps fewer quarters, and always the most senior" {
 
 test "a full row of marks fits on half of the smallest shield" {
   marks = MarkRow(List.filled(9, cadency.Mark { added_by: 0, place: 2 }))
-  expect marked_span(area_of(:dexter, 90.0), marks.slots_used(), 90) is some(span)
-    and 0.0 < span.low
-    and span.high < 45.0
+  expect disks_for(area_of(:dexter, 90.0), :dexter, 1, marks.slots_used(), 90) is some(disks)
+    and 0.0 < disks.span.low
+    and disks.span.high < 45.0
 }
 
 test "someone with no arms has no panels" {

@@ -2,6 +2,7 @@
 import vectors { vec2 }
 import ./bands
 import ./blazon { Blazon, Count, Emblem, Emblems, Ordinary, Pattern, Stripes, Tincture }
+import ./disks { Disks }
 import ./quartering { share_out, smallest_radius }
 import ./shape { Point, Shape, Span, across, down }
 
@@ -31,13 +32,9 @@ pub type Simplification =
 
 pub data Design { layers: List<Layer>, spots: List<Spot>, simplifications: List<Simplification> }
 
-// Marks reach this far down from the shield's top edge. It doesn't grow with the shield, since even
-// the smallest compartment has to have room for an emblem below them.
-pub const mark_depth = 16.0
-
-fn Spot.touches_marks(self, marks: Span) -> Bool {
-  @center.y - @radius * @stretch < mark_depth
-    and marks.low - @radius < @center.x < marks.high + @radius
+fn Spot.touches_marks(self, marks: Disks) -> Bool {
+  @center.y - @radius * @stretch < marks.depth()
+    and marks.span.low - @radius < @center.x < marks.span.high + @radius
 }
 
 fn stripe_direction(pattern: Pattern, cell: Shape) -> Point {
@@ -243,8 +240,8 @@ fn readable_spots(emblems: Emblems, regions: [Shape], ordinary: Ordinary?) -> Li
   []
 }
 
-// `marked` is the part of the shield's top edge that has marks, which emblems stay clear of.
-pub fn refit(blazon: Blazon, cell: Shape, marked: Span?) -> Design {
+// `marked` has the disks of the shield's marks, which emblems stay clear of.
+pub fn refit(blazon: Blazon, cell: Shape, marked: Disks?) -> Design {
   claim if blazon.emblems is some(emblems) {
     result.spots.all(spot => spot.radius >= min_radius(emblems.emblem))
   }
@@ -277,7 +274,7 @@ pub fn refit(blazon: Blazon, cell: Shape, marked: Span?) -> Design {
   emblems = blazon.emblems else return design
   design.spots = readable_spots(emblems, regions, blazon.band?.ordinary)
   if marked is some(marks) and design.spots.any(spot => spot.touches_marks(marks)) {
-    lowered = regions.map(region => region.after(down, mark_depth))
+    lowered = regions.map(region => region.after(down, marks.depth()))
     design.spots = readable_spots(emblems, lowered, blazon.band?.ordinary)
   }
 
