@@ -9,6 +9,201 @@ fn with_tool(scene: fn()) {
   scenarios.run(main, autostart: false, files: [("family", cousins)], scene)
 }
 
+fn trace_of(family: Str, arguments: Str) -> CommandResult {
+  run_command("trace - {arguments}", input: family)
+}
+
+const founders = """
+  house Varr: Azure, a lion or
+  house Thorne: Argent, three roses gules
+  man Aldric: house Varr
+  woman Maud
+  woman Anne: house Thorne, heiress
+
+  """
+
+const narrators = """
+  house Varr: Azure, a lion or
+  house Thorne: Argent, three roses gules
+  man Aldric: house Varr, born 250, died 308
+  woman Maud: house Thorne, heiress, born 255
+  woman Anne: born 279
+  marriage Aldric + Maud: married 275
+    son Edric: born 277, died 310
+    son Tam: born 278, died 305
+  marriage Tam + Anne: married 299
+    son Giles: born 300
+    son Odo: born 302
+
+  """
+
+const two_wives = """
+  succession sons first
+  house Varr: Azure, a lion or
+  house Thorne: Argent, three roses gules
+  man Aldric: house Varr
+  woman Maud: died 284
+  woman Joan
+  marriage Aldric + Maud: married 279
+    daughter Ada: born 280
+    daughter Bea: born 282, died 301
+  marriage Aldric + Joan: married 289
+    son Edric: born 290, died 295
+    son Tam
+  """
+
+// The command line.
+
+test "each kind of trouble has its message and exit code" with scenarios {
+  with_tool(() => {
+    expect run_command("trace - Wat", input: "\nman Wat: house Mor")
+      == CommandResult { exit_code: 1, stderr: "arms: line 2: no house is called Mor\n" }
+    write_file("latin", [u8(0xe9)])
+    expect run_command("trace latin Wat")
+      == CommandResult { exit_code: 1, stderr: "arms: the family file isn't UTF-8 text\n" }
+    expect run_command("trace family Wat")
+      == CommandResult { exit_code: 2, stderr: "arms: nobody is called Wat\n" }
+    expect run_command("trace x Wat")
+      == CommandResult { exit_code: 2, stderr: "arms: \"x\": no such file or folder\n" }
+  })
+}
+
+test "someone who is still to come can't be traced, and nor can a year that doesn't exist"
+    with scenarios {
+  with_tool(() => {
+    expect trace_of(two_wives, "Tam --year 289")
+      == CommandResult { exit_code: 2, stderr: "arms: Tam is not yet born in 289\n" }
+    expect trace_of(two_wives, "Tam --year 290").exit_code == 0
+    expect trace_of(two_wives, "Aldric --year {each("0", "10000", "2.5", "soon")}").exit_code == 2
+  })
+}
+
+test "shield refuses whatever trace does, in the same words, and saves nothing" with scenarios {
+  (arguments, exit_code, reason) = each(
+    ("family.txt Odo --year 301", 2, "Odo is not yet born in 301"),
+    ("family.txt Maud --year 254", 2, "Maud is not yet born in 254"),
+    ("family.txt Varr", 2, "nobody is called Varr"),
+    ("family.txt Odo --year 0", 2, "--year must be 1 to 9999"),
+    ("missing Odo", 2, "no such file"),
+    ("- Odo", 1, "line 1: expected title"),
+  )
+  with_tool(() => {
+    write_file("family.txt", narrators)
+    refusal = run_command("trace {arguments}", input: "king Odo")
+    expect refusal.exit_code == exit_code and refusal.stderr.contains(reason)
+    expect run_command("shield {arguments}", input: "king Odo") == refusal
+    expect run_command("shield {arguments} -o head.svg", input: "king Odo") == refusal
+    expect read_file("head.svg") is none
+  })
+}
+
+// Mistakes in the family file.
+
+fn expect_refused(arguments: Str, lines: Str, message: Str) {
+  with_tool(() => {
+    write_file("family.txt", founders + lines)
+    expect run_command(arguments) == CommandResult { exit_code: 1, stderr: "arms: {message}\n" }
+  })
+}
+
+test "the messages for an unknown word name those for years, even in a file with none"
+    with scenarios {
+  with_tool(() => {
+    write_file(
+      "family.txt",
+      "sucession sons first\nhouse Varr: Azure, a lion or\nman Tam: house Varr\n",
+    )
+    expect run_command("roll family.txt") == CommandResult {
+      exit_code: 1,
+      stderr: "arms: line 1: expected title, succession, house, man, woman, marriage, son or daughter, but found 'sucession'\n",
+    }
+
+    write_file("family.txt", "house Varr: Azure, a lion or\nman Tam: house Varr, b. 278\n")
+    expect run_command("{each("trace", "shield")} family.txt Tam") == CommandResult {
+      exit_code: 1,
+      stderr: "arms: line 2: expected 'house NAME', 'heiress', 'not heiress', 'born YEAR' or 'died YEAR', but found 'b. 278'\n",
+    }
+  })
+}
+
+test "a son isn't taken for his brother's child, or for the child of a couple further up"
+    with scenarios {
+  (arguments, lines, message) = each(
+    (
+      "trace family.txt Tam",
+      "  son Edric\n    marriage Edric + Anne\n      daughter Ada\n  son Tam\n",
+      "line 10: a child of the marriage on line 8 can't be indented less than that marriage",
+    ),
+    (
+      "roll family.txt",
+      "  son Edric\n  marriage Edric + Anne\n    daughter Ada\n  son Tam\n",
+      "line 10: a child of the marriage on line 8 has to be indented like its first child, on line 9",
+    ),
+    (
+      "trace family.txt Wat",
+      "  son Edric\n\nwoman Joan\n  son Wat\n",
+      "line 10: a child of the marriage on line 6 can't be indented under the man or woman on line 9",
+    ),
+  )
+  expect_refused(arguments, "marriage Aldric + Maud\n{lines}", message)
+}
+
+test "a missing colon doesn't lose a death" with scenarios {
+  expect_refused(
+    "trace family.txt Tam --year 310",
+    "marriage Aldric + Maud: married 275\n  son Edric, born 277, died 300\n  son Tam: born 278\n",
+    "line 7: a colon is missing between the name and the years in 'Edric, born 277, died 300'",
+  )
+}
+
+test "a baby doesn't displace a grown heir" with scenarios {
+  lines = """
+    marriage Aldric + Anne: married 300
+      son Wat: born 301
+    marriage Maud + Aldric: married 270
+      son Edric: born 271
+
+    """
+  expect_refused(
+    "trace family.txt Edric --year 280",
+    lines,
+    "line 8: Aldric's marriage of 270 has to come above the marriage of 300, on line 6",
+  )
+}
+
+test "tabs, commas in names, and marriages with equal or missing years are allowed" with scenarios {
+  family = """
+    house Varr: Azure, a lion or
+    house Thorne: Argent, three roses gules
+    man Aldric: house Varr
+    marriage Aldric + Maud, Lady of Thorne: married 270
+    \twoman Maud, Lady of Thorne: house Thorne, heiress
+    \tson Edric the Twice Born: born 271
+        son Osborn 2: born 272
+    marriage Aldric + Joan
+    woman Joan
+    marriage Aldric + Anne: married 270
+    woman Anne
+    son Tam: born 280
+
+    """
+  expected = """
+    Tam has the arms of 1 house.
+
+    1. Varr: Azure, a lion or
+       Tam, son of Aldric, of house Varr.
+
+    Marks of younger children:
+       a mullet, added by Tam
+
+    """
+  with_tool(() => {
+    expect trace_of(family, "Tam") == CommandResult { stdout: expected }
+  })
+}
+
+// Tracing.
+
 test "trace follows each quarter back to its house" with scenarios {
   expected = """
     Hugh has the arms of 3 houses.
@@ -39,57 +234,7 @@ test "trace says who added each mark" with scenarios {
   })
 }
 
-test "each kind of trouble has its message and exit code" with scenarios {
-  with_tool(() => {
-    expect run_command("trace - Wat", input: "\nman Wat: house Mor")
-      == CommandResult { exit_code: 1, stderr: "arms: line 2: no house is called Mor\n" }
-    write_file("latin", [u8(0xe9)])
-    expect run_command("trace latin Wat")
-      == CommandResult { exit_code: 1, stderr: "arms: the family file isn't UTF-8 text\n" }
-    expect run_command("trace family Wat")
-      == CommandResult { exit_code: 2, stderr: "arms: nobody is called Wat\n" }
-    expect run_command("trace x Wat")
-      == CommandResult { exit_code: 2, stderr: "arms: \"x\": no such file or folder\n" }
-  })
-}
-
-test "roll prints the SVG, or saves it" with scenarios {
-  with_tool(() => {
-    printed = run_command("roll family")
-    expect printed.exit_code == 0
-      and printed.stdout.starts_with("<svg ")
-      and printed.stdout.ends_with("</svg>\n")
-    expect run_command("roll - -o roll.svg", input: cousins) == CommandResult {}
-    expect read_file("roll.svg") == printed.stdout
-    expect run_command("roll family --size 90").stdout.contains("Dropped")
-      and not printed.stdout.contains("Dropped")
-  })
-}
-
-test "a roll that fails replaces nothing" with scenarios {
-  with_tool(() => {
-    write_file("roll.svg", "old")
-    expect run_command("roll - -o roll.svg", input: "king Wat").exit_code == 1
-    expect run_command("roll family -o roll.svg --size 89")
-      == CommandResult { exit_code: 2, stderr: "arms: --size must be 90 to 1000 (see --help)\n" }
-    expect run_command("roll family -o ./family")
-      == CommandResult { exit_code: 2, stderr: "arms: --out would replace the family file\n" }
-    expect run_command("roll family -o missing/roll.svg").exit_code == 3
-    expect read_file("roll.svg") == "old" and read_file("family") == cousins
-  })
-}
-
-test "a family file that comes on standard input isn't replaced either" with scenarios {
-  with_tool(() => {
-    expect run_command("roll - -o family", input: cousins)
-      == CommandResult { exit_code: 2, stderr: "arms: --out would replace the family file\n" }
-    expect read_file("family") == cousins
-  })
-}
-
-fn trace_of(family: Str, arguments: Str) -> CommandResult {
-  run_command("trace - {arguments}", input: family)
-}
+// Tracing through the years.
 
 test "the living have the arms of the year that's asked for" with scenarios {
   expected = """
@@ -131,31 +276,6 @@ test "the dead have the arms of the year they died" with scenarios {
       .starts_with("Tam has the arms of 2 houses.\n")
     expect trace_of("woman Ada: died 9999", "Ada").stdout
       == "Ada had no arms at her death in 9999.\n"
-  })
-}
-
-const two_wives = """
-  succession sons first
-  house Varr: Azure, a lion or
-  house Thorne: Argent, three roses gules
-  man Aldric: house Varr
-  woman Maud: died 284
-  woman Joan
-  marriage Aldric + Maud: married 279
-    daughter Ada: born 280
-    daughter Bea: born 282, died 301
-  marriage Aldric + Joan: married 289
-    son Edric: born 290, died 295
-    son Tam
-  """
-
-test "someone who is still to come can't be traced, and nor can a year that doesn't exist"
-    with scenarios {
-  with_tool(() => {
-    expect trace_of(two_wives, "Tam --year 289")
-      == CommandResult { exit_code: 2, stderr: "arms: Tam is not yet born in 289\n" }
-    expect trace_of(two_wives, "Tam --year 290").exit_code == 0
-    expect trace_of(two_wives, "Aldric --year {each("0", "10000", "2.5", "soon")}").exit_code == 2
   })
 }
 
@@ -257,6 +377,21 @@ test "a daughter moves down when sons are born, if sons come first" with scenari
   })
 }
 
+// The roll.
+
+test "roll prints the SVG, or saves it" with scenarios {
+  with_tool(() => {
+    printed = run_command("roll family")
+    expect printed.exit_code == 0
+      and printed.stdout.starts_with("<svg ")
+      and printed.stdout.ends_with("</svg>\n")
+    expect run_command("roll - -o roll.svg", input: cousins) == CommandResult {}
+    expect read_file("roll.svg") == printed.stdout
+    expect run_command("roll family --size 90").stdout.contains("Dropped")
+      and not printed.stdout.contains("Dropped")
+  })
+}
+
 test "roll takes a year, and refuses an impossible file whatever that is" with scenarios {
   family = """
     house Varr: Azure, a lion or
@@ -279,40 +414,7 @@ test "roll takes a year, and refuses an impossible file whatever that is" with s
   })
 }
 
-test "the messages for an unknown word name those for years, even in a file with none"
-    with scenarios {
-  with_tool(() => {
-    write_file(
-      "family.txt",
-      "sucession sons first\nhouse Varr: Azure, a lion or\nman Tam: house Varr\n",
-    )
-    expect run_command("roll family.txt") == CommandResult {
-      exit_code: 1,
-      stderr: "arms: line 1: expected title, succession, house, man, woman, marriage, son or daughter, but found 'sucession'\n",
-    }
-
-    write_file("family.txt", "house Varr: Azure, a lion or\nman Tam: house Varr, b. 278\n")
-    expect run_command("{each("trace", "shield")} family.txt Tam") == CommandResult {
-      exit_code: 1,
-      stderr: "arms: line 2: expected 'house NAME', 'heiress', 'not heiress', 'born YEAR' or 'died YEAR', but found 'b. 278'\n",
-    }
-  })
-}
-
-const narrators = """
-  house Varr: Azure, a lion or
-  house Thorne: Argent, three roses gules
-  man Aldric: house Varr, born 250, died 308
-  woman Maud: house Thorne, heiress, born 255
-  woman Anne: born 279
-  marriage Aldric + Maud: married 275
-    son Edric: born 277, died 310
-    son Tam: born 278, died 305
-  marriage Tam + Anne: married 299
-    son Giles: born 300
-    son Odo: born 302
-
-  """
+// A shield by itself.
 
 fn saved_shield(arguments: Str, input: Str = "") -> Text {
   write_file("family.txt", narrators)
@@ -343,42 +445,6 @@ test "a founder has their house's shield, and someone with no arms a blank one" 
   })
 }
 
-test "shield refuses whatever trace does, in the same words, and saves nothing" with scenarios {
-  (arguments, exit_code, reason) = each(
-    ("family.txt Odo --year 301", 2, "Odo is not yet born in 301"),
-    ("family.txt Maud --year 254", 2, "Maud is not yet born in 254"),
-    ("family.txt Varr", 2, "nobody is called Varr"),
-    ("family.txt Odo --year 0", 2, "--year must be 1 to 9999"),
-    ("missing Odo", 2, "no such file"),
-    ("- Odo", 1, "line 1: expected title"),
-  )
-  with_tool(() => {
-    write_file("family.txt", narrators)
-    refusal = run_command("trace {arguments}", input: "king Odo")
-    expect refusal.exit_code == exit_code and refusal.stderr.contains(reason)
-    expect run_command("shield {arguments}", input: "king Odo") == refusal
-    expect run_command("shield {arguments} -o head.svg", input: "king Odo") == refusal
-    expect read_file("head.svg") is none
-  })
-}
-
-test "shield refuses the same sizes and outputs as roll" with scenarios {
-  (file, options, exit_code, reason) = each(
-    ("family.txt", "-o family.txt", 2, "--out would replace the family file"),
-    ("-", "--out family.txt", 2, "--out would replace the family file"),
-    ("family.txt", "--size 89", 2, "--size must be 90 to 1000"),
-    ("family.txt", "--size 1001", 2, "--size must be 90 to 1000"),
-    ("family.txt", "-o missing/head.svg", 3, "no such file"),
-  )
-  with_tool(() => {
-    write_file("family.txt", narrators)
-    refusal = run_command("roll {file} {options}", input: narrators)
-    expect refusal.exit_code == exit_code and refusal.stderr.contains(reason)
-    expect run_command("shield {file} Odo {options}", input: narrators) == refusal
-    expect read_file("family.txt") == narrators
-  })
-}
-
 test "shield lists the quarters that it drops, outside the picture" with scenarios {
   with_tool(() => {
     write_file("family.txt", heiress_line(7).replace("Lord 6", "Hugh"))
@@ -387,98 +453,6 @@ test "shield lists the quarters that it drops, outside the picture" with scenari
       and small.stderr == "arms: dropped for lack of room: H4, H5 and H6\n"
     expect titles_in(small.stdout) == ["H0", "H1", "H2", "H3"] and not small.stdout.contains(">H4")
     expect run_command("shield family.txt Hugh -o head.svg") == CommandResult {}
-  })
-}
-
-const founders = """
-  house Varr: Azure, a lion or
-  house Thorne: Argent, three roses gules
-  man Aldric: house Varr
-  woman Maud
-  woman Anne: house Thorne, heiress
-
-  """
-
-fn expect_refused(arguments: Str, lines: Str, message: Str) {
-  with_tool(() => {
-    write_file("family.txt", founders + lines)
-    expect run_command(arguments) == CommandResult { exit_code: 1, stderr: "arms: {message}\n" }
-  })
-}
-
-test "a son isn't taken for his brother's child, or for the child of a couple further up"
-    with scenarios {
-  (arguments, lines, message) = each(
-    (
-      "trace family.txt Tam",
-      "  son Edric\n    marriage Edric + Anne\n      daughter Ada\n  son Tam\n",
-      "line 10: a child of the marriage on line 8 can't be indented less than that marriage",
-    ),
-    (
-      "roll family.txt",
-      "  son Edric\n  marriage Edric + Anne\n    daughter Ada\n  son Tam\n",
-      "line 10: a child of the marriage on line 8 has to be indented like its first child, on line 9",
-    ),
-    (
-      "trace family.txt Wat",
-      "  son Edric\n\nwoman Joan\n  son Wat\n",
-      "line 10: a child of the marriage on line 6 can't be indented under the man or woman on line 9",
-    ),
-  )
-  expect_refused(arguments, "marriage Aldric + Maud\n{lines}", message)
-}
-
-test "a missing colon doesn't lose a death" with scenarios {
-  expect_refused(
-    "trace family.txt Tam --year 310",
-    "marriage Aldric + Maud: married 275\n  son Edric, born 277, died 300\n  son Tam: born 278\n",
-    "line 7: a colon is missing between the name and the years in 'Edric, born 277, died 300'",
-  )
-}
-
-test "a baby doesn't displace a grown heir" with scenarios {
-  lines = """
-    marriage Aldric + Anne: married 300
-      son Wat: born 301
-    marriage Maud + Aldric: married 270
-      son Edric: born 271
-
-    """
-  expect_refused(
-    "trace family.txt Edric --year 280",
-    lines,
-    "line 8: Aldric's marriage of 270 has to come above the marriage of 300, on line 6",
-  )
-}
-
-test "tabs, commas in names, and marriages with equal or missing years are allowed" with scenarios {
-  family = """
-    house Varr: Azure, a lion or
-    house Thorne: Argent, three roses gules
-    man Aldric: house Varr
-    marriage Aldric + Maud, Lady of Thorne: married 270
-    \twoman Maud, Lady of Thorne: house Thorne, heiress
-    \tson Edric the Twice Born: born 271
-        son Osborn 2: born 272
-    marriage Aldric + Joan
-    woman Joan
-    marriage Aldric + Anne: married 270
-    woman Anne
-    son Tam: born 280
-
-    """
-  expected = """
-    Tam has the arms of 1 house.
-
-    1. Varr: Azure, a lion or
-       Tam, son of Aldric, of house Varr.
-
-    Marks of younger children:
-       a mullet, added by Tam
-
-    """
-  with_tool(() => {
-    expect trace_of(family, "Tam") == CommandResult { stdout: expected }
   })
 }
 
@@ -515,5 +489,45 @@ test "a younger son's mark grows with his shield, in a picture of the same size"
     [disk] = shield.find_all("circle") else panic("Tam has one mark")
     center = shield.transformed(vec2(disk.number("cx"), disk.number("cy")))
     expect 2.0 * disk.number("r") >= 83.0 and center.y > disk.number("r")
+  })
+}
+
+// What --out may replace.
+
+test "a roll that fails replaces nothing" with scenarios {
+  with_tool(() => {
+    write_file("roll.svg", "old")
+    expect run_command("roll - -o roll.svg", input: "king Wat").exit_code == 1
+    expect run_command("roll family -o roll.svg --size 89")
+      == CommandResult { exit_code: 2, stderr: "arms: --size must be 90 to 1000 (see --help)\n" }
+    expect run_command("roll family -o ./family")
+      == CommandResult { exit_code: 2, stderr: "arms: --out would replace the family file\n" }
+    expect run_command("roll family -o missing/roll.svg").exit_code == 3
+    expect read_file("roll.svg") == "old" and read_file("family") == cousins
+  })
+}
+
+test "a family file that comes on standard input isn't replaced either" with scenarios {
+  with_tool(() => {
+    expect run_command("roll - -o family", input: cousins)
+      == CommandResult { exit_code: 2, stderr: "arms: --out would replace the family file\n" }
+    expect read_file("family") == cousins
+  })
+}
+
+test "shield refuses the same sizes and outputs as roll" with scenarios {
+  (file, options, exit_code, reason) = each(
+    ("family.txt", "-o family.txt", 2, "--out would replace the family file"),
+    ("-", "--out family.txt", 2, "--out would replace the family file"),
+    ("family.txt", "--size 89", 2, "--size must be 90 to 1000"),
+    ("family.txt", "--size 1001", 2, "--size must be 90 to 1000"),
+    ("family.txt", "-o missing/head.svg", 3, "no such file"),
+  )
+  with_tool(() => {
+    write_file("family.txt", narrators)
+    refusal = run_command("roll {file} {options}", input: narrators)
+    expect refusal.exit_code == exit_code and refusal.stderr.contains(reason)
+    expect run_command("shield {file} Odo {options}", input: narrators) == refusal
+    expect read_file("family.txt") == narrators
   })
 }
