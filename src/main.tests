@@ -54,6 +54,31 @@ const two_wives = """
 
 // The command line.
 
+test "the help for each picture speaks of that picture" with scenarios {
+  roll_help = """
+    usage: arms roll [options] FILE
+    draw everyone's arms, with explanations, as SVG
+      -o, --out FILE  save the roll here, in place of printing it
+      --size PIXELS   the width of a shield in pixels; a larger one has room for more quarters (90 to 1000) (180 by default)
+      --year YEAR     show the arms as they stood in this year, and not after everything in the file (1 to 9999)
+      -h, --help
+
+    """
+  shield_help = """
+    usage: arms shield [options] FILE NAME
+    draw one person's shield alone, as SVG
+      -o, --out FILE  save the shield here, in place of printing it
+      --size PIXELS   the width of the shield in pixels; a larger one has room for more quarters (90 to 1000) (180 by default)
+      --year YEAR     show the arms as they stood in this year, and not after everything in the file (1 to 9999)
+      -h, --help
+
+    """
+  with_tool(() => {
+    expect run_command("roll --help") == CommandResult { stdout: roll_help }
+    expect run_command("shield --help") == CommandResult { stdout: shield_help }
+  })
+}
+
 test "each kind of trouble has its message and exit code" with scenarios {
   with_tool(() => {
     expect run_command("trace - Wat", input: "\nman Wat: house Mor")
@@ -171,6 +196,39 @@ test "a baby doesn't displace a grown heir" with scenarios {
   )
 }
 
+test "an impossible year is reported before a marriage that's out of order" with scenarios {
+  family = """
+    house Varr: Azure, a lion or
+    house Thorne: Argent, three roses gules
+    man Aldric: house Varr
+    woman Maud: died 280
+    woman Anne: house Thorne
+    marriage Aldric + Anne: married 300
+    marriage Aldric + Maud: married 270
+      son Edric: born 281
+
+    """
+  with_tool(() => {
+    expect run_command("roll -", input: family) == CommandResult {
+      exit_code: 1,
+      stderr: "arms: line 8: Edric would be born in 281, after Maud dies in 280\n",
+    }
+  })
+}
+
+test "a house can't have another's arms in other words" with scenarios {
+  family = """
+    house Varr: Azure, a lion or
+    house Thorne: Argent, three roses gules
+    house Sele: Blue, one lion gold
+
+    """
+  with_tool(() => {
+    expect run_command("roll -", input: family)
+      == CommandResult { exit_code: 1, stderr: "arms: line 3: house Varr already has these arms\n" }
+  })
+}
+
 test "tabs, commas in names, and marriages with equal or missing years are allowed" with scenarios {
   family = """
     house Varr: Azure, a lion or
@@ -231,6 +289,119 @@ test "trace says who added each mark" with scenarios {
   with_tool(() => {
     expect run_command("trace family Isolde").stdout
       .ends_with("\nMarks of younger children:\n   a crescent, added by Tam\n")
+  })
+}
+
+test "arms that are inherited twice come by the father's line, with his marks" with scenarios {
+  family = """
+    house Varr: Azure, a lion or
+    house Thorne: Argent, three roses gules
+    house Morwen: Barry of six argent and azure
+    man Aldric: house Varr
+    woman Maud: house Thorne, heiress
+    woman Nan: house Morwen, heiress
+    woman Joan
+    marriage Aldric + Maud
+      son Edric
+      son Tam
+    marriage Edric + Nan
+      daughter Isolde
+    marriage Tam + Joan
+      son Piers
+    marriage Piers + Isolde
+      son Hugh
+
+    """
+  expected = """
+    Hugh has the arms of 3 houses.
+
+    1. Varr: Azure, a lion or
+       Hugh, son of Piers, son of Tam, son of Aldric, of house Varr.
+       Inherited from both parents, and counted once.
+
+    2. Thorne: Argent, three roses gules
+       Hugh, son of Piers, son of Tam, son of the heiress Maud, of house Thorne.
+       Inherited from both parents, and counted once.
+
+    3. Morwen: Barry of six argent and azure
+       Hugh, son of the heiress Isolde, daughter of the heiress Nan, of house Morwen.
+
+    Marks of younger children:
+       a crescent, added by Tam
+
+    """
+  with_tool(() => {
+    expect trace_of(family, "Hugh") == CommandResult { stdout: expected }
+  })
+}
+
+test "the tenth child of all a father's marriages adds a number" with scenarios {
+  family = """
+    house Varr: Azure, a lion or
+    house Thorne: Argent, three roses gules
+    man Aldric: house Varr
+    woman Maud
+    woman Anne: house Thorne
+    marriage Aldric + Maud
+      son Edric
+      son Tam
+      son Hugh
+      son Giles
+      son Odo
+    marriage Aldric + Anne
+      daughter Ada
+      daughter Bea
+      daughter Joan
+      daughter Nan
+      daughter Rohese
+
+    """
+  expected = """
+    Rohese has the arms of 1 house.
+
+    1. Varr: Azure, a lion or
+       Rohese, daughter of Aldric, of house Varr.
+
+    Marks of younger children:
+       the number 10, added by Rohese
+
+    """
+  with_tool(() => {
+    expect trace_of(family, "Rohese") == CommandResult { stdout: expected }
+  })
+}
+
+test "where only the mother has arms, a place is counted over all her marriages" with scenarios {
+  family = """
+    house Varr: Azure, a lion or
+    house Thorne: Argent, three roses gules
+    man Aldric: house Varr
+    woman Maud
+    man Piers: house Thorne
+    man Wat
+    marriage Aldric + Maud
+      son Edric
+      daughter Rohese: heiress
+    marriage Piers + Rohese
+      son Giles
+    marriage Rohese + Wat
+      son Tom
+      son Dickon
+
+    """
+  expected = """
+    Dickon has the arms of 1 house.
+
+    1. Varr: Azure, a lion or
+       Dickon, son of the heiress Rohese, daughter of Aldric, of house Varr.
+
+    Marks of younger children:
+       a crescent, added by Rohese
+       a mullet, added by Dickon
+
+    """
+  with_tool(() => {
+    expect trace_of(family, "Dickon") == CommandResult { stdout: expected }
   })
 }
 
@@ -456,6 +627,39 @@ test "shield lists the quarters that it drops, outside the picture" with scenari
   })
 }
 
+test "a shield that drops quarters is still saved" with scenarios {
+  family = """
+    house Varr: Azure, a lion or
+    house Thorne: Argent, three roses gules
+    house Morwen: Barry of six argent and azure
+    house Sele: Sable, a key or
+    house Harrow: Vert, a tower argent
+    house Norreys: Gules, a sun or
+    man Aldric: house Varr
+    woman Maud: house Thorne, heiress
+    marriage Aldric + Maud
+      son Edric
+    woman Anne: house Morwen, heiress
+    marriage Edric + Anne
+      son Tam
+    woman Joan: house Sele, heiress
+    marriage Tam + Joan
+      son Giles
+    woman Nan: house Harrow, heiress
+    marriage Giles + Nan
+      son Odo
+    woman Ada: house Norreys, heiress
+    marriage Odo + Ada
+      son Hugh
+
+    """
+  with_tool(() => {
+    expect run_command("shield - Hugh --size 90 -o hugh.svg", input: family)
+      == CommandResult { stderr: "arms: dropped for lack of room: Harrow and Norreys\n" }
+    expect titles_in(read_file("hugh.svg") else "") == ["Varr", "Thorne", "Morwen", "Sele"]
+  })
+}
+
 test "all the stripes show below a chief or inside a bordure, and are equal" with scenarios {
   (count, band) = each((6, "chief"), (12, "bordure"))
   family =
@@ -502,7 +706,8 @@ test "a roll that fails replaces nothing" with scenarios {
       == CommandResult { exit_code: 2, stderr: "arms: --size must be 90 to 1000 (see --help)\n" }
     expect run_command("roll family -o ./family")
       == CommandResult { exit_code: 2, stderr: "arms: --out would replace the family file\n" }
-    expect run_command("roll family -o missing/roll.svg").exit_code == 3
+    lost = run_command("roll family -o missing/roll.svg")
+    expect lost.exit_code == 3 and lost.stdout.is_empty() and lost.stderr.contains("no such file")
     expect read_file("roll.svg") == "old" and read_file("family") == cousins
   })
 }
@@ -529,5 +734,15 @@ test "shield refuses the same sizes and outputs as roll" with scenarios {
     expect refusal.exit_code == exit_code and refusal.stderr.contains(reason)
     expect run_command("shield {file} Odo {options}", input: narrators) == refusal
     expect read_file("family.txt") == narrators
+  })
+}
+
+test "an unknown name is reported before an output that would replace the family file"
+    with scenarios {
+  with_tool(() => {
+    write_file("family.txt", founders)
+    expect run_command("shield family.txt Tam -o family.txt")
+      == CommandResult { exit_code: 2, stderr: "arms: nobody is called Tam\n" }
+    expect read_file("family.txt") == founders
   })
 }
