@@ -69,11 +69,6 @@ pub data Emblems { emblem: Emblem, count: Count, tincture: Tincture, is_on_band:
 pub data Blazon { field: Field, band: Band? = none, emblems: Emblems? = none }
 pub data BadBlazon { message: Text }
 
-// Returns words such as "one lion" or "three roses".
-pub fn Emblem.counted(self, count: Count) -> Text {
-  "{number_words[count - 1]} {if count == 1 { @singular } else { @plural }}"
-}
-
 // `or` is a word of the language, so that tincture's case has its English name.
 fn Tincture.word(self) -> Str {
   if self is :gold { "or" } else { @name }

@@ -1,5 +1,5 @@
 import random
-import ./sample_arms { description_of, random_arms }
+import ./sample_arms { counted, description_of, random_arms }
 
 fn refusal(description: Str) -> Text {
   _ = parse(description) catch e { return e.message }
@@ -34,7 +34,7 @@ test "a band with no tincture takes that of its emblems" {
 }
 
 test "every emblem can be named, in any number" (emblem: Emblem, count: Count) {
-  expect parse("Sable, {emblem.counted(count)} or").emblems
+  expect parse("Sable, {counted(emblem, count)} or").emblems
     == Emblems { emblem, count, tincture: :gold }
 }
 

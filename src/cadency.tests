@@ -1,10 +1,11 @@
 import ./family_file
-import ./sample_trees { Step, Tree, cousins }
+import ./sample_families { cousins, person_called }
+import ./sample_trees { Step, Tree }
 import ./years
 
 fn marks_in(text: Str, name: Str) -> Text {
   realm = family_file.parse(text)
-  at = realm.find_person(name) else panic("the test names someone in its tree")
+  at = person_called(realm, name)
   marks_of(Inheritance(realm, years.afterward), at).map(mark => mark.describe()).join(", ")
 }
 
@@ -36,7 +37,7 @@ test "the marks are those of the younger children on the principal line" (seed: 
   realm = family_file.parse(tree.text())
   inheritance = Inheritance(realm, tree.year)
   for relative in tree.everyone() {
-    at = realm.find_person(tree.people[relative].name) else panic("nobody is lost")
+    at = person_called(realm, tree.people[relative].name)
     expect marks_of(inheritance, at)
         .map(mark => (realm.people[mark.added_by].name, Int(mark.place)))
       == tree.marks_of(relative).map(mark => (tree.people[mark.child].name, mark.place))

@@ -3,12 +3,13 @@ import ./blazon { Count, Ordinary, Pattern }
 import ./family_file
 import ./marshalling { Part, Width }
 import ./measuring { is_mark_width }
-import ./sample_trees { Tree, cousins, heiress_line, titles_in }
-import ./svg_reading { Element, outlines_in, paint_at, read_svg }
+import ./sample_families { cousins, heiress_line, person_called }
+import ./sample_trees { Tree }
+import ./svg_reading { Element, outlines_in, paint_at, read_svg, titles_in }
 
 fn drawn(text: Str, name: Str) -> Text {
   var herald = Herald(family_file.parse(text), 180)
-  person = herald.realm.find_person(name) else panic("the name is in the tree")
+  person = person_called(herald.realm, name)
   bearing = herald.bearing(person, :whole)
   draw_shield(herald, [bearing]).xml()
 }

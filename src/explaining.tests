@@ -1,6 +1,6 @@
 import ./family_file
 import ./marshalling { Width }
-import ./sample_trees { cousins, heiress_line }
+import ./sample_families { cousins, heiress_line, person_called }
 
 fn lines_of(caption: Caption) -> List<Text> {
   [caption.title, caption.subtitle]
@@ -9,7 +9,7 @@ fn lines_of(caption: Caption) -> List<Text> {
 
 fn child_lines(text: Str, name: Str, width: Width = 180) -> List<Text> {
   var herald = Herald(family_file.parse(text), width)
-  child = herald.realm.find_person(name) else panic("the name is in the tree")
+  child = person_called(herald.realm, name)
   :child(birth) = herald.realm.people[child].origin else panic("the test names a child")
   bearing = herald.bearing(child, :whole)
   lines_of(explain_child(herald, child, birth, bearing, Map()))

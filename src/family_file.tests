@@ -1,3 +1,4 @@
+import ./sample_families { person_called }
 import ./sample_trees { Step, Tree }
 
 const couple = "house Varr: Azure\nman Aldric: house Varr\nwoman Maud\nmarriage Aldric + Maud\n"
@@ -87,7 +88,7 @@ test "a tree is read as it was written, in whatever order" (steps: List<Step>, s
 }
 
 fn parents_of(realm: Realm, name: Str) -> List<Text> {
-  at = realm.find_person(name) else panic("nobody is lost")
+  at = person_called(realm, name)
   :child(birth) = realm.people[at].origin else return []
   [realm.people[birth.father].name, realm.people[birth.mother].name]
 }
@@ -315,7 +316,7 @@ test "a tree's years are as written, or else the earliest" (steps: List<Step>, s
   realm = parse(tree.scattered_text(seed))
   earliest = tree.years()
   for at, relative in tree.people {
-    life = realm.people[realm.find_person(relative.name) else panic("nobody is lost")].life
+    life = realm.people[person_called(realm, relative.name)].life
     expect life.born == Date { year: earliest.born[at], is_written: relative.born is not none }
     expect life.died == relative.died
   }

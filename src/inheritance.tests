@@ -1,10 +1,11 @@
 import ./family_file
-import ./sample_trees { Step, Tree, cousins }
+import ./sample_families { cousins, person_called }
+import ./sample_trees { Step, Tree }
 import ./years
 
 fn houses_of(text: Str, name: Str) -> Text {
   realm = family_file.parse(text)
-  at = realm.find_person(name) else panic("the test names someone in its tree")
+  at = person_called(realm, name)
   Inheritance(realm, years.afterward).quarters[at].map(house => realm.houses[house].name).join(" ")
 }
 
@@ -30,7 +31,7 @@ fn expect_quarters_as_in(tree: Tree) {
   realm = family_file.parse(tree.text())
   inheritance = Inheritance(realm, tree.year)
   for relative in tree.everyone() {
-    at = realm.find_person(tree.people[relative].name) else panic("nobody is lost")
+    at = person_called(realm, tree.people[relative].name)
     expect inheritance.quarters[at] == tree.houses_of(relative)
     expect inheritance.inherited_twice(at) == tree.inherited_twice(relative)
     for quarter in tree.quarters_of(relative) {

@@ -3,13 +3,14 @@ import ./family_file
 import ./measuring { is_mark_width }
 import ./roll { draw_roll }
 import ./roll_reading { card_called, cards_in }
-import ./sample_trees { Tree, titles_in }
+import ./sample_families { person_called }
+import ./sample_trees { Tree }
 import ./shape { Point, Shape, across, down }
-import ./svg_reading { Element, read_svg }
+import ./svg_reading { Element, read_svg, titles_in }
 import ./years { Year }
 
 fn picture_of(realm: Realm, name: Str, width: Width, year: Int = years.afterward) -> Element {
-  person = realm.find_person(name) else panic("the name is in the tree")
+  person = person_called(realm, name)
   read_svg(draw_alone(realm, person, width, year).svg).children[0]
 }
 
@@ -65,7 +66,7 @@ test "every quarter is drawn or named as dropped, and the most junior go first" 
   realm = family_file.parse(tree.text())
   born = tree.years().born
   for at in tree.everyone().filter(at => born[at] <= tree.year).last_items(8) {
-    person = realm.find_person(tree.people[at].name) else panic("nobody is lost")
+    person = person_called(realm, tree.people[at].name)
     shield = draw_alone(realm, person, 90, tree.year)
     houses = tree.while_living([at]).houses_of(at).map(house => "H{house}")
     expect shield.dropped == houses[min(houses.size, 4)..]

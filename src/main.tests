@@ -2,8 +2,8 @@
 import vectors { vec2 }
 import server/scenarios { CommandResult, read_file, run_command, write_file }
 import ./blazon { Tincture }
-import ./sample_trees { cousins, dated_brothers, heiress_line, titles_in }
-import ./svg_reading { paint_at, read_svg }
+import ./sample_families { cousins, dated_brothers, heiress_line }
+import ./svg_reading { paint_at, read_svg, titles_in }
 
 fn with_tool(scene: fn()) {
   scenarios.run(main, autostart: false, files: [("family", cousins)], scene)

@@ -1,11 +1,12 @@
 import ./family_file
 import ./measuring { is_near, is_within }
-import ./sample_trees { Step, cousins, family_text, heiress_line }
+import ./sample_families { cousins, heiress_line, person_called }
+import ./sample_trees { Step, family_text }
 
 fn bearing_in(text: Str, name: Str, part: Part, width: Width) -> Bearing {
   realm = family_file.parse(text)
   var herald = Herald(realm, width)
-  herald.bearing(realm.find_person(name) else panic("the name is in the tree"), part)
+  herald.bearing(person_called(realm, name), part)
 }
 
 test "a spouse's quarters and marks keep to their own half" {

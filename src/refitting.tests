@@ -1,6 +1,7 @@
 import ./blazon { Band }
 import ./marshalling { Part, area_of }
 import ./measuring { depth_in, is_near, is_within }
+import ./sample_arms { counted }
 
 fn rectangle(width: F64, height: F64) -> Shape {
   Shape { corners: [vec2(0.0, 0.0), vec2(width, 0.0), vec2(width, height), vec2(0.0, height)] }
@@ -82,13 +83,13 @@ fn least_radius(emblem: Emblem) -> F64 {
 test "each emblem is kept down to its least size, and no further" {
   emblem = each(Emblem.all)
   side = 2.0 * least_radius(emblem) / fullness
-  arms = "Or, {emblem.counted(1)} gules"
+  arms = "Or, {counted(emblem, 1)} gules"
   expect design_of(arms, rectangle(side + 0.1, side + 0.1)).spots.size == 1
   expect design_of(arms, rectangle(side - 0.1, side - 0.1)).spots.is_empty()
 }
 
 test "marks leave room for an emblem in the smallest compartment" {
-  arms = blazon.parse("Or, {each(Emblem.all).counted(1)} gules")
+  arms = blazon.parse("Or, {counted(each(Emblem.all), 1)} gules")
   expect refit(arms, rectangle(40.0, 40.0), marks_over(Span { low: 0.0, high: 40.0 })).spots.size
     == 1
 }

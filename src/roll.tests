@@ -3,9 +3,8 @@ import ./blazon { Blazon, Stripes, Tincture }
 import ./family_file
 import ./measuring { is_mark_width, is_within }
 import ./roll_reading { Seen, card_called, cards_in, words_in }
-import ./sample_trees {
-  Couple, Quarter, Step, Tree, cousins, dated_brothers, family_text, heiress_line,
-}
+import ./sample_families { cousins, dated_brothers, heiress_line }
+import ./sample_trees { Couple, Quarter, Step, Tree, family_text }
 import ./shape { Shape, across, down }
 import ./svg_reading { Element, paint_at, read_svg }
 import ./cadency

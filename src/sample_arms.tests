@@ -35,6 +35,15 @@ pub fn random_arms(edit rng: Rng) -> Blazon {
   arms
 }
 
+const numbers: List<Text> = [
+  "one", "two", "three", "four", "five", "six", "seven", "eight", "nine", "ten", "eleven", "twelve",
+]
+
+// Returns words such as "one lion" or "three roses".
+pub fn counted(emblem: Emblem, count: Int) -> Text {
+  "{numbers[count - 1]} {if count == 1 { emblem.singular } else { emblem.plural }}"
+}
+
 fn word_for(tincture: Tincture) -> Str {
   if tincture is :gold { "or" } else { tincture.name }
 }
@@ -55,7 +64,7 @@ pub fn description_of(arms: Blazon) -> Text {
 
   if arms.emblems is some(emblems) {
     if arms.band is not none and not is_on_band { parts.push("between") }
-    parts.push("{emblems.emblem.counted(emblems.count)} {word_for(emblems.tincture)}")
+    parts.push("{counted(emblems.emblem, emblems.count)} {word_for(emblems.tincture)}")
   }
 
   parts.join(" ")

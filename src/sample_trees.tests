@@ -1,7 +1,6 @@
 // Builds family trees and their files from generated values, for the tests of several modules. A
 // Tree applies the realm's rules in its own plain way, and never asks the program for an answer.
 import random
-import ./blazon { Emblem }
 import ./sample_arms { description_of, random_arms }
 
 pub type Pick = Int where 0 <= it <= 7
@@ -450,63 +449,3 @@ pub fn Tree.marks_of(self, at: Size) -> List<YoungerChild> {
 
   marks
 }
-
-// Hugh's parents are first cousins, and his mother is an heiress, so Varr and Thorne reach him
-// twice.
-pub const cousins = """
-  house Varr: Azure, a lion or
-  house Thorne: Argent, three roses gules
-  house Mor: Barry or and vert
-  house Sele: Sable, a key or
-  man Aldric: house Varr
-  woman Maud: house Thorne, heiress
-  woman Nan: house Mor, heiress
-  woman Joan: house Sele
-  marriage Aldric + Maud
-    son Edric
-    son Tam
-  marriage Edric + Joan
-    son Piers
-  marriage Tam + Nan
-    daughter Isolde
-  marriage Piers + Isolde
-    son Hugh
-  """
-
-// Each lord marries the heiress of another house, so Lord N has houses 0 to N, in that order.
-pub fn heiress_line(houses: Int) -> Text {
-  var text = "man Lord 0: house H0\n"
-  for house in 0..houses {
-    text.add("house H{house}: Azure, {Emblem.all[house % 20].counted(house / 20 + 1)} or\n")
-    if house > 0 {
-      text.add("woman Lady {house}: house H{house}, heiress\n")
-      text.add("marriage Lord {house - 1} + Lady {house}\nson Lord {house}\n")
-    }
-  }
-
-  text
-}
-
-// Returns the names of the houses that some SVG draws, in order.
-pub fn titles_in(svg: Str) -> List<Text> {
-  svg.split_text("<g><title>").list()[1..].map(rest => "{rest.cut('<').0}")
-}
-
-// Tam moves up after his death, when Edric's line dies out with Ada.
-pub const dated_brothers = """
-  house Varr: Azure, a lion or
-  house Thorne: Argent, three roses gules
-  man Aldric: house Varr, born 250, died 308
-  woman Maud: house Thorne, heiress
-  marriage Aldric + Maud: married 275
-    son Edric: born 276, died 300
-    son Tam: born 278, died 305
-    son Hugh: born 280
-  woman Anne
-  marriage Edric + Anne: married 298
-    daughter Ada: born 301, died 310
-  woman Joan
-  marriage Tam + Joan: married 299
-    son Giles: born 300, died 320
-    son Odo: born 302
-  """

@@ -1,5 +1,6 @@
 import ./family_file
 import ./inheritance { Inheritance }
+import ./sample_families { person_called }
 import ./sample_trees { Step, Tree }
 import ./years
 
@@ -13,7 +14,7 @@ fn heiresses(text: Str, year: Int = years.afterward) -> List<Text> {
 
 fn places(text: Str, name: Str, year: Int = years.afterward) -> Places {
   realm = family_file.parse(text)
-  Inheritance(realm, year).places[realm.find_person(name) else panic("the name is in the tree")]
+  Inheritance(realm, year).places[person_called(realm, name)]
 }
 
 test "an heiress has no brother by her father, unless the file says otherwise" {
@@ -67,7 +68,7 @@ test "heiresses and places match a search for the living" (steps: List<Step>, se
   realm = family_file.parse(tree.scattered_text(seed))
   found = Inheritance(realm, tree.year)
   for relative, person in tree.people {
-    at = realm.find_person(person.name) else panic("nobody is lost")
+    at = person_called(realm, person.name)
     expect found.heiresses[at] == tree.is_heiress(relative)
     if person.parents is some(parents) {
       expect found.places[at] == Places {

@@ -40,6 +40,11 @@ pub fn read_svg(svg: Str) -> Element {
   open.remove(0)
 }
 
+// Returns the names of the houses that some SVG draws, in order.
+pub fn titles_in(svg: Str) -> List<Text> {
+  svg.split_text("<g><title>").list()[1..].map(rest => "{rest.cut('<').0}")
+}
+
 pub fn Element.get(self, attribute: Str) -> Text { @attributes.get(attribute) else "" }
 
 fn number_in(text: Str) -> F64 { text.to_float() else panic("expected a number") }

@@ -1,4 +1,5 @@
 import ./family_file
+import ./sample_families { person_called }
 import ./sample_trees { Tree }
 import ./years
 
@@ -70,7 +71,7 @@ fn expect_traces_of(tree: Tree) {
   realm = family_file.parse(tree.text())
   for relative, born in tree.years().born {
     if born > tree.year { continue }
-    at = realm.find_person(tree.people[relative].name) else panic("nobody is lost")
+    at = person_called(realm, tree.people[relative].name)
     expect trace_person(realm, at, tree.year) == "{expected_lines(tree, relative).join("\n")}\n"
   }
 }
@@ -90,7 +91,7 @@ test "nothing later changes a trace, and the trace of the dead never changes" (s
   whole = family_file.parse(tree.text())
   so_far = family_file.parse(tree.text_so_far())
   for at, person in so_far.people {
-    same = whole.find_person(person.name) else panic("nobody is lost")
+    same = person_called(whole, person.name)
     text = trace_person(whole, same, tree.year)
     expect text == trace_person(so_far, at, tree.year)
     if person.life.died is not none { expect text == trace_person(whole, same, years.afterward) }
