@@ -1,6 +1,7 @@
 import ./family_file
 import ./sample_families { cousins, person_called }
-import ./sample_trees { Step, Tree }
+import ./sample_trees { Step, dated, dynasty, in_some_year, tree_of }
+import ./tree_writing { text_of }
 import ./years
 
 fn marks_in(text: Str, name: Str) -> Text {
@@ -32,9 +33,9 @@ test "where the arms come from the mother alone, so do the marks and the order o
 }
 
 test "the marks are those of the younger children on the principal line" (seed: u64) {
-  undated = Tree.dynasty(seed, 40)
-  tree = each(undated, undated.dated(seed).in_some_year(seed))
-  realm = family_file.parse(tree.text())
+  undated = dynasty(seed, 40)
+  tree = each(undated, in_some_year(dated(undated, seed), seed))
+  realm = family_file.parse(text_of(tree))
   inheritance = Inheritance(realm, tree.year)
   for relative in tree.everyone() {
     at = person_called(realm, tree.people[relative].name)
@@ -57,8 +58,8 @@ test "a second child differs from the eldest after any number of second children
 }
 
 test "no two living children of a marriage show the same marks" (steps: List<Step>, seed: u64) {
-  tree = each(Tree(steps), Tree(steps).dated(seed).in_some_year(seed))
-  inheritance = Inheritance(family_file.parse(tree.text()), tree.year)
+  tree = each(tree_of(steps), in_some_year(dated(tree_of(steps), seed), seed))
+  inheritance = Inheritance(family_file.parse(text_of(tree)), tree.year)
   var shields = Set<(Int, Int, (Int, List<Text>))>()
   for at, person in inheritance.people {
     if not person.life.is_living(tree.year) { continue }

@@ -4,8 +4,9 @@ import ./family_file
 import ./marshalling { Part, Width }
 import ./measuring { is_mark_width }
 import ./sample_families { cousins, heiress_line, person_called }
-import ./sample_trees { Tree }
+import ./sample_trees { dynasty }
 import ./svg_reading { Element, outlines_in, paint_at, read_svg, titles_in }
+import ./tree_writing { text_of }
 
 fn drawn(text: Str, name: Str) -> Text {
   var herald = Herald(family_file.parse(text), 180)
@@ -69,7 +70,7 @@ test "every corner and every emblem is drawn where the design has it" (
   width: Width,
   part: Part,
 ) {
-  var herald = Herald(family_file.parse(Tree.dynasty(seed, 20).text()), width)
+  var herald = Herald(family_file.parse(text_of(dynasty(seed, 20))), width)
   bearing = herald.bearing(herald.realm.people.size - 1, part)
   groups = read_svg(draw_shield(herald, [bearing]).xml()).find_all("g")
   expect groups.size == bearing.panels.size

@@ -1,5 +1,6 @@
 import ./sample_families { person_called }
-import ./sample_trees { Step, Tree }
+import ./sample_trees { Step, dated, dated_dynasty, dated_in_any_order, shuffled, tree_of }
+import ./tree_writing { outline_text, scattered_text, text_of }
 
 const couple = "house Varr: Azure\nman Aldric: house Varr\nwoman Maud\nmarriage Aldric + Maud\n"
 
@@ -49,14 +50,14 @@ test "a file means the same, and has its mistakes on the same lines, however its
   steps: List<Step>,
 ) {
   ending = each("\r\n", "\r", "\u{b}", "\u{c}", "\u{85}", "\u{2028}", "\u{2029}")
-  text = "# A comment\n\ntitle The Kings\n{Tree(steps).text()}\n"
+  text = "# A comment\n\ntitle The Kings\n{text_of(tree_of(steps))}\n"
   expect parse(text.replace("\n", ending)) == parse(text)
   expect refusal("{text}king Hugh".replace("\n", ending)) == refusal("{text}king Hugh")
 }
 
 test "a tree is read as it was written, in whatever order" (steps: List<Step>, seed: u64) {
-  tree = Tree(steps).shuffled(seed)
-  realm = parse(tree.scattered_text(seed))
+  tree = shuffled(tree_of(steps), seed)
+  realm = parse(scattered_text(tree, seed))
   positions = tree.people.map(relative => {
     realm.people.find_where(person => person.name == relative.name) else panic("nobody is lost")
   })
@@ -96,8 +97,8 @@ fn parents_of(realm: Realm, name: Str) -> List<Text> {
 test "an outline is either refused, or gives everyone the parents that were meant" (
   steps: List<Step>,
 ) {
-  tree = Tree(steps)
-  realm = parse(tree.outline_text()) catch e {
+  tree = tree_of(steps)
+  realm = parse(outline_text(tree)) catch e {
     expect e.message.contains("indented")
     return
   }
@@ -239,7 +240,7 @@ test "a name that's accepted can be used, whatever sign is in it" {
 test "a year is never taken as part of a name, whatever is typed in place of the colon" (
   seed: u64,
 ) {
-  lines = Tree.dynasty(seed, 5).dated(seed).text().lines().map(line => "{line}")
+  lines = text_of(dated_dynasty(seed, 5)).lines().map(line => "{line}")
   slip = each(" ", ",", ", ", "; ", ". ", "\t", " (", " - ", "\u{2014}", "\u{ff1a}")
   for at, line in lines {
     if not ["born", "died", "married"].any(word => line.contains(word)) { continue }
@@ -312,8 +313,8 @@ test "a missing year is the earliest that the order allows" {
 }
 
 test "a tree's years are as written, or else the earliest" (steps: List<Step>, seed: u64) {
-  tree = Tree(steps).shuffled(seed).dated(seed)
-  realm = parse(tree.scattered_text(seed))
+  tree = dated(shuffled(tree_of(steps), seed), seed)
+  realm = parse(scattered_text(tree, seed))
   earliest = tree.years()
   for at, relative in tree.people {
     life = realm.people[person_called(realm, relative.name)].life
@@ -362,7 +363,7 @@ test "moving one year is refused just when no order allows it" (
   who: u8,
   shift: Shift,
 ) {
-  var tree = Tree(steps).shuffled(seed).dated(seed)
+  var tree = dated(shuffled(tree_of(steps), seed), seed)
   expect tree.has_possible_years()
   at = Int(who) % tree.people.size
   year = max(tree.years().born[at] + shift + Int(who) % 4, 1)
@@ -372,7 +373,7 @@ test "moving one year is refused just when no order allows it" (
     else => if at < tree.couples.size { tree.couples[at].married = year }
   }
 
-  expect (refusal(tree.scattered_text(seed)) == "accepted")
+  expect (refusal(scattered_text(tree, seed)) == "accepted")
     == (tree.has_possible_years() and tree.first_out_of_order() is none)
 }
 
@@ -380,8 +381,8 @@ test "the first marriage that's out of order is refused on its line, and no othe
   steps: List<Step>,
   seed: u64,
 ) {
-  tree = Tree(steps).dated_in_any_order(seed).shuffled(seed)
-  text = tree.text()
+  tree = shuffled(dated_in_any_order(tree_of(steps), seed), seed)
+  text = text_of(tree)
   at = tree.first_out_of_order() else {
     expect refusal(text) == "accepted"
     return

@@ -1,6 +1,8 @@
 import ./family_file
 import ./sample_families { cousins, person_called }
-import ./sample_trees { Step, Tree }
+import ./sample_trees { Step, dated_dynasty, dynasty, in_some_year, tree_of }
+import ./tree_model { Tree }
+import ./tree_writing { text_of }
 import ./years
 
 fn houses_of(text: Str, name: Str) -> Text {
@@ -28,7 +30,7 @@ test "the children of a man with no arms have only what an heiress gives them" {
 }
 
 fn expect_quarters_as_in(tree: Tree) {
-  realm = family_file.parse(tree.text())
+  realm = family_file.parse(text_of(tree))
   inheritance = Inheritance(realm, tree.year)
   for relative in tree.everyone() {
     at = person_called(realm, tree.people[relative].name)
@@ -42,13 +44,13 @@ fn expect_quarters_as_in(tree: Tree) {
 }
 
 test "quarters and their lines match a search of all the ancestors" (steps: List<Step>) {
-  expect_quarters_as_in(Tree(steps))
+  expect_quarters_as_in(tree_of(steps))
 }
 
 test "the same holds in a dynasty that marries its cousins" (seed: u64) {
-  expect_quarters_as_in(Tree.dynasty(seed, 40))
+  expect_quarters_as_in(dynasty(seed, 40))
 }
 
 test "the same holds in any year of a dated dynasty" (seed: u64) {
-  expect_quarters_as_in(Tree.dynasty(seed, 40).dated(seed).in_some_year(seed))
+  expect_quarters_as_in(in_some_year(dated_dynasty(seed, 40), seed))
 }

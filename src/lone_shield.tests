@@ -4,9 +4,11 @@ import ./measuring { is_mark_width }
 import ./roll { draw_roll }
 import ./roll_reading { card_called, cards_in }
 import ./sample_families { person_called }
-import ./sample_trees { Tree }
+import ./sample_trees { dated, dated_dynasty, dynasty, in_some_year }
 import ./shape { Point, Shape, across, down }
 import ./svg_reading { Element, read_svg, titles_in }
+import ./tree_model { Tree }
+import ./tree_writing { text_of }
 import ./years { Year }
 
 fn picture_of(realm: Realm, name: Str, width: Width, year: Int = years.afterward) -> Element {
@@ -23,7 +25,7 @@ fn shield_in(picture: Element) -> Element {
 const unarmed = "\nman Wat\nwoman Nan\nmarriage Wat + Nan\nson Blank"
 
 fn expect_as_in_roll(tree: Tree, width: Width) {
-  realm = family_file.parse(tree.text() + unarmed)
+  realm = family_file.parse(text_of(tree) + unarmed)
   svg = draw_roll(realm, width, Year.of(tree.year))
   (page, cards) = (read_svg(svg).children[0], cards_in(svg))
   for at, born in tree.years().born {
@@ -49,21 +51,21 @@ fn expect_as_in_roll(tree: Tree, width: Width) {
 
 test "a shield is drawn just as on its bearer's card, or their house's" (seed: u64, width: Width) {
   set_time_limit(120s)
-  expect_as_in_roll(Tree.dynasty(seed, 20), width)
+  expect_as_in_roll(dynasty(seed, 20), width)
 }
 
 test "the same holds in any year, for the living and the dead" (seed: u64, is_past: Bool) {
   set_time_limit(120s)
-  tree = Tree.dynasty(seed, 20).dated(seed)
-  expect_as_in_roll(if is_past { tree.in_year(10_000) } else { tree.in_some_year(seed) }, 90)
+  tree = dated_dynasty(seed, 20)
+  expect_as_in_roll(if is_past { tree.in_year(10_000) } else { in_some_year(tree, seed) }, 90)
 }
 
 // The smallest shield has room for four quarters, and the latest people have the most.
 test "every quarter is drawn or named as dropped, and the most junior go first" (seed: u64) {
   set_time_limit(120s)
-  undated = Tree.dynasty(seed, 40)
-  tree = each(undated, undated.dated(seed).in_some_year(seed))
-  realm = family_file.parse(tree.text())
+  undated = dynasty(seed, 40)
+  tree = each(undated, in_some_year(dated(undated, seed), seed))
+  realm = family_file.parse(text_of(tree))
   born = tree.years().born
   for at in tree.everyone().filter(at => born[at] <= tree.year).last_items(8) {
     person = person_called(realm, tree.people[at].name)
@@ -144,7 +146,7 @@ test "at every size, no marks are cut off, and everyone's shield is in the same 
 
 test "the same holds whatever is on the shield" (seed: u64, width: Width) {
   set_time_limit(120s)
-  realm = family_file.parse(Tree.dynasty(seed, 30).text())
+  realm = family_file.parse(text_of(dynasty(seed, 30)))
   [first, .., last] = realm.people else panic("a tree starts with two people")
   expect expect_framed(picture_of(realm, last.name, width), width)
     == expect_framed(picture_of(realm, first.name, width), width)

@@ -1,7 +1,8 @@
 import ./family_file
 import ./measuring { is_near, is_within }
 import ./sample_families { cousins, heiress_line, person_called }
-import ./sample_trees { Step, family_text }
+import ./sample_trees { Step, tree_of }
+import ./tree_writing { text_of }
 
 fn bearing_in(text: Str, name: Str, part: Part, width: Width) -> Bearing {
   realm = family_file.parse(text)
@@ -45,7 +46,7 @@ test "someone with no arms has no panels" {
 type FewSteps = List<Step> where it.size <= 12
 
 test "a design that's used again is the one that would have been made afresh" (steps: FewSteps) {
-  var herald = Herald(family_file.parse(family_text(steps)), 180)
+  var herald = Herald(family_file.parse(text_of(tree_of(steps))), 180)
   for person in 0..herald.realm.people.size {
     for part in Part.all {
       bearing = herald.bearing(person, part)

@@ -1,13 +1,15 @@
 import vectors { vec2 }
 import ./blazon { Blazon, Stripes, Tincture }
+import ./cadency
 import ./family_file
 import ./measuring { is_mark_width, is_within }
 import ./roll_reading { Seen, card_called, cards_in, words_in }
 import ./sample_families { cousins, dated_brothers, heiress_line }
-import ./sample_trees { Couple, Quarter, Step, Tree, family_text }
+import ./sample_trees { Step, dated_dynasty, dynasty, in_some_year, tree_of }
 import ./shape { Shape, across, down }
 import ./svg_reading { Element, paint_at, read_svg }
-import ./cadency
+import ./tree_model { Couple, Quarter, Tree }
+import ./tree_writing { text_of, text_so_far }
 
 test "the roll has the houses, and then each generation's children and marriages" {
   svg = draw_roll(family_file.parse("{cousins}\nman Wat"), 180)
@@ -72,7 +74,7 @@ fn expect_all_drawn_or_listed(text: Str) {
 type FewSteps = List<Step> where it.size <= 30
 
 test "every quarter of every shield is drawn or listed as dropped" (steps: FewSteps) {
-  expect_all_drawn_or_listed(family_text(steps))
+  expect_all_drawn_or_listed(text_of(tree_of(steps)))
 }
 
 test "the same holds down a long line of heiresses" { expect_all_drawn_or_listed(heiress_line(12)) }
@@ -92,7 +94,7 @@ test "a shield that counts its older marks is accounted for too" {
   son: Step = :child(0, 0, false, none)
   daughter: Step = :child(0, 0, true, none)
   steps = [son, :outsider(false), son, daughter, son, son, :child(1, 0, false, none), daughter, son]
-  expect_all_drawn_or_listed(family_text(steps))
+  expect_all_drawn_or_listed(text_of(tree_of(steps)))
 }
 
 // The rest of these tests take what's expected from a Tree, and read all else from the SVG.
@@ -432,7 +434,7 @@ fn founders_of(tree: Tree, house: Size) -> Text {
 }
 
 fn expect_roll_of(tree: Tree, scale: Scale) {
-  cards = cards_in(draw_roll(family_file.parse(tree.text()), scale.width, Year.of(tree.year)))
+  cards = cards_in(draw_roll(family_file.parse(text_of(tree)), scale.width, Year.of(tree.year)))
   dates = tree.years()
   children = tree.everyone()
     .filter(at => tree.people[at].parents is not none and dates.born[at] <= tree.year)
@@ -480,20 +482,20 @@ fn expect_roll_of(tree: Tree, scale: Scale) {
 
 test "every card of a dynasty shows what the rules give it" (seed: u64, scale: Scale) {
   set_time_limit(120s)
-  expect_roll_of(Tree.dynasty(seed, 30), scale)
+  expect_roll_of(dynasty(seed, 30), scale)
 }
 
 test "the same holds in any year, and after them all" (seed: u64, is_past: Bool) {
   set_time_limit(120s)
-  tree = Tree.dynasty(seed, 20).dated(seed)
-  expect_roll_of(if is_past { tree.in_year(10_000) } else { tree.in_some_year(seed) }, :smallest)
+  tree = dated_dynasty(seed, 20)
+  expect_roll_of(if is_past { tree.in_year(10_000) } else { in_some_year(tree, seed) }, :smallest)
 }
 
 test "nothing later changes a year's roll" (seed: u64) {
   set_time_limit(120s)
-  tree = Tree.dynasty(seed, 20).dated(seed).in_some_year(seed)
-  expect draw_roll(family_file.parse(tree.text()), 90, tree.year)
-    == draw_roll(family_file.parse(tree.text_so_far()), 90, tree.year)
+  tree = in_some_year(dated_dynasty(seed, 20), seed)
+  expect draw_roll(family_file.parse(text_of(tree)), 90, tree.year)
+    == draw_roll(family_file.parse(text_so_far(tree)), 90, tree.year)
 }
 
 test "the year is under the title, and what's still to come is nowhere" {
@@ -530,7 +532,7 @@ test "a caption says when a dead parent's card shows other arms than those passe
 
 test "the same holds at each size, for a dynasty with many quarters and marks" {
   set_time_limit(120s)
-  tree = Tree.dynasty(10, 40)
+  tree = dynasty(10, 40)
   expect tree.everyone().any(at => tree.houses_of(at).size > 6 and tree.marks_of(at).size > 3)
   expect_roll_of(tree, each(Scale.all))
 }
@@ -542,7 +544,7 @@ test "the same holds where the arms keep passing through daughters" {
     steps.append([:founder(house, false, false), :child(0, 0, true, none)])
   }
 
-  var tree = Tree(steps)
+  var tree = tree_of(steps)
   tree.blazons[6] = "Argent, a cross gules between a dragon vert"
   expect_roll_of(tree, each(Scale.smallest, Scale.usual))
 }

@@ -1,7 +1,9 @@
 import ./family_file
 import ./inheritance { Inheritance }
 import ./sample_families { person_called }
-import ./sample_trees { Step, Tree }
+import ./sample_trees { Step, dated, dated_in_any_order, in_some_year, shuffled, tree_of }
+import ./tree_model { Tree }
+import ./tree_writing { scattered_text, text_of }
 import ./years
 
 const couple = "house Varr: Azure\nman Aldric: house Varr\nwoman Maud\nmarriage Aldric + Maud\n"
@@ -63,9 +65,9 @@ test "even the dead move up when a line ahead of them dies out" {
 }
 
 test "heiresses and places match a search for the living" (steps: List<Step>, seed: u64) {
-  undated = Tree(steps).shuffled(seed)
-  tree = each(undated, undated.dated(seed).in_some_year(seed))
-  realm = family_file.parse(tree.scattered_text(seed))
+  undated = shuffled(tree_of(steps), seed)
+  tree = each(undated, in_some_year(dated(undated, seed), seed))
+  realm = family_file.parse(scattered_text(tree, seed))
   found = Inheritance(realm, tree.year)
   for relative, person in tree.people {
     at = person_called(realm, person.name)
@@ -85,9 +87,13 @@ test "in no file is a later marriage's child ahead of an earlier one's" (
   steps: FewSteps,
   seed: u64,
 ) {
-  var tree = Tree { ..Tree(steps).dated_in_any_order(seed).shuffled(seed), is_sons_first: false }
+  var tree = Tree {
+    ..shuffled(dated_in_any_order(tree_of(steps), seed), seed),
+    is_sons_first: false,
+  }
+
   for edit person in tree.people { person.died = none }
-  text = tree.text()
+  text = text_of(tree)
   _ = family_file.parse(text) catch e {
     expect e.message.contains("has to come above")
     return

@@ -1,6 +1,8 @@
 import ./family_file
 import ./sample_families { person_called }
-import ./sample_trees { Tree }
+import ./sample_trees { dated_dynasty, dynasty, in_some_year }
+import ./tree_model { Tree }
+import ./tree_writing { text_of, text_so_far }
 import ./years
 
 fn line_in_words(tree: Tree, line: [Size]) -> Text {
@@ -68,7 +70,7 @@ fn expected_lines(asked: Tree, at: Size) -> List<Text> {
 }
 
 fn expect_traces_of(tree: Tree) {
-  realm = family_file.parse(tree.text())
+  realm = family_file.parse(text_of(tree))
   for relative, born in tree.years().born {
     if born > tree.year { continue }
     at = person_called(realm, tree.people[relative].name)
@@ -77,19 +79,19 @@ fn expect_traces_of(tree: Tree) {
 }
 
 test "a trace gives every quarter's whole line, and every mark" (seed: u64) {
-  expect_traces_of(Tree.dynasty(seed, 40))
+  expect_traces_of(dynasty(seed, 40))
 }
 
 test "the same holds in any year, with the earlier arms of the living and the dead" (seed: u64) {
   set_time_limit(120s)
-  tree = Tree.dynasty(seed, 25).dated(seed)
-  expect_traces_of(each(tree.in_some_year(seed), tree.in_year(10_000)))
+  tree = dated_dynasty(seed, 25)
+  expect_traces_of(each(in_some_year(tree, seed), tree.in_year(10_000)))
 }
 
 test "nothing later changes a trace, and the trace of the dead never changes" (seed: u64) {
-  tree = Tree.dynasty(seed, 25).dated(seed).in_some_year(seed)
-  whole = family_file.parse(tree.text())
-  so_far = family_file.parse(tree.text_so_far())
+  tree = in_some_year(dated_dynasty(seed, 25), seed)
+  whole = family_file.parse(text_of(tree))
+  so_far = family_file.parse(text_so_far(tree))
   for at, person in so_far.people {
     same = person_called(whole, person.name)
     text = trace_person(whole, same, tree.year)
