@@ -3,7 +3,7 @@ import ./blazon { Count, Ordinary, Pattern }
 import ./family_file
 import ./marshalling { Part, Width }
 import ./measuring { is_mark_width }
-import ./sample_families { cousins, heiress_line, person_called }
+import ./sample_families { cadet_line, cousins, heiress_line, person_called, younger_sons }
 import ./sample_trees { dynasty }
 import ./svg_reading { Element, outlines_in, paint_at, read_svg, titles_in }
 import ./tree_writing { text_of }
@@ -106,22 +106,16 @@ test "marks are drawn as pictures, as a number after the ninth, and as a count w
   expect drawn(large_family, "S8").contains("#moline")
   expect drawn(large_family, "S10").contains(">10</text>")
 
-  var cadets = "house Varr: Or\nman S0: house Varr\nwoman Nan"
-  for step in 1..=5 {
-    cadets.add("\nmarriage S{step - 1} + Nan\nson E{step}\nson S{step}")
-  }
-
-  expect drawn(cadets, "S3").count("#crescent") == 3 and not drawn(cadets, "S3").contains("<text")
-  expect drawn(cadets, "S5").count("#crescent") == 2 and drawn(cadets, "S5").contains(">+3</text>")
+  cadets = cadet_line(5)
+  expect drawn(cadets, "Lord 3").count("#crescent") == 3
+    and not drawn(cadets, "Lord 3").contains("<text")
+  expect drawn(cadets, "Lord 5").count("#crescent") == 2
+    and drawn(cadets, "Lord 5").contains(">+3</text>")
 }
 
 // Each of these houses has one emblem, which no mark should touch or push out.
 fn expect_marked_clearly(houses: Int, marks: Int, width: Width, part: Part) {
-  var text = heiress_line(houses) + "woman Nan"
-  for lord in houses..houses + marks {
-    text.add("\nmarriage Lord {lord - 1} + Nan\nson Elder {lord}\nson Lord {lord}")
-  }
-
+  text = heiress_line(houses) + younger_sons(houses - 1, marks)
   var herald = Herald(family_file.parse(text), width)
   bearing = herald.bearing(herald.realm.people.size - 1, part)
   shield = read_svg(draw_shield(herald, [bearing]).xml())

@@ -3,7 +3,7 @@ import ./family_file
 import ./measuring { is_mark_width }
 import ./roll { draw_roll }
 import ./roll_reading { card_called, cards_in }
-import ./sample_families { person_called }
+import ./sample_families { cadet_line, person_called }
 import ./sample_trees { dated, dated_dynasty, dynasty, in_some_year }
 import ./shape { Point, Shape, across, down }
 import ./svg_reading { Element, read_svg, titles_in }
@@ -122,13 +122,9 @@ fn expect_framed(picture: Element, width: Width) -> (Point, Point) {
   (size, start)
 }
 
-// S1 has one mark, S3 has three, S4 has a count and two, and D10 has a number.
+// Lord 1 has one mark, Lord 3 has three, Lord 4 has a count and two, and D10 has a number.
 fn cadets() -> Text {
-  var text = "house Varr: Or\nman S0: house Varr\nwoman Nan"
-  for step in 1..=4 {
-    text.add("\nmarriage S{step - 1} + Nan\nson E{step}\nson S{step}")
-  }
-
+  var text = cadet_line(4)
   for place in 3..=10 { text.add("\ndaughter D{place}") }
   text
 }
@@ -137,7 +133,7 @@ test "at every size, no marks are cut off, and everyone's shield is in the same 
   set_time_limit(480s)
   realm = family_file.parse(cadets())
   for width in 90..=1000 {
-    frames = ["Nan", "S0", "S1", "S2", "S3", "S4", "D10"].map(
+    frames = ["Nan", "Lord 0", "Lord 1", "Lord 2", "Lord 3", "Lord 4", "D10"].map(
       name => expect_framed(picture_of(realm, name, width), width)
     )
     expect frames.all(frame => frame == frames[0])
@@ -156,7 +152,8 @@ test "at every size, a mark is large enough for its shield" {
   set_time_limit(120s)
   realm = family_file.parse(cadets())
   for width in 90..=1000 {
-    [disk] = shield_in(picture_of(realm, "S1", width)).find_all("circle") else panic("S1 has one")
+    [disk] =
+      shield_in(picture_of(realm, "Lord 1", width)).find_all("circle") else panic("Lord 1 has one")
     expect is_mark_width(2.0 * disk.number("r"), F64(width), is_half: false, shown: 1)
   }
 }

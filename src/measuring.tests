@@ -1,4 +1,5 @@
 // Plain geometry for the tests of several modules, which doesn't use the code's own.
+import vectors { vec2 }
 import ./shape { Point, Shape }
 
 pub fn is_near(a: F64, b: F64) -> Bool { (a - b).abs() < 0.01 }
@@ -16,6 +17,14 @@ pub fn depth_in(shape: Shape, point: Point) -> F64 {
 
 pub fn is_within(inner: Shape, outer: Shape) -> Bool {
   inner.corners.all(corner => depth_in(outer, corner) > -0.01)
+}
+
+// Returns points around an ellipse that's `stretch` times as tall as it's wide.
+pub fn rim(center: Point, radius: F64, stretch: F64 = 1.0) -> List<Point> {
+  List.filled_by(24, step => {
+    angle = F64(step * 15).to_radians()
+    center + vec2(angle.cos(), angle.sin() * stretch).scale(radius)
+  })
 }
 
 // Says whether a mark's disk is as wide as it should be, on a shield or a half that shows this many

@@ -1,6 +1,6 @@
 import ./blazon { Band }
 import ./marshalling { Part, area_of }
-import ./measuring { depth_in, is_near, is_within }
+import ./measuring { depth_in, is_near, is_within, rim }
 import ./sample_arms { counted }
 
 fn rectangle(width: F64, height: F64) -> Shape {
@@ -107,13 +107,6 @@ test "all the emblems are drawn where there's plenty of room" (
 type Width = Int where 90 <= it <= 400
 type Cells = Int where 1 <= it <= 12
 
-fn rim(spot: Spot) -> List<Point> {
-  List.filled_by(24, step => {
-    angle = F64(step * 15).to_radians()
-    spot.center + vec2(angle.cos(), angle.sin() * spot.stretch).scale(spot.radius)
-  })
-}
-
 test "emblems are readable and accounted for, and clear of the edges, the marks and each other" (
   emblems: Emblems,
   ordinary: Ordinary?,
@@ -144,7 +137,7 @@ test "emblems are readable and accounted for, and clear of the edges, the marks 
   expect drawn > 0 or band is not none
   for at, spot in design.spots {
     expect spot.radius >= least_radius(emblems.emblem)
-    for point in rim(spot) {
+    for point in rim(spot.center, spot.radius, spot.stretch) {
       expect depth_in(cell, point) > 0.0
       expect not (has_marks and point.y < mark_depth and point.x < marks.high)
       if band is not none {

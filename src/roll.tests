@@ -2,7 +2,7 @@ import vectors { vec2 }
 import ./blazon { Blazon, Stripes, Tincture }
 import ./cadency
 import ./family_file
-import ./measuring { is_mark_width, is_within }
+import ./measuring { is_mark_width, is_within, rim }
 import ./roll_reading { Seen, card_called, cards_in, words_in }
 import ./sample_families { cousins, dated_brothers, heiress_line }
 import ./sample_trees { Step, dated_dynasty, dynasty, in_some_year, tree_of }
@@ -131,14 +131,6 @@ fn Share.panels_on(self, shield: Element) -> List<Element> {
   shield.find_all("g").filter(panel => @has_x(cell_of(panel).center().x))
 }
 
-// Returns points around the ellipse that a picture stays inside.
-fn rim_of(picture: Element) -> List<shape.Point> {
-  List.filled_by(24, step => {
-    angle = F64(step * 15).to_radians()
-    picture.transformed(vec2(angle.cos(), angle.sin()).scale(50.0))
-  })
-}
-
 // A compartment is the part of the shield's outline that's inside a rectangle. Its own edges won't
 // do for this, since the SVG's rounding can turn a very short one.
 fn is_in_cell(piece: Shape, cell: Shape, outline: Shape) -> Bool {
@@ -167,9 +159,11 @@ fn expect_painted(panel: Element, arms: Blazon, outline: Shape, disks: [Element]
     expect arms.emblems is some(emblems)
       and picture.get("href") == "#{emblems.emblem}"
       and picture.get("fill") == emblems.tincture.paint
-    rim = rim_of(picture)
-    expect is_in_cell(Shape { corners: rim }, cell, outline)
-    for point in rim {
+
+    // A picture stays inside a circle of 50 units.
+    points = rim(vec2(0.0, 0.0), 50.0).map(point => picture.transformed(point))
+    expect is_in_cell(Shape { corners: points }, cell, outline)
+    for point in points {
       expect disks.all(
         disk => (point - vec2(disk.number("cx"), disk.number("cy"))).length() > disk.number("r")
       )

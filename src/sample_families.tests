@@ -43,6 +43,21 @@ pub fn heiress_line(houses: Int) -> Text {
   text
 }
 
+// Continues a family from Lord `last` through second sons, so each new lord adds one more crescent.
+pub fn younger_sons(last: Int, count: Int) -> Text {
+  var text = "woman Nan"
+  for lord in last + 1..=last + count {
+    text.add("\nmarriage Lord {lord - 1} + Nan\nson Elder {lord}\nson Lord {lord}")
+  }
+
+  text
+}
+
+// Lord N has a plain shield and N crescents.
+pub fn cadet_line(count: Int) -> Text {
+  "house Varr: Or\nman Lord 0: house Varr\n{younger_sons(0, count)}"
+}
+
 // Tam moves up after his death, when Edric's line dies out with Ada.
 pub const dated_brothers = """
   house Varr: Azure, a lion or
