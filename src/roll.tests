@@ -4,7 +4,7 @@ import ./cadency
 import ./family_file
 import ./measuring { is_mark_width, is_within, rim }
 import ./roll_reading { Seen, card_called, cards_in, words_in }
-import ./sample_families { cousins, dated_brothers, heiress_line }
+import ./sample_families { cousins, dated_brothers, heiress_tree }
 import ./sample_trees { Step, dated_dynasty, dynasty, in_some_year, tree_of }
 import ./shape { Shape, across, down }
 import ./svg_reading { Element, paint_at, read_svg }
@@ -36,49 +36,6 @@ test "an empty family file makes an empty roll" {
   expect cards_in(draw_roll(family_file.parse(""), 180)).is_empty()
 }
 
-// Expects the words to list all that there's no room for, and returns the houses that are drawn.
-fn expect_listed(houses: [Size], room: Int, words: Str) -> List<Text> {
-  names = houses.map(house => "H{house}")
-  if names.size > room {
-    expect words.contains("Dropped for lack of room: {explaining.listed(names[room..])}.")
-  }
-
-  if names.size == 2 and room == 4 { names + names.reversed() } else { names.first_items(room) }
-}
-
-// The smallest shield has room for four quarters, and its half for two.
-fn expect_all_drawn_or_listed(text: Str) {
-  herald = Herald(family_file.parse(text), 90)
-  people = herald.realm.people
-  quarters = herald.inheritance.quarters
-  cards = cards_in(draw_roll(herald.realm, 90))
-  for at, person in people {
-    if person.origin is not :child(_) { continue }
-    start = "{person.name} {if person.sex is :man { "Son" } else { "Daughter" }} of "
-    [card] = cards.filter(card => card.words.starts_with(start)) else panic("a child has one card")
-    expect card.houses == expect_listed(quarters[at], 4, card.words)
-    expect card.words.contains("Dropped") == (quarters[at].size > 4)
-  }
-
-  for marriage in herald.realm.marriages {
-    start = "{people[marriage.dexter].name} and {people[marriage.sinister].name} Married"
-    [card] =
-      cards.filter(card => card.words.starts_with(start)) else panic("a marriage has one card")
-    (left, some(right)) = card.words.cut_text("Right, ") else panic("a marriage has two halves")
-    expect card.houses
-      == expect_listed(quarters[marriage.dexter], 2, left)
-        + expect_listed(quarters[marriage.sinister], 2, right)
-  }
-}
-
-type FewSteps = List<Step> where it.size <= 30
-
-test "every quarter of every shield is drawn or listed as dropped" (steps: FewSteps) {
-  expect_all_drawn_or_listed(text_of(tree_of(steps)))
-}
-
-test "the same holds down a long line of heiresses" { expect_all_drawn_or_listed(heiress_line(12)) }
-
 test "a damaged family file is refused or drawn, and never crashes" (
   position: u16,
   new_char: Char?,
@@ -90,11 +47,49 @@ test "a damaged family file is refused or drawn, and never crashes" (
   expect draw_roll(realm, 90).ends_with("</svg>\n")
 }
 
-test "a shield that counts its older marks is accounted for too" {
-  son: Step = :child(0, 0, false, none)
-  daughter: Step = :child(0, 0, true, none)
-  steps = [son, :outsider(false), son, daughter, son, son, :child(1, 0, false, none), daughter, son]
-  expect_all_drawn_or_listed(text_of(tree_of(steps)))
+test "nothing later changes a year's roll" (seed: u64) {
+  set_time_limit(120s)
+  tree = in_some_year(dated_dynasty(seed, 20), seed)
+  expect draw_roll(family_file.parse(text_of(tree)), 90, tree.year)
+    == draw_roll(family_file.parse(text_so_far(tree)), 90, tree.year)
+}
+
+test "the year is under the title, and what's still to come is nowhere" {
+  words = words_in(read_svg(draw_roll(family_file.parse(dated_brothers), 180, 298)))
+  expect words.starts_with("A Roll of Arms In the year 298 Quarters run")
+  expect words.contains("Edric and Anne")
+  expect not ["Tam and Joan", "Ada", "Giles", "Third", "300", "308"].any(
+    later => words.contains(later)
+  )
+}
+
+test "cards give the years that are written, and a death once it's past" {
+  text = dated_brothers.replace("woman Anne", "woman Anne: born 279")
+  svg = draw_roll(family_file.parse(text), 180, 308)
+  cards = cards_in(svg)
+  expect card_called(cards, "Tam").paragraphs[2] == "Born 278, died 305, and shown as in that year."
+  expect card_called(cards, "Ada").paragraphs[2] == "Born 301."
+  expect card_called(cards, "Varr").paragraphs[2] == "Borne by Aldric (born 250)."
+  expect card_called(cards, "Tam and Joan").paragraphs[1..3] == [
+    "Married in 299, with their arms side by side",
+    "Shown as in 305, when a death ended the marriage.",
+  ]
+  expect words_in(read_svg(svg)).contains("Of no house: Anne (born 279) and Joan.")
+}
+
+test "a caption says when a dead parent's card shows other arms than those passed on" {
+  year = each(310, 311)
+  cards = cards_in(draw_roll(family_file.parse(dated_brothers), 180, year))
+  expect card_called(cards, "Tam").words.ends_with("a crescent as Aldric's second child.")
+  expect card_called(cards, "Giles").words
+      .contains("Tam's arms are taken as they would be in {year}, and not as at his death.")
+    == (year == 311)
+}
+
+test "a long name whose accents follow spaces can be drawn" {
+  name = "Aldric{" \u{301}".repeat(200)}"
+  text = "house Þorn: Or\nman {name}: house Þorn\nwoman Maud\nmarriage {name} + Maud"
+  expect cards_in(draw_roll(family_file.parse(text), 180))[1].words.contains(": Þorn.")
 }
 
 // The rest of these tests take what's expected from a Tree, and read all else from the SVG.
@@ -449,6 +444,7 @@ fn expect_roll_of(tree: Tree, scale: Scale) {
     then = tree.while_living([child])
     share = share_of(then, child, scale.room, 0.0, width)
     share.expect_drawn(card, tree, width)
+    expect card.houses == share.placed().map(house => "H{house}")
     descent = descent_of(then, child, scale.room)
     expect card.paragraphs[1..]
       == descent[..1]
@@ -467,6 +463,7 @@ fn expect_roll_of(tree: Tree, scale: Scale) {
     sinister = share_of(then, right, scale.half_room, width / 2.0, width)
     dexter.expect_drawn(card, tree, width)
     sinister.expect_drawn(card, tree, width)
+    expect card.houses == (dexter.placed() + sinister.placed()).map(house => "H{house}")
     expect card.paragraphs[1..]
       == marriage_lines(couple, then.year, tree.year)
         + dexter.half_caption(card, then, "Left", left)
@@ -483,45 +480,6 @@ test "the same holds in any year, and after them all" (seed: u64, is_past: Bool)
   set_time_limit(120s)
   tree = dated_dynasty(seed, 20)
   expect_roll_of(if is_past { tree.in_year(10_000) } else { in_some_year(tree, seed) }, :smallest)
-}
-
-test "nothing later changes a year's roll" (seed: u64) {
-  set_time_limit(120s)
-  tree = in_some_year(dated_dynasty(seed, 20), seed)
-  expect draw_roll(family_file.parse(text_of(tree)), 90, tree.year)
-    == draw_roll(family_file.parse(text_so_far(tree)), 90, tree.year)
-}
-
-test "the year is under the title, and what's still to come is nowhere" {
-  words = words_in(read_svg(draw_roll(family_file.parse(dated_brothers), 180, 298)))
-  expect words.starts_with("A Roll of Arms In the year 298 Quarters run")
-  expect words.contains("Edric and Anne")
-  expect not ["Tam and Joan", "Ada", "Giles", "Third", "300", "308"].any(
-    later => words.contains(later)
-  )
-}
-
-test "cards give the years that are written, and a death once it's past" {
-  text = dated_brothers.replace("woman Anne", "woman Anne: born 279")
-  svg = draw_roll(family_file.parse(text), 180, 308)
-  cards = cards_in(svg)
-  expect card_called(cards, "Tam").paragraphs[2] == "Born 278, died 305, and shown as in that year."
-  expect card_called(cards, "Ada").paragraphs[2] == "Born 301."
-  expect card_called(cards, "Varr").paragraphs[2] == "Borne by Aldric (born 250)."
-  expect card_called(cards, "Tam and Joan").paragraphs[1..3] == [
-    "Married in 299, with their arms side by side",
-    "Shown as in 305, when a death ended the marriage.",
-  ]
-  expect words_in(read_svg(svg)).contains("Of no house: Anne (born 279) and Joan.")
-}
-
-test "a caption says when a dead parent's card shows other arms than those passed on" {
-  year = each(310, 311)
-  cards = cards_in(draw_roll(family_file.parse(dated_brothers), 180, year))
-  expect card_called(cards, "Tam").words.ends_with("a crescent as Aldric's second child.")
-  expect card_called(cards, "Giles").words
-      .contains("Tam's arms are taken as they would be in {year}, and not as at his death.")
-    == (year == 311)
 }
 
 test "the same holds at each size, for a dynasty with many quarters and marks" {
@@ -543,8 +501,20 @@ test "the same holds where the arms keep passing through daughters" {
   expect_roll_of(tree, each(Scale.smallest, Scale.usual))
 }
 
-test "a long name whose accents follow spaces can be drawn" {
-  name = "Aldric{" \u{301}".repeat(200)}"
-  text = "house Þorn: Or\nman {name}: house Þorn\nwoman Maud\nmarriage {name} + Maud"
-  expect cards_in(draw_roll(family_file.parse(text), 180))[1].words.contains(": Þorn.")
+type FewSteps = List<Step> where it.size <= 30
+
+test "every quarter of every shield is drawn or listed as dropped" (steps: FewSteps) {
+  set_time_limit(120s)
+  expect_roll_of(tree_of(steps), :smallest)
+}
+
+test "every quarter is drawn or listed as dropped, down a long line of heiresses" {
+  expect_roll_of(heiress_tree(12), :smallest)
+}
+
+test "a shield that counts its older marks shows what the rules give it" {
+  son: Step = :child(0, 0, false, none)
+  daughter: Step = :child(0, 0, true, none)
+  steps = [son, :outsider(false), son, daughter, son, son, :child(1, 0, false, none), daughter, son]
+  expect_roll_of(tree_of(steps), :smallest)
 }

@@ -1,7 +1,9 @@
-// Family files with known answers, for the tests of several modules.
+// Families with known answers, for the tests of several modules.
 import ./blazon { Emblem }
 import ./family { Realm }
 import ./sample_arms { counted }
+import ./tree_model { Couple, Parents, Relative, Tree }
+import ./tree_writing { text_of }
 
 pub fn person_called(realm: Realm, name: Str) -> Size {
   realm.find_person(name) else panic("the name is in the tree")
@@ -30,18 +32,27 @@ pub const cousins = """
   """
 
 // Each lord marries the heiress of another house, so Lord N has houses 0 to N, in that order.
-pub fn heiress_line(houses: Int) -> Text {
-  var text = "man Lord 0: house H0\n"
-  for house in 0..houses {
-    text.add("house H{house}: Azure, {counted(Emblem.all[house % 20], house / 20 + 1)} or\n")
-    if house > 0 {
-      text.add("woman Lady {house}: house H{house}, heiress\n")
-      text.add("marriage Lord {house - 1} + Lady {house}\nson Lord {house}\n")
-    }
+pub fn heiress_tree(houses: Int) -> Tree {
+  var tree = Tree {
+    blazons: List.filled_by(houses, house => {
+      "Azure, {counted(Emblem.all[house % 20], house / 20 + 1)} or"
+    }),
+    people: [Relative { name: "Lord 0", is_woman: false, house: 0 }],
   }
 
-  text
+  for house in 1..houses {
+    (father, mother, son) = (2 * house - 2, 2 * house - 1, 2 * house)
+    tree.people.append([
+      Relative { name: "Lady {house}", is_woman: true, house, stated_heiress: true },
+      Relative { name: "Lord {house}", is_woman: false, parents: Parents { father, mother } },
+    ])
+    tree.couples.push(Couple { first: father, second: mother, children: [son] })
+  }
+
+  tree
 }
+
+pub fn heiress_line(houses: Int) -> Text { "{text_of(heiress_tree(houses))}\n" }
 
 // Continues a family from Lord `last` through second sons, so each new lord adds one more crescent.
 pub fn younger_sons(last: Int, count: Int) -> Text {
