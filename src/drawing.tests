@@ -153,7 +153,7 @@ test "marks grow with a shield that isn't crowded, and leave every quarter its e
   expect_marked_clearly(houses, marks, width, part)
 }
 
-test "the same holds on either side of 14 quarters, or 7 on a half" {
+test "marks grow with up to 14 quarters, or 7 on a half, and not with one more" {
   set_time_limit(120s)
   (part, most) = each((Part.whole, 14), (Part.dexter, 7), (Part.sinister, 7))
   expect_marked_clearly(most + each(0, 1), 3, each(181, 253, 500, 1000), part)

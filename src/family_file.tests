@@ -170,12 +170,12 @@ test "a child is refused just when it's out of line, and is otherwise the last m
   expect_read_by_indentation([Row { kind: :marriage, indent: start }] + rows)
 }
 
-test "the same holds for every indentation of a marriage and a child, with any line between" {
+test "a child is refused just when it's out of line, at every indentation and with any line between" {
   kinds = [Kind.marriage, each(Kind.all), Kind.son]
   expect_read_by_indentation(kinds.map(kind => Row { kind, indent: each(Indent.all) }))
 }
 
-test "the same holds where a later man or woman is indented more or less than an earlier one" {
+test "a child can't be indented under either of two people who are indented differently" {
   kinds = [Kind.marriage, Kind.man, Kind.woman, Kind.daughter]
   expect_read_by_indentation(kinds.map(kind => Row {
     kind,

@@ -47,10 +47,10 @@ test "quarters and their lines match a search of all the ancestors" (steps: List
   expect_quarters_as_in(tree_of(steps))
 }
 
-test "the same holds in a dynasty that marries its cousins" (seed: u64) {
+test "quarters and their lines match a search in a dynasty that marries its cousins" (seed: u64) {
   expect_quarters_as_in(dynasty(seed, 40))
 }
 
-test "the same holds in any year of a dated dynasty" (seed: u64) {
+test "quarters and their lines match a search in any year of a dated dynasty" (seed: u64) {
   expect_quarters_as_in(in_some_year(dated_dynasty(seed, 40), seed))
 }

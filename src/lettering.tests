@@ -25,7 +25,7 @@ test "no line is too wide, and no letter is lost" (lead: Text, text: Text) {
 // Some of these join the character before them, or the one after, even if that's a space.
 const pieces: List<Text> = ["W", "Þ", "龍", " ", " \u{301}", "\u{600} ", "\u{200d}", " \u{1f3fb}"]
 
-test "the same holds for long runs of characters that join their neighbors" (
+test "long runs of characters that join their neighbors are wrapped with none lost" (
   picks: List<u8>,
   text: Text,
 ) {

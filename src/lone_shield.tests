@@ -54,7 +54,10 @@ test "a shield is drawn just as on its bearer's card, or their house's" (seed: u
   expect_as_in_roll(dynasty(seed, 20), width)
 }
 
-test "the same holds in any year, for the living and the dead" (seed: u64, is_past: Bool) {
+test "a shield is drawn as on its card in any year, for the living and the dead" (
+  seed: u64,
+  is_past: Bool,
+) {
   set_time_limit(120s)
   tree = dated_dynasty(seed, 20)
   expect_as_in_roll(if is_past { tree.in_year(10_000) } else { in_some_year(tree, seed) }, 90)
@@ -140,7 +143,10 @@ test "at every size, no marks are cut off, and everyone's shield is in the same 
   }
 }
 
-test "the same holds whatever is on the shield" (seed: u64, width: Width) {
+test "nothing is cut off and the frame is the same, whatever is on the shield" (
+  seed: u64,
+  width: Width,
+) {
   set_time_limit(120s)
   realm = family_file.parse(text_of(dynasty(seed, 30)))
   [first, .., last] = realm.people else panic("a tree starts with two people")

@@ -296,7 +296,7 @@ test "as many stripes are drawn as can be read, and that number is reported" (
   expect_readable_stripes(pattern, max(count, 2), cells[Int(which) % cells.size])
 }
 
-test "the same holds for all stripes, in every compartment of a full shield" {
+test "every compartment of a full shield has as many stripes as can be read" {
   area = area_of(each(Part.whole, Part.sinister), each(90.0, 180.0))
   pattern = each(Pattern.all)
   for cell in quartering.compartments(area, quartering.room_in(area, 99)) {

@@ -476,13 +476,16 @@ test "every card of a dynasty shows what the rules give it" (seed: u64, scale: S
   expect_roll_of(dynasty(seed, 30), scale)
 }
 
-test "the same holds in any year, and after them all" (seed: u64, is_past: Bool) {
+test "every card shows what the rules give it in any year, and after them all" (
+  seed: u64,
+  is_past: Bool,
+) {
   set_time_limit(120s)
   tree = dated_dynasty(seed, 20)
   expect_roll_of(if is_past { tree.in_year(10_000) } else { in_some_year(tree, seed) }, :smallest)
 }
 
-test "the same holds at each size, for a dynasty with many quarters and marks" {
+test "cards with many quarters and marks show what the rules give them at each size" {
   set_time_limit(120s)
   tree = dynasty(10, 40)
   expect tree.everyone().any(at => tree.houses_of(at).size > 6 and tree.marks_of(at).size > 3)
@@ -490,7 +493,7 @@ test "the same holds at each size, for a dynasty with many quarters and marks" {
 }
 
 // Each only daughter marries into another house, so the first quarters pass through many heiresses.
-test "the same holds where the arms keep passing through daughters" {
+test "cards show what the rules give them where the arms keep passing through daughters" {
   var steps: List<Step> = [:child(0, 0, true, none)]
   for house in 2..=7 {
     steps.append([:founder(house, false, false), :child(0, 0, true, none)])

@@ -82,7 +82,7 @@ test "a trace gives every quarter's whole line, and every mark" (seed: u64) {
   expect_traces_of(dynasty(seed, 40))
 }
 
-test "the same holds in any year, with the earlier arms of the living and the dead" (seed: u64) {
+test "a trace gives any year's arms, and the earlier arms of the living and the dead" (seed: u64) {
   set_time_limit(120s)
   tree = dated_dynasty(seed, 25)
   expect_traces_of(each(in_some_year(tree, seed), tree.in_year(10_000)))
