@@ -2,7 +2,7 @@
 import ./blazon { Emblem }
 import ./family { are_siblings, has_sound_births }
 import ./inheritance { Inheritance, has_right }
-import ./succession { is_ahead, living_line_is_counted }
+import ./succession { Ranking, is_ahead, living_line_is_counted }
 
 // The marks of the second child to the ninth.
 const pictures: List<Emblem> = [
@@ -28,15 +28,15 @@ pub fn Mark.describe(self) -> Text {
 }
 
 // The parent who passes on the principal arms, and a child's place among that parent's children.
-pub data Succession { parent: Size, place: Int }
+pub data PlaceInLine { parent: Size, place: Int }
 
-pub fn succession(inheritance: Inheritance, at: Size) -> Succession? {
+pub fn place_in_line(inheritance: Inheritance, at: Size) -> PlaceInLine? {
   :child(birth) = inheritance.people[at].origin else return none
   if inheritance.quarters[at].is_empty() { return none }
   if inheritance.quarters[birth.father].is_empty() {
-    Succession { parent: birth.mother, place: inheritance.places[at].by_mother }
+    PlaceInLine { parent: birth.mother, place: inheritance.places[at].by_mother }
   } else {
-    Succession { parent: birth.father, place: inheritance.places[at].by_father }
+    PlaceInLine { parent: birth.father, place: inheritance.places[at].by_father }
   }
 }
 
@@ -65,11 +65,11 @@ pub fn marks_of(inheritance: Inheritance, person: Size) -> List<Mark> {
   claim result == marks_due(inheritance, person)
 
   var marks = List<Mark>(), at = person
-  while succession(inheritance, at) is some(link) {
+  while place_in_line(inheritance, at) is some(in_line) {
     invariant marks_due(inheritance, person) == marks_due(inheritance, at) + marks.reversed()
 
-    if link.place >= 2 { marks.push(Mark { added_by: at, place: link.place }) }
-    at = link.parent
+    if in_line.place >= 2 { marks.push(Mark { added_by: at, place: in_line.place }) }
+    at = in_line.parent
   }
 
   marks.reverse()
@@ -121,16 +121,13 @@ pub proof fn siblings_differ(inheritance: Inheritance, one: Size, other: Size) {
 
   people = inheritance.people
   :child(birth) = people[one].origin else return
-  (first, second) = if is_ahead(people[one], people[other], inheritance.precedence) {
+  ranking = Ranking.in_line(inheritance.precedence)
+  (first, second) = if is_ahead(people[one], people[other], ranking) {
     (one, other)
   } else {
     (other, one)
   }
 
-  living_line_is_counted(
-    people, inheritance.precedence, inheritance.lines, first, second, birth.father,
-  )
-  living_line_is_counted(
-    people, inheritance.precedence, inheritance.lines, first, second, birth.mother,
-  )
+  living_line_is_counted(people, ranking, inheritance.lines, first, second, birth.father)
+  living_line_is_counted(people, ranking, inheritance.lines, first, second, birth.mother)
 }

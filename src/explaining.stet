@@ -1,5 +1,5 @@
 // The words that go beside each shield on the roll.
-import ./cadency { MarkRow, Succession }
+import ./cadency { MarkRow, PlaceInLine }
 import ./family { Birth, Marriage, Person }
 import ./inheritance { Inheritance }
 import ./marshalling { Bearing, Herald }
@@ -145,16 +145,16 @@ fn rule_for(herald: Herald, child: Size, birth: Birth) -> Text {
 
 // Returns words such as "Aldric's second child", or "Aldric's second in line" for someone who
 // wasn't born second.
-fn describe_place(herald: Herald, child: Size, link: Succession) -> Text {
+fn describe_place(herald: Herald, child: Size, in_line: PlaceInLine) -> Text {
   places = herald.places_by_birth[child]
-  by_birth = if herald.realm.people[link.parent].sex is :man {
+  by_birth = if herald.realm.people[in_line.parent].sex is :man {
     places.by_father
   } else {
     places.by_mother
   }
 
-  noun = if link.place == by_birth { "child" } else { "in line" }
-  "{name_of(herald, link.parent)}'s {ordinal(link.place).lower_ascii()} {noun}"
+  noun = if in_line.place == by_birth { "child" } else { "in line" }
+  "{name_of(herald, in_line.parent)}'s {ordinal(in_line.place).lower_ascii()} {noun}"
 }
 
 fn mark_notes(herald: Herald, bearer: Size, marks: MarkRow) -> List<Note> {
@@ -164,8 +164,9 @@ fn mark_notes(herald: Herald, bearer: Size, marks: MarkRow) -> List<Note> {
       return "{mark.describe()} from {name_of(herald, mark.added_by)}"
     }
 
-    link = cadency.succession(herald.inheritance, bearer) else panic("only a child adds a mark")
-    "{mark.describe()} as {describe_place(herald, bearer, link)}"
+    in_line =
+      cadency.place_in_line(herald.inheritance, bearer) else panic("only a child adds a mark")
+    "{mark.describe()} as {describe_place(herald, bearer, in_line)}"
   })
 
   if marks.older_count > 0 {
@@ -200,7 +201,7 @@ fn changed_parent_notes(
   [birth.father, birth.mother].filter_map(parent => {
     before = try died_with.get(parent)
     now = Arms(inheritance, parent)
-    gives_marks = cadency.succession(inheritance, child)?.parent == parent
+    gives_marks = cadency.place_in_line(inheritance, child)?.parent == parent
     if now.houses == before.houses and (now.marks == before.marks or not gives_marks) {
       return none
     }

@@ -30,9 +30,8 @@ pub data Person {
 // Dexter is the viewer's left, and sinister is the right.
 pub data Marriage { dexter: Size, sinister: Size, married: Date }
 
-// The order in which a parent's children stand in line. No realm goes by year of birth, but
-// captions compare a place with that order.
-pub type Precedence = as_listed | sons_first | by_birth
+// The order in which a parent's children stand in line.
+pub type Precedence = as_listed | sons_first
 
 // People are in order of generation, so parents come before their children.
 pub data Realm {

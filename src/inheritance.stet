@@ -64,7 +64,7 @@ pub type Inheritance {
   claim every at in 0..@people.size { @heiresses[at] == succession.is_heiress(@people, @lines, at) }
   claim if family.has_sound_births(@people) {
     every at in 0..@people.size {
-      succession.has_places(@people, @precedence, @lines, at, @places[at])
+      succession.has_places(@people, :in_line(@precedence), @lines, at, @places[at])
     }
   }
   claim every at in 0..@people.size { is_settled(@people, @heiresses, @quarters, at) }
@@ -112,7 +112,7 @@ pub fn Inheritance.new(realm: Realm, year: Int) -> Inheritance {
   people = realm.people
   lines = succession.living_lines(people, year)
   heiresses = succession.find_heiresses(people, lines)
-  places = succession.count_places(people, realm.precedence, lines)
+  places = succession.count_places(people, :in_line(realm.precedence), lines)
   quarters = settle_quarters(people, heiresses)
   Inheritance { people, precedence: realm.precedence, year, lines, heiresses, places, quarters }
 }

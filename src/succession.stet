@@ -85,10 +85,14 @@ pub fn find_heiresses(people: [Person], lines: [Bool]) -> List<Bool> {
 // A place is counted from 1, over all of that parent's marriages.
 pub data Places { by_father: Int, by_mother: Int }
 
-pub spec fn is_ahead(one: Person, other: Person, precedence: Precedence) -> Bool {
-  if precedence is :sons_first and one.sex != other.sex { return one.sex is :man }
+// Children stand in line by their realm's precedence. Captions compare that with the order of
+// birth.
+pub type Ranking = in_line(Precedence) | by_birth
+
+pub spec fn is_ahead(one: Person, other: Person, ranking: Ranking) -> Bool {
+  if ranking is :in_line(:sons_first) and one.sex != other.sex { return one.sex is :man }
   (born, other_born) = (one.life.born.year, other.life.born.year)
-  if precedence is :by_birth and born != other_born { return born < other_born }
+  if ranking is :by_birth and born != other_born { return born < other_born }
   one.listed < other.listed
 }
 
@@ -99,110 +103,110 @@ spec fn is_counted(people: [Person], lines: [Bool], child: Int, parent: Int) -> 
 // A child's place counts only those ahead whose lines are living.
 pub spec fn place_of(
   people: [Person],
-  precedence: Precedence,
+  ranking: Ranking,
   lines: [Bool],
   at: Int,
   parent: Int,
 ) -> Int {
   if not 0 <= at < people.size == lines.size { return 0 }
   1 + range_list(0, people.size).count(other => {
-    is_counted(people, lines, other, parent) and is_ahead(people[other], people[at], precedence)
+    is_counted(people, lines, other, parent) and is_ahead(people[other], people[at], ranking)
   })
 }
 
 pub spec fn has_places(
   people: [Person],
-  precedence: Precedence,
+  ranking: Ranking,
   lines: [Bool],
   at: Int,
   places: Places,
 ) -> Bool {
   0 <= at < people.size
     and if people[at].origin is :child(birth) {
-      places.by_father == place_of(people, precedence, lines, at, birth.father)
-        and places.by_mother == place_of(people, precedence, lines, at, birth.mother)
+      places.by_father == place_of(people, ranking, lines, at, birth.father)
+        and places.by_mother == place_of(people, ranking, lines, at, birth.mother)
     }
 }
 
 // Whoever is ahead with a living line has an earlier place.
 pub proof fn living_line_is_counted(
   people: [Person],
-  precedence: Precedence,
+  ranking: Ranking,
   lines: [Bool],
   one: Int,
   other: Int,
   parent: Int,
 ) {
   require is_counted(people, lines, one, parent), 0 <= other < people.size
-  require is_ahead(people[one], people[other], precedence)
+  require is_ahead(people[one], people[other], ranking)
   claim 1
-    <= place_of(people, precedence, lines, one, parent)
-    < place_of(people, precedence, lines, other, parent)
+    <= place_of(people, ranking, lines, one, parent)
+    < place_of(people, ranking, lines, other, parent)
 }
 
 // Those with lower ranks are ahead.
-fn rank_of(person: Person, precedence: Precedence) -> (Int, Int) {
-  match precedence {
-    :as_listed => (0, person.listed)
-    :sons_first => (if person.sex is :man { 0 } else { 1 }, person.listed)
+fn rank_of(person: Person, ranking: Ranking) -> (Int, Int) {
+  match ranking {
+    :in_line(:as_listed) => (0, person.listed)
+    :in_line(:sons_first) => (if person.sex is :man { 0 } else { 1 }, person.listed)
     :by_birth => (person.life.born.year, person.listed)
   }
 }
 
 // `order` has everyone once, each after all who are ahead of them.
-spec fn is_line_up(order: [Int], people: [Person], precedence: Precedence) -> Bool {
+spec fn is_line_up(order: [Int], people: [Person], ranking: Ranking) -> Bool {
   is_permutation(order, range_list(0, people.size))
     and order.size == people.size
     and (every at in order { 0 <= at < people.size })
     and (every at in 0..people.size { order.has(at) })
     and every i in 0..order.size {
       every j in 0..order.size {
-        is_ahead(people[order[j]], people[order[i]], precedence) == (j < i)
+        is_ahead(people[order[j]], people[order[i]], ranking) == (j < i)
       }
     }
 }
 
-fn line_up(people: [Person], precedence: Precedence) -> List<Int> {
-  claim if has_sound_births(people) { is_line_up(result, people, precedence) }
+fn line_up(people: [Person], ranking: Ranking) -> List<Int> {
+  claim if has_sound_births(people) { is_line_up(result, people, ranking) }
 
   positions = List.filled_by(people.size, at => at)
-  positions.sorted_by(at => rank_of(people[at], precedence))
+  positions.sorted_by(at => rank_of(people[at], ranking))
 }
 
 proof fn place_counts_those_before(
   people: [Person],
-  precedence: Precedence,
+  ranking: Ranking,
   lines: [Bool],
   order: [Int],
   step: Int,
   parent: Int,
 ) {
-  require is_line_up(order, people, precedence), lines.size == people.size, 0 <= step < order.size
-  claim place_of(people, precedence, lines, order[step], parent)
+  require is_line_up(order, people, ranking), lines.size == people.size, 0 <= step < order.size
+  claim place_of(people, ranking, lines, order[step], parent)
     == 1 + order[..step].count(other => is_counted(people, lines, other, parent))
 
   at = order[step]
   count_join(order[..step], order[step..], other => {
-    is_counted(people, lines, other, parent) and is_ahead(people[other], people[at], precedence)
+    is_counted(people, lines, other, parent) and is_ahead(people[other], people[at], ranking)
   })
 
   count_same(
     order[..step],
     other => is_counted(people, lines, other, parent),
     other => {
-      is_counted(people, lines, other, parent) and is_ahead(people[other], people[at], precedence)
+      is_counted(people, lines, other, parent) and is_ahead(people[other], people[at], ranking)
     },
   )
 }
 
-pub fn count_places(people: [Person], precedence: Precedence, lines: [Bool]) -> List<Places> {
+pub fn count_places(people: [Person], ranking: Ranking, lines: [Bool]) -> List<Places> {
   require lines.size == people.size
   claim result.size == people.size
   claim if has_sound_births(people) {
-    every at in 0..people.size { has_places(people, precedence, lines, at, result[at]) }
+    every at in 0..people.size { has_places(people, ranking, lines, at, result[at]) }
   }
 
-  order = line_up(people, precedence)
+  order = line_up(people, ranking)
   var places = List.filled(people.size, Places { by_father: 1, by_mother: 1 })
   var ahead = List.filled(people.size, 0)
   for step, at in order {
@@ -214,21 +218,21 @@ pub fn count_places(people: [Person], precedence: Precedence, lines: [Bool]) -> 
 
     invariant if has_sound_births(people) {
       every done in 0..step {
-        has_places(people, precedence, lines, order[done], places[order[done]])
+        has_places(people, ranking, lines, order[done], places[order[done]])
       }
     }
 
     :child(birth) = people[at].origin else continue
     prove if has_sound_births(people) {
-      place_of(people, precedence, lines, at, birth.father) == ahead[birth.father] + 1
+      place_of(people, ranking, lines, at, birth.father) == ahead[birth.father] + 1
     } by {
-      place_counts_those_before(people, precedence, lines, order, step, birth.father)
+      place_counts_those_before(people, ranking, lines, order, step, birth.father)
     }
 
     prove if has_sound_births(people) {
-      place_of(people, precedence, lines, at, birth.mother) == ahead[birth.mother] + 1
+      place_of(people, ranking, lines, at, birth.mother) == ahead[birth.mother] + 1
     } by {
-      place_counts_those_before(people, precedence, lines, order, step, birth.mother)
+      place_counts_those_before(people, ranking, lines, order, step, birth.mother)
     }
 
     places[at] = Places { by_father: ahead[birth.father] + 1, by_mother: ahead[birth.mother] + 1 }
