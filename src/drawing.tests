@@ -1,7 +1,7 @@
 import vectors { vec2 }
 import ./blazon { Count, Ordinary, Pattern }
 import ./family_file
-import ./marshalling { Part, Width }
+import ./marshalling { Part, Width, bearing_afterward }
 import ./measuring { is_mark_width }
 import ./sample_families { cadet_line, cousins, heiress_line, person_called, younger_sons }
 import ./sample_trees { dynasty }
@@ -10,8 +10,7 @@ import ./tree_writing { text_of }
 
 fn drawn(text: Str, name: Str) -> Text {
   var herald = Herald(family_file.parse(text), 180)
-  person = person_called(herald.realm, name)
-  bearing = herald.bearing(person, :whole)
+  bearing = bearing_afterward(edit herald, person_called(herald.realm, name), :whole)
   draw_shield(herald, [bearing]).xml()
 }
 
@@ -71,7 +70,7 @@ test "every corner and every emblem is drawn where the design has it" (
   part: Part,
 ) {
   var herald = Herald(family_file.parse(text_of(dynasty(seed, 20))), width)
-  bearing = herald.bearing(herald.realm.people.size - 1, part)
+  bearing = bearing_afterward(edit herald, herald.realm.people.size - 1, part)
   groups = read_svg(draw_shield(herald, [bearing]).xml()).find_all("g")
   expect groups.size == bearing.panels.size
   for at, panel in bearing.panels {
@@ -117,7 +116,7 @@ test "marks are drawn as pictures, as a number after the ninth, and as a count w
 fn expect_marked_clearly(houses: Int, marks: Int, width: Width, part: Part) {
   text = heiress_line(houses) + younger_sons(houses - 1, marks)
   var herald = Herald(family_file.parse(text), width)
-  bearing = herald.bearing(herald.realm.people.size - 1, part)
+  bearing = bearing_afterward(edit herald, herald.realm.people.size - 1, part)
   shield = read_svg(draw_shield(herald, [bearing]).xml())
   pictures = read_svg(emblem_pictures.xml())
   emblems = shield.find_all("g").flat_map(panel => panel.find_all("use"))

@@ -1,8 +1,8 @@
 // The words that go beside each shield on the roll.
 import ./cadency { MarkRow, PlaceInLine }
-import ./family { Birth, Marriage, Person }
-import ./inheritance { Inheritance }
-import ./marshalling { Bearing, Herald }
+import ./chronicle { Arms, Scene }
+import ./family { Birth, Marriage, Person, Realm }
+import ./marshalling { Bearing }
 import ./refitting { Simplification }
 import ./years { Life }
 
@@ -33,7 +33,7 @@ pub fn ordinal(number: Int) -> Text {
   "{number}{ending}"
 }
 
-fn name_of(herald: Herald, person: Size) -> Text { herald.realm.people[person].name }
+fn name_of(scene: Scene, person: Size) -> Text { scene.realm.people[person].name }
 
 // Returns words such as "born 278, died 305", with only what's written and is past.
 fn years_of(life: Life, asked: Int) -> Text {
@@ -56,8 +56,8 @@ fn life_notes(life: Life, asked: Int) -> List<Note> {
   [Note { text: "{facts[..1].upper_ascii()}{facts[1..]}{shown}." }]
 }
 
-fn house_names(herald: Herald, houses: [Size]) -> Text {
-  listed(houses.map(house => herald.realm.houses[house].name))
+fn house_names(realm: Realm, houses: [Size]) -> Text {
+  listed(houses.map(house => realm.houses[house].name))
 }
 
 fn describe(simplification: Simplification) -> Text {
@@ -69,28 +69,28 @@ fn describe(simplification: Simplification) -> Text {
   }
 }
 
-fn simplified_panels(herald: Herald, bearing: Bearing) -> List<Text> {
+fn simplified_panels(realm: Realm, bearing: Bearing) -> List<Text> {
   is_crosswise = bearing.panels.size > bearing.quartering.shown.size
   var texts = List<Text>()
   for at, panel in bearing.panels {
     if panel.design.simplifications.is_empty() { continue }
     row = if not is_crosswise { "" } else if at < 2 { "upper " } else { "lower " }
     changes = listed(panel.design.simplifications.map(change => describe(change)))
-    texts.push("{row}{herald.realm.houses[panel.house].name} shows {changes}")
+    texts.push("{row}{realm.houses[panel.house].name} shows {changes}")
   }
 
   texts
 }
 
-fn losses(herald: Herald, bearing: Bearing) -> List<Note> {
+fn losses(realm: Realm, bearing: Bearing) -> List<Note> {
   var notes = List<Note>()
-  simplified = simplified_panels(herald, bearing)
+  simplified = simplified_panels(realm, bearing)
   if not simplified.is_empty() {
     notes.push(Note { lead: "Simplified:", text: "{simplified.join("; ")}.", is_loss: true })
   }
 
   if not bearing.quartering.dropped.is_empty() {
-    text = "{house_names(herald, bearing.quartering.dropped)}."
+    text = "{house_names(realm, bearing.quartering.dropped)}."
     notes.push(Note { lead: "Dropped for lack of room:", text, is_loss: true })
   }
 
@@ -98,9 +98,9 @@ fn losses(herald: Herald, bearing: Bearing) -> List<Note> {
 }
 
 // Names the ancestor that a quarter comes from, and each heiress who took it to another family.
-fn source_of(herald: Herald, bearer: Size, house: Size) -> Text {
-  people = herald.realm.people
-  line = herald.inheritance.line_of_descent(bearer, house)
+fn source_of(scene: Scene, bearer: Size, house: Size) -> Text {
+  people = scene.realm.people
+  line = scene.inheritance.line_of_descent(bearer, house)
   founder = people[line[line.size - 1]]
   heiresses = line[1..line.size - 1].reversed()
     .filter(at => people[at].sex is :woman)
@@ -111,11 +111,11 @@ fn source_of(herald: Herald, bearer: Size, house: Size) -> Text {
 }
 
 // Says which of the realm's rules gave a child their arms.
-fn rule_for(herald: Herald, child: Size, birth: Birth) -> Text {
-  quarters = herald.inheritance.quarters
-  their = herald.realm.people[child].sex.possessive
+fn rule_for(scene: Scene, child: Size, birth: Birth) -> Text {
+  quarters = scene.inheritance.quarters
+  their = scene.realm.people[child].sex.possessive
   has_mother_arms = not quarters[birth.mother].is_empty()
-  is_mother_heiress = has_mother_arms and herald.inheritance.heiresses[birth.mother]
+  is_mother_heiress = has_mother_arms and scene.inheritance.heiresses[birth.mother]
   if quarters[birth.father].is_empty() {
     if is_mother_heiress {
       return "Bears {their} mother's arms, as she is an heiress and {their} father has none."
@@ -145,28 +145,28 @@ fn rule_for(herald: Herald, child: Size, birth: Birth) -> Text {
 
 // Returns words such as "Aldric's second child", or "Aldric's second in line" for someone who
 // wasn't born second.
-fn describe_place(herald: Herald, child: Size, in_line: PlaceInLine) -> Text {
-  places = herald.places_by_birth[child]
-  by_birth = if herald.realm.people[in_line.parent].sex is :man {
+fn describe_place(scene: Scene, child: Size, in_line: PlaceInLine) -> Text {
+  places = scene.places_by_birth[child]
+  by_birth = if scene.realm.people[in_line.parent].sex is :man {
     places.by_father
   } else {
     places.by_mother
   }
 
   noun = if in_line.place == by_birth { "child" } else { "in line" }
-  "{name_of(herald, in_line.parent)}'s {ordinal(in_line.place).lower_ascii()} {noun}"
+  "{name_of(scene, in_line.parent)}'s {ordinal(in_line.place).lower_ascii()} {noun}"
 }
 
-fn mark_notes(herald: Herald, bearer: Size, marks: MarkRow) -> List<Note> {
+fn mark_notes(scene: Scene, bearer: Size, marks: MarkRow) -> List<Note> {
   if marks.newest.is_empty() { return [] }
   var texts = marks.newest.map(mark => {
     if mark.added_by != bearer {
-      return "{mark.describe()} from {name_of(herald, mark.added_by)}"
+      return "{mark.describe()} from {name_of(scene, mark.added_by)}"
     }
 
     in_line =
-      cadency.place_in_line(herald.inheritance, bearer) else panic("only a child adds a mark")
-    "{mark.describe()} as {describe_place(herald, bearer, in_line)}"
+      cadency.place_in_line(scene.inheritance, bearer) else panic("only a child adds a mark")
+    "{mark.describe()} as {describe_place(scene, bearer, in_line)}"
   })
 
   if marks.older_count > 0 {
@@ -176,71 +176,51 @@ fn mark_notes(herald: Herald, bearer: Size, marks: MarkRow) -> List<Note> {
   [Note { lead: if texts.size == 1 { "Mark:" } else { "Marks:" }, text: "{listed(texts)}." }]
 }
 
-// What a shield shows, before any of it is dropped.
-pub data Arms { houses: List<Size>, marks: List<Int> }
-
-pub fn Arms.new(inheritance: Inheritance, at: Size) -> Arms {
-  marks = cadency.marks_of(inheritance, at).map(mark => Int(mark.place))
-  Arms { houses: inheritance.quarters[at], marks }
-}
-
 // What the dead pass on can change, so "his father's arms" may not be those on his father's card.
-fn changed_parent_notes(
-  herald: Herald,
-  child: Size,
-  birth: Birth,
-  died_with: Map<Size, Arms>,
-) -> List<Note> {
-  inheritance = herald.inheritance
-  when = if inheritance.year == years.afterward {
+fn changed_parent_notes(scene: Scene, child: Size, birth: Birth) -> List<Note> {
+  inheritance = scene.inheritance
+  when = if scene.shield_year() == years.afterward {
     "at the story's end"
   } else {
-    "in {inheritance.year}"
+    "in {scene.shield_year()}"
   }
 
   [birth.father, birth.mother].filter_map(parent => {
-    before = try died_with.get(parent)
+    before = try scene.died_with(parent)
     now = Arms(inheritance, parent)
     gives_marks = cadency.place_in_line(inheritance, child)?.parent == parent
     if now.houses == before.houses and (now.marks == before.marks or not gives_marks) {
       return none
     }
 
-    person = herald.realm.people[parent]
+    person = scene.realm.people[parent]
     Note {
       text: "{person.name}'s arms are taken as they would be {when}, and not as at {person.sex.possessive} death.",
     }
   })
 }
 
-// `died_with` has the arms of those with cards who died by this shield's year.
-pub fn explain_child(
-  herald: Herald,
-  child: Size,
-  birth: Birth,
-  bearing: Bearing,
-  died_with: Map<Size, Arms>,
-) -> Caption {
-  person = herald.realm.people[child]
-  var notes = life_notes(person.life, herald.year)
-  notes.push(Note { text: rule_for(herald, child, birth) })
-  notes.append(changed_parent_notes(herald, child, birth, died_with))
+pub fn explain_child(scene: Scene, child: Size, birth: Birth, bearing: Bearing) -> Caption {
+  person = scene.realm.people[child]
+  var notes = life_notes(person.life, scene.asked_year)
+  notes.push(Note { text: rule_for(scene, child, birth) })
+  notes.append(changed_parent_notes(scene, child, birth))
   for at, house in bearing.quartering.shown {
-    lead = "{at + 1}. {herald.realm.houses[house].name},"
-    notes.push(Note { lead, text: source_of(herald, child, house) })
+    lead = "{at + 1}. {scene.realm.houses[house].name},"
+    notes.push(Note { lead, text: source_of(scene, child, house) })
   }
 
-  twice = herald.inheritance.inherited_twice(child)
+  twice = scene.inheritance.inherited_twice(child)
   if not twice.is_empty() {
     notes.push(Note {
       lead: "Inherited twice, counted once:",
-      text: "{house_names(herald, twice)}.",
+      text: "{house_names(scene.realm, twice)}.",
     })
   }
 
   relation = if person.sex is :man { "Son" } else { "Daughter" }
-  parents = "{name_of(herald, birth.father)} and {name_of(herald, birth.mother)}"
-  standing = if herald.inheritance.heiresses[child] and not bearing.panels.is_empty() {
+  parents = "{name_of(scene, birth.father)} and {name_of(scene, birth.mother)}"
+  standing = if scene.inheritance.heiresses[child] and not bearing.panels.is_empty() {
     ", and an heiress"
   } else {
     ""
@@ -249,42 +229,40 @@ pub fn explain_child(
   Caption {
     title: person.name,
     subtitle: "{relation} of {parents}{standing}",
-    notes: notes + mark_notes(herald, child, bearing.marks) + losses(herald, bearing),
+    notes: notes + mark_notes(scene, child, bearing.marks) + losses(scene.realm, bearing),
   }
 }
 
-fn explain_half(herald: Herald, side: Str, spouse: Size, bearing: Bearing) -> List<Note> {
+fn explain_half(scene: Scene, side: Str, spouse: Size, bearing: Bearing) -> List<Note> {
   houses = if bearing.panels.is_empty() {
     "no arms"
   } else {
-    house_names(herald, bearing.quartering.shown)
+    house_names(scene.realm, bearing.quartering.shown)
   }
 
-  [Note { lead: "{side}, {name_of(herald, spouse)}:", text: "{houses}." }]
-    + mark_notes(herald, spouse, bearing.marks)
-    + losses(herald, bearing)
+  [Note { lead: "{side}, {name_of(scene, spouse)}:", text: "{houses}." }]
+    + mark_notes(scene, spouse, bearing.marks)
+    + losses(scene.realm, bearing)
 }
 
 pub fn explain_marriage(
-  herald: Herald,
+  scene: Scene,
   marriage: Marriage,
   dexter: Bearing,
   sinister: Bearing,
 ) -> Caption {
   when = if marriage.married.is_written { " in {marriage.married.year}" } else { "" }
   var notes = List<Note>()
-  if herald.inheritance.year < herald.year {
-    notes.push(Note {
-      text: "Shown as in {herald.inheritance.year}, when a death ended the marriage.",
-    })
+  if scene.shield_year() < scene.asked_year {
+    notes.push(Note { text: "Shown as in {scene.shield_year()}, when a death ended the marriage." })
   }
 
   Caption {
-    title: "{name_of(herald, marriage.dexter)} and {name_of(herald, marriage.sinister)}",
+    title: "{name_of(scene, marriage.dexter)} and {name_of(scene, marriage.sinister)}",
     subtitle: "Married{when}, with their arms side by side",
     notes: notes
-      + explain_half(herald, "Left", marriage.dexter, dexter)
-      + explain_half(herald, "Right", marriage.sinister, sinister),
+      + explain_half(scene, "Left", marriage.dexter, dexter)
+      + explain_half(scene, "Right", marriage.sinister, sinister),
   }
 }
 
@@ -293,19 +271,19 @@ fn founder_name(person: Person, asked: Int) -> Text {
   if person.stated_heiress == true { "the heiress {name}" } else { name }
 }
 
-pub fn explain_house(herald: Herald, house: Size, bearing: Bearing) -> Caption {
-  founders = herald.realm.people.filter(
-    person => person.origin == :founder(house) and person.life.born.has_come(herald.year)
+pub fn explain_house(realm: Realm, house: Size, bearing: Bearing, asked_year: Int) -> Caption {
+  founders = realm.people.filter(
+    person => person.origin == :founder(house) and person.life.born.has_come(asked_year)
   )
   text = if founders.is_empty() {
     "Borne by nobody in this tree."
   } else {
-    "Borne by {listed(founders.map(person => founder_name(person, herald.year)))}."
+    "Borne by {listed(founders.map(person => founder_name(person, asked_year)))}."
   }
 
   Caption {
-    title: herald.realm.houses[house].name,
-    subtitle: herald.realm.houses[house].description,
-    notes: [Note { text }] + losses(herald, bearing),
+    title: realm.houses[house].name,
+    subtitle: realm.houses[house].description,
+    notes: [Note { text }] + losses(realm, bearing),
   }
 }

@@ -1,5 +1,6 @@
+import ./chronicle { Chronicle }
 import ./family_file
-import ./marshalling { Width }
+import ./marshalling { Herald, Width }
 import ./sample_families { cousins, heiress_line, person_called }
 
 fn lines_of(caption: Caption) -> List<Text> {
@@ -7,12 +8,18 @@ fn lines_of(caption: Caption) -> List<Text> {
     + caption.notes.map(note => "{"{note.lead} {note.text}".trim()}")
 }
 
+fn last_scene(realm: Realm) -> Scene {
+  var chronicle = Chronicle(realm, years.afterward)
+  chronicle.scene_in(years.afterward)
+}
+
 fn child_lines(text: Str, name: Str, width: Width = 180) -> List<Text> {
   var herald = Herald(family_file.parse(text), width)
   child = person_called(herald.realm, name)
   :child(birth) = herald.realm.people[child].origin else panic("the test names a child")
-  bearing = herald.bearing(child, :whole)
-  lines_of(explain_child(herald, child, birth, bearing, Map()))
+  scene = last_scene(herald.realm)
+  bearing = herald.bearing(scene.inheritance, child, :whole)
+  lines_of(explain_child(scene, child, birth, bearing))
 }
 
 test "each quarter is traced, and those inherited twice are named" {
@@ -70,16 +77,17 @@ test "what is simplified or dropped is listed" {
 test "each half of a marriage lists its own losses" {
   var herald = Herald(family_file.parse("{heiress_line(4)}woman Meg\nmarriage Meg + Lord 3"), 90)
   marriage = herald.realm.marriages[3]
-  dexter = herald.bearing(marriage.dexter, :dexter)
-  sinister = herald.bearing(marriage.sinister, :sinister)
-  expect lines_of(explain_marriage(herald, marriage, dexter, sinister))[2..]
+  scene = last_scene(herald.realm)
+  dexter = herald.bearing(scene.inheritance, marriage.dexter, :dexter)
+  sinister = herald.bearing(scene.inheritance, marriage.sinister, :sinister)
+  expect lines_of(explain_marriage(scene, marriage, dexter, sinister))[2..]
     == ["Left, Lord 3: H0 and H1.", "Dropped for lack of room: H2 and H3.", "Right, Meg: no arms."]
 }
 
 test "a house names those who first bear it" {
   var herald = Herald(family_file.parse("{cousins}\nman Odo: house Thorne"), 180)
   bearing = herald.house_bearing(1)
-  expect lines_of(explain_house(herald, 1, bearing))
+  expect lines_of(explain_house(herald.realm, 1, bearing, years.afterward))
     == ["Thorne", "Argent, three roses gules", "Borne by the heiress Maud and Odo."]
 }
 

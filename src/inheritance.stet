@@ -69,6 +69,10 @@ pub type Inheritance {
   }
   claim every at in 0..@people.size { is_settled(@people, @heiresses, @quarters, at) }
 
+pub spec fn Inheritance.is_of(self, realm: Realm) -> Bool {
+  @people == realm.people and @precedence == realm.precedence
+}
+
 fn quarter_together(senior: [Size], junior: [Size]) -> List<Size> {
   claim result == senior + junior.filter(house => not senior.has(house))
   claim if is_distinct(senior) and is_distinct(junior) { is_distinct(result) }
@@ -105,9 +109,7 @@ fn settle_quarters(people: [Person], heiresses: [Bool]) -> List<List<Size>> {
 }
 
 pub fn Inheritance.new(realm: Realm, year: Int) -> Inheritance {
-  claim result.people == realm.people
-    and result.precedence == realm.precedence
-    and result.year == year
+  claim result.is_of(realm) and result.year == year
 
   people = realm.people
   lines = succession.living_lines(people, year)

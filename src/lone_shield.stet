@@ -1,6 +1,7 @@
 // Draws one person's shield by itself, on a transparent ground.
 import ./drawing { draw_shield }
 import ./family { Realm }
+import ./inheritance { Inheritance }
 import ./lettering { Block }
 import ./marshalling { Herald, Width }
 import ./shape
@@ -13,12 +14,12 @@ const margin = 8.0
 // them.
 pub data LoneShield { svg: Text, dropped: List<Text> }
 
-pub fn draw_alone(take realm: Realm, person: Size, width: Width, year: Int) -> LoneShield {
-  require realm.people[person].life.born.has_come(year)
+pub fn draw_alone(take realm: Realm, person: Size, width: Width, asked_year: Int) -> LoneShield {
+  require realm.people[person].life.born.has_come(asked_year)
 
-  var herald = Herald(realm, width, year)
-  herald.turn_to(herald.realm.people[person].life.year_of_arms(year))
-  bearing = herald.bearing(person, :whole)
+  inheritance = Inheritance(realm, realm.people[person].life.year_of_arms(asked_year))
+  var herald = Herald(realm, width)
+  bearing = herald.bearing(inheritance, person, :whole)
   height = F64(width) * shape.shield_height_ratio
   var picture = Block { svg: drawing.emblem_pictures, height: 0.0 }
   picture.place(Block { svg: draw_shield(herald, [bearing]), height }, margin, margin)

@@ -9,7 +9,7 @@ import ./shape { Point, Shape, across, down }
 import ./svg_reading { Element, read_svg, titles_in }
 import ./tree_model { Tree }
 import ./tree_writing { text_of }
-import ./years { Year }
+import ./years
 
 fn picture_of(realm: Realm, name: Str, width: Width, year: Int = years.afterward) -> Element {
   person = person_called(realm, name)
@@ -26,7 +26,7 @@ const unarmed = "\nman Wat\nwoman Nan\nmarriage Wat + Nan\nson Blank"
 
 fn expect_as_in_roll(tree: Tree, width: Width) {
   realm = family_file.parse(text_of(tree) + unarmed)
-  svg = draw_roll(realm, width, Year.of(tree.year))
+  svg = draw_roll(realm, width, tree.year)
   (page, cards) = (read_svg(svg).children[0], cards_in(svg))
   for at, born in tree.years().born {
     if born > tree.year { continue }

@@ -117,7 +117,7 @@ fn write_roll(file: cli.FileOrDash, options: RollOptions) {
   realm = read_realm(contents)
   out = options.out?.path()
   refuse_family_file(out, file, contents)
-  write_output(out, roll.draw_roll(realm, options.size, options.year))
+  write_output(out, roll.draw_roll(realm, options.size, options.year else years.afterward))
 }
 
 fn print_trace(file: cli.FileOrDash, name: Str, options: TraceOptions) {

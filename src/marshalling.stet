@@ -2,12 +2,10 @@
 import ./cadency { MarkRow }
 import ./disks { Disks }
 import ./family { House, Realm }
-import ./inheritance { Inheritance, has_houses_below }
+import ./inheritance { Inheritance, has_houses_below, quarters_are_few }
 import ./quartering { Quartering, Room, are_readable, compartments }
 import ./refitting { Design }
 import ./shape { Shape, across }
-import ./succession { Places }
-import ./years
 
 // In pixels. Half of the smallest shield is just wide enough for one compartment, and the largest
 // fills a screen.
@@ -67,19 +65,14 @@ data Space { area: Shape, room: Room, layouts: List<List<Shape>> }
 // is most of the work, so each design is only made once.
 data PanelKey { house: Size, part: Part, compartments: Room, position: Size, mark_slots: Int }
 
-// `year` is the one that was asked for. `inheritance` is for the year of the shield in hand, which
-// is earlier for the dead.
+// Designs a realm's shields at one width. Layouts and designs are the same in every year.
 pub type Herald {
   pub readonly realm: Realm,
-  pub readonly year: Int,
-  pub readonly inheritance: Inheritance,
-  pub readonly places_by_birth: List<Places>,
   pub readonly width: Width,
   spaces: Map<Part, Space>,
   designs: Map<PanelKey, Design> = Map(),
 }
-  claim @inheritance.people == @realm.people and has_houses_below(@realm.people, @realm.houses.size)
-  claim @inheritance.precedence == @realm.precedence
+  claim has_houses_below(@realm.people, @realm.houses.size)
   claim every part, space in @spaces { space.is_for(part, @width, @realm.houses.size) }
 
   // A design that's used again is the one that would have been made afresh.
@@ -116,10 +109,9 @@ fn room_for(part: Part, width: Width, houses: Size) -> Room {
   quartering.room_in(area_of(part, F64(width)), houses)
 }
 
-pub fn Herald.new(take realm: Realm, width: Width, year: Int = years.afterward) -> Herald {
+pub fn Herald.new(take realm: Realm, width: Width) -> Herald {
   require has_houses_below(realm.people, realm.houses.size)
   claim result.realm == old realm and result.width == width
-  claim result.year == year and result.inheritance.year == year
 
   spaces = Map.of(Part.all, part => {
     area = area_of(part, F64(width))
@@ -133,15 +125,7 @@ pub fn Herald.new(take realm: Realm, width: Width, year: Int = years.afterward) 
     (part, Space { area, room, layouts })
   })
 
-  places_by_birth = succession.places_by_birth(realm.people)
-  Herald { inheritance: Inheritance(realm, year), places_by_birth, realm, year, width, spaces }
-}
-
-pub fn Herald.turn_to(edit self, year: Int) {
-  claim @inheritance.year == year
-  claim identical(self, Herald { ..old self, inheritance: @inheritance })
-
-  if @inheritance.year != year { @inheritance = Inheritance(@realm, year) }
+  Herald { realm, width, spaces }
 }
 
 // Marks sit side by side in the middle of the top edge.
@@ -205,12 +189,14 @@ pub fn Herald.house_bearing(edit self, house: Size) -> Bearing {
   @bearing_of([house], MarkRow([]), :whole)
 }
 
-pub fn Herald.bearing(edit self, person: Size, part: Part) -> Bearing {
+// The shield is of the same year as the inheritance.
+pub fn Herald.bearing(edit self, inheritance: Inheritance, person: Size, part: Part) -> Bearing {
+  proved require inheritance.is_of(@realm)
   claim result.accounts_for(
-    @inheritance.quarters[person],
+    inheritance.quarters[person],
     room_for(part, @width, @realm.houses.size),
   )
-  claim result.shows(MarkRow(cadency.marks_of(@inheritance, person)))
+  claim result.shows(MarkRow(cadency.marks_of(inheritance, person)))
   claim identical(result.area, area_of(part, F64(@width))) and result.is_fitted(@realm.houses)
   claim identical(self, Herald { ..old self, designs: @designs })
 
@@ -218,8 +204,8 @@ pub fn Herald.bearing(edit self, person: Size, part: Part) -> Bearing {
   claim result.quartering.dropped.is_empty()
     or not are_readable(compartments(area_of(part, F64(@width)), result.panels.size + 1))
 
-  quarters = copy @inheritance.quarters[person]
-  proof inheritance.quarters_are_few(@inheritance, person, @realm.houses.size)
-  marks = MarkRow(cadency.marks_of(@inheritance, person))
+  quarters = inheritance.quarters[person]
+  proof quarters_are_few(inheritance, person, @realm.houses.size)
+  marks = MarkRow(cadency.marks_of(inheritance, person))
   @bearing_of(quarters, marks, part)
 }

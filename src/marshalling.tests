@@ -3,11 +3,18 @@ import ./measuring { is_near, is_within }
 import ./sample_families { cousins, heiress_line, person_called }
 import ./sample_trees { Step, tree_of }
 import ./tree_writing { text_of }
+import ./years
+
+// The drawing's tests use this too.
+pub fn bearing_afterward(edit herald: Herald, person: Size, part: Part) -> Bearing {
+  inheritance = Inheritance(herald.realm, years.afterward)
+  herald.bearing(inheritance, person, part)
+}
 
 fn bearing_in(text: Str, name: Str, part: Part, width: Width) -> Bearing {
   realm = family_file.parse(text)
   var herald = Herald(realm, width)
-  herald.bearing(person_called(realm, name), part)
+  bearing_afterward(edit herald, person_called(realm, name), part)
 }
 
 test "a spouse's quarters and marks keep to their own half" {
@@ -49,7 +56,7 @@ test "a design that's used again is the one that would have been made afresh" (s
   var herald = Herald(family_file.parse(text_of(tree_of(steps))), 180)
   for person in 0..herald.realm.people.size {
     for part in Part.all {
-      bearing = herald.bearing(person, part)
+      bearing = bearing_afterward(edit herald, person, part)
       for panel in bearing.panels {
         blazon = herald.realm.houses[panel.house].blazon
         expect panel.design == refitting.refit(blazon, panel.cell, bearing.marked)

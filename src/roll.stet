@@ -1,12 +1,13 @@
 // Lays out the roll: the founding houses, and then each generation's children and marriages.
 import markup
+import ./chronicle { Chronicle, Scene }
 import ./drawing { draw_shield, number }
-import ./explaining { Arms, Caption }
+import ./explaining { Caption }
 import ./family { Birth, Marriage, Realm }
 import ./lettering { Block, Style, paragraph }
 import ./marshalling { Bearing, Herald, Width }
 import ./shape
-import ./years { Year }
+import ./years
 
 const margin = 48.0
 const gap = 20.0
@@ -62,26 +63,26 @@ fn side_by_side(herald: Herald, bearings: [Bearing], caption: Caption, ground: S
   Card { content, ground }
 }
 
-fn child_card(edit herald: Herald, person: Size, birth: Birth, died_with: Map<Size, Arms>) -> Card {
-  bearing = herald.bearing(person, :whole)
-  side_by_side(
-    herald,
-    [bearing],
-    explaining.explain_child(herald, person, birth, bearing, died_with),
-    child_ground,
-  )
+fn child_card(edit herald: Herald, scene: Scene, person: Size, birth: Birth) -> Card {
+  proved require scene.realm == herald.realm
+
+  bearing = herald.bearing(scene.inheritance, person, :whole)
+  caption = explaining.explain_child(scene, person, birth, bearing)
+  side_by_side(herald, [bearing], caption, child_ground)
 }
 
-fn marriage_card(edit herald: Herald, marriage: Marriage) -> Card {
-  dexter = herald.bearing(marriage.dexter, :dexter)
-  sinister = herald.bearing(marriage.sinister, :sinister)
-  caption = explaining.explain_marriage(herald, marriage, dexter, sinister)
+fn marriage_card(edit herald: Herald, scene: Scene, marriage: Marriage) -> Card {
+  proved require scene.realm == herald.realm
+
+  dexter = herald.bearing(scene.inheritance, marriage.dexter, :dexter)
+  sinister = herald.bearing(scene.inheritance, marriage.sinister, :sinister)
+  caption = explaining.explain_marriage(scene, marriage, dexter, sinister)
   side_by_side(herald, [dexter, sinister], caption, marriage_ground)
 }
 
-fn house_card(edit herald: Herald, house: Size, width: F64) -> Card {
+fn house_card(edit herald: Herald, house: Size, width: F64, asked_year: Int) -> Card {
   bearing = herald.house_bearing(house)
-  caption = explaining.explain_house(herald, house, bearing)
+  caption = explaining.explain_house(herald.realm, house, bearing, asked_year)
   var content = Block.empty()
   content.place(shield_block(herald, [bearing]), (width - F64(herald.width)) / 2.0, gap)
   content.place(
@@ -120,12 +121,12 @@ fn add_remark(edit page: Block, text: Str, width: F64) {
   page.append(paragraph(text, style, width), 10.0)
 }
 
-fn add_houses(edit page: Block, edit herald: Herald) {
+fn add_houses(edit page: Block, edit herald: Herald, asked_year: Int) {
   width = content_width(herald)
   add_heading(edit page, "The Founding Houses", width)
   unarmed = herald.realm.people
-    .filter(person => person.origin is :unarmed and person.life.born.has_come(herald.year))
-    .map(person => explaining.name_with_years(person, herald.year))
+    .filter(person => person.origin is :unarmed and person.life.born.has_come(asked_year))
+    .map(person => explaining.name_with_years(person, asked_year))
   if not unarmed.is_empty() {
     add_remark(edit page, "Of no house: {explaining.listed(unarmed)}.", width)
   }
@@ -133,61 +134,58 @@ fn add_houses(edit page: Block, edit herald: Herald) {
   narrowest = max(F64(herald.width) + 2.0 * gap, min_house_width)
   columns = ((width + gap) / (narrowest + gap)).floor().to_int() else panic("the widths are finite")
   house_width = (width + gap) / F64(columns) - gap
-  cards =
-    List.filled_by(herald.realm.houses.size, house => house_card(edit herald, house, house_width))
+  cards = List.filled_by(
+    herald.realm.houses.size,
+    house => house_card(edit herald, house, house_width, asked_year),
+  )
   add_cards(edit page, cards, columns, house_width)
 }
 
 type Subject = child(Size, Birth) | marriage(Marriage)
 
-// `year` is the one whose arms the card shows.
-data Entry { subject: Subject, generation: Int, year: Int }
+data Entry { subject: Subject, generation: Int, shield_year: Int }
 
 // Someone whose parents aren't in the tree has no card, and is named with the houses instead. A
 // marriage comes after the children of the later spouse's generation.
-fn entries_in(realm: Realm, asked: Int) -> List<Entry> {
+fn entries_in(realm: Realm, asked_year: Int) -> List<Entry> {
   people = realm.people
   var entries = List<Entry>()
   for at, person in people {
-    if person.origin is :child(birth) and person.life.born.has_come(asked) {
-      year = person.life.year_of_arms(asked)
-      entries.push(Entry { subject: :child(at, birth), generation: person.generation, year })
+    if person.origin is :child(birth) and person.life.born.has_come(asked_year) {
+      shield_year = person.life.year_of_arms(asked_year)
+      entries.push(Entry { subject: :child(at, birth), generation: person.generation, shield_year })
     }
   }
 
   for marriage in realm.marriages {
-    if not marriage.married.has_come(asked) { continue }
+    if not marriage.married.has_come(asked_year) { continue }
     generation = max(people[marriage.dexter].generation, people[marriage.sinister].generation)
-    year = realm.year_of_marriage_arms(marriage, asked)
-    entries.push(Entry { subject: :marriage(marriage), generation, year })
+    shield_year = realm.year_of_marriage_arms(marriage, asked_year)
+    entries.push(Entry { subject: :marriage(marriage), generation, shield_year })
   }
 
   entries
 }
 
-// The cards are drawn in order of year, so that each year's arms are only worked out once, and
-// so that what the dead died with is known by the time of their heirs' cards.
-fn draw_cards(edit herald: Herald, entries: [Entry]) -> List<Card> {
+// The cards are returned in the entries' order, but are drawn in order of year, which is quicker.
+fn draw_cards(edit herald: Herald, entries: [Entry], asked_year: Int) -> List<Card> {
   var cards = List.filled(entries.size, Card { content: Block.empty(), ground: "" })
-  var died_with = Map<Size, Arms>()
-  for at in List.filled_by(entries.size, at => at).sorted_by(at => entries[at].year) {
-    herald.turn_to(entries[at].year)
+  var chronicle = Chronicle(herald.realm, asked_year)
+  for at in List.filled_by(entries.size, at => at).sorted_by(at => entries[at].shield_year) {
+    scene = chronicle.scene_in(entries[at].shield_year)
     cards[at] = match entries[at].subject {
-      :child(person, birth) => {
-        if entries[at].year < herald.year { died_with[person] = Arms(herald.inheritance, person) }
-        child_card(edit herald, person, birth, died_with)
-      }
-      :marriage(marriage) => marriage_card(edit herald, marriage)
+      :child(person, birth) => child_card(edit herald, scene, person, birth)
+      :marriage(marriage) => marriage_card(edit herald, scene, marriage)
     }
   }
 
   cards
 }
 
-fn add_generations(edit page: Block, edit herald: Herald) {
-  entries = entries_in(herald.realm, herald.year)
+fn add_generations(edit page: Block, edit herald: Herald, asked_year: Int) {
+  entries = entries_in(herald.realm, asked_year)
   var generations = List.filled(herald.realm.people.last()?.generation else 0, List<Card>())
-  for at, card in take draw_cards(edit herald, entries) {
+  for at, card in take draw_cards(edit herald, entries, asked_year) {
     generations[entries[at].generation - 1].push(card)
   }
 
@@ -198,13 +196,17 @@ fn add_generations(edit page: Block, edit herald: Herald) {
   }
 }
 
-pub fn draw_roll(take realm: Realm, shield_width: Width, year: Year? = none) -> Text {
-  var herald = Herald(realm, shield_width, year else years.afterward)
+pub fn draw_roll(
+  take realm: Realm,
+  shield_width: Width,
+  asked_year: Int = years.afterward,
+) -> Text {
+  var herald = Herald(realm, shield_width)
   title = herald.realm.title
   var page = paragraph(title, Style { size: 44.0, is_centered: true }, content_width(herald))
-  if year is some(asked) {
+  if asked_year != years.afterward {
     style = Style { size: 27.0, color: rubric, is_centered: true }
-    page.append(paragraph("In the year {asked}", style, content_width(herald)), 0.0)
+    page.append(paragraph("In the year {asked_year}", style, content_width(herald)), 0.0)
   }
 
   add_remark(
@@ -212,8 +214,8 @@ pub fn draw_roll(take realm: Realm, shield_width: Width, year: Year? = none) -> 
     "Quarters run from left to right and from top to bottom, with the most senior first. Two houses fill four quarters crosswise.",
     content_width(herald),
   )
-  add_houses(edit page, edit herald)
-  add_generations(edit page, edit herald)
+  add_houses(edit page, edit herald, asked_year)
+  add_generations(edit page, edit herald, asked_year)
 
   width = content_width(herald) + 2.0 * margin
   height = (page.height + 2.0 * margin).ceil()

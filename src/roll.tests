@@ -423,7 +423,7 @@ fn founders_of(tree: Tree, house: Size) -> Text {
 }
 
 fn expect_roll_of(tree: Tree, scale: Scale) {
-  cards = cards_in(draw_roll(family_file.parse(text_of(tree)), scale.width, Year.of(tree.year)))
+  cards = cards_in(draw_roll(family_file.parse(text_of(tree)), scale.width, tree.year))
   dates = tree.years()
   children = tree.everyone()
     .filter(at => tree.people[at].parents is not none and dates.born[at] <= tree.year)

@@ -54,20 +54,20 @@ fn earlier_spells(realm: Realm, at: Size, last: Int) -> List<Spell> {
   spells.reversed()
 }
 
-fn summary(person: Person, houses: Size, year: Int) -> Text {
+fn summary(person: Person, houses: Size, asked_year: Int) -> Text {
   arms = if houses == 0 { "no arms" } else { "the arms of {houses.with_noun("house", "houses")}" }
-  died = person.life.death_before(year) else return "{person.name} has {arms}.\n"
+  died = person.life.death_before(asked_year) else return "{person.name} has {arms}.\n"
   "{person.name} had {arms} at {person.sex.possessive} death in {died}.\n"
 }
 
-pub fn trace_person(realm: Realm, at: Size, year: Int) -> Text {
-  require realm.people[at].life.born.has_come(year)
+pub fn trace_person(realm: Realm, at: Size, asked_year: Int) -> Text {
+  require realm.people[at].life.born.has_come(asked_year)
 
   person = realm.people[at]
-  inheritance = Inheritance(realm, person.life.year_of_arms(year))
+  inheritance = Inheritance(realm, person.life.year_of_arms(asked_year))
   quarters = inheritance.quarters[at]
   twice = Set.of(inheritance.inherited_twice(at))
-  var text = summary(person, quarters.size, year)
+  var text = summary(person, quarters.size, asked_year)
   for index, house in quarters {
     line = describe_line(realm.people, inheritance.line_of_descent(at, house))
     text.add("\n{index + 1}. {realm.houses[house].name}: {realm.houses[house].description}\n")

@@ -6,7 +6,7 @@ pub data Date { year: Year, is_written: Bool }
 
 pub data Life { born: Date, died: Year? }
 
-// Everything in the file is past by then.
+// This stands in when no year is asked for. Everything in the file is past by then.
 pub const afterward = 10_000
 
 pub fn Date.has_come(self, year: Int) -> Bool { @year <= year }
