@@ -33,7 +33,7 @@ type Draft {
   precedence: Precedence = :as_listed,
   houses: List<House> = [],
   people: List<PersonLine> = [],
-  marriages: List<MarriageLine> = [],
+  marriage_lines: List<MarriageLine> = [],
   household: Household? = none,  // This is the latest marriage's.
   house_by_name: Map<Text, Size> = Map(),
   person_by_name: Map<Text, Size> = Map(),
@@ -147,7 +147,7 @@ fn Draft.read_marriage(edit self, start: Start, text: Str) {
   (names, detail) = text.cut(':')
   [first, second] = names.split('+').list()
     else fail Mistake { line, message: "expected a line such as 'marriage Aldric + Maud'" }
-  @marriages.push(MarriageLine {
+  @marriage_lines.push(MarriageLine {
     line,
     first: read_name(line, first),
     second: read_name(line, second),
@@ -181,7 +181,7 @@ fn Draft.read_child(edit self, start: Start, text: Str, sex: Sex) {
   edit household = @household
     else fail Mistake { line: start.line, message: "a child has to come below a marriage" }
   household.add_child(start)
-  @read_person(start.line, text, sex, :of_marriage(@marriages.size - 1))
+  @read_person(start.line, text, sex, :of_marriage(@marriage_lines.size - 1))
 }
 
 // An accent may be typed as a character of its own.

@@ -1,8 +1,9 @@
 // Links the lines of the family file into a tree, once they've all been read.
 part of family_file
 
-// Dexter and sinister are as in a Marriage.
-data Spouses { dexter: Size, sinister: Size }
+// The two people of a marriage line, before its year is worked out. Dexter and sinister are as in a
+// Marriage. A list of couples is in the order of the marriage lines.
+data Couple { dexter: Size, sinister: Size }
 
 fn Draft.find_spouse(self, line: Int, name: Str) -> Size {
   @person_by_name.get(name_key(name))
@@ -15,8 +16,8 @@ spec fn Draft.is_called(self, at: Int, name: Text) -> Bool {
 
 // A marriage is between the two people that its line names. A husband is on the left of his wife,
 // and otherwise the first named is.
-spec fn Draft.is_marriage_of(self, marriage: Spouses, line: MarriageLine) -> Bool {
-  (left, right) = (marriage.dexter, marriage.sinister)
+spec fn Draft.is_marriage_of(self, couple: Couple, line: MarriageLine) -> Bool {
+  (left, right) = (couple.dexter, couple.sinister)
   if @is_called(left, line.first) and @is_called(right, line.second) {
     return @people[left].sex is :man or @people[right].sex is :woman
   }
@@ -27,14 +28,14 @@ spec fn Draft.is_marriage_of(self, marriage: Spouses, line: MarriageLine) -> Boo
     and @people[right].sex is :woman
 }
 
-fn Draft.link_marriages(self) -> List<Spouses> {
-  claim if succeeds { result.size == @marriages.size }
+fn Draft.link_couples(self) -> List<Couple> {
+  claim if succeeds { result.size == @marriage_lines.size }
   claim if succeeds {
-    every at in 0..result.size { @is_marriage_of(result[at], @marriages[at]) }
+    every at in 0..result.size { @is_marriage_of(result[at], @marriage_lines[at]) }
   }
 
-  var marriages = List<Spouses>(), couples = Set<(Int, Int)>()
-  for marriage in @marriages {
+  var couples = List<Couple>(), seen = Set<(Int, Int)>()
+  for marriage in @marriage_lines {
     line = marriage.line
     first = @find_spouse(line, marriage.first)
     second = @find_spouse(line, marriage.second)
@@ -42,20 +43,20 @@ fn Draft.link_marriages(self) -> List<Spouses> {
       fail Mistake { line, message: "a marriage needs two people" }
     }
 
-    if not couples.add((min(first, second), max(first, second))) {
+    if not seen.add((min(first, second), max(first, second))) {
       fail Mistake { line, message: "{marriage.first} and {marriage.second} are already married" }
     }
 
     is_wife_first = @people[first].sex is :woman and @people[second].sex is :man
     (dexter, sinister) = if is_wife_first { (second, first) } else { (first, second) }
-    marriages.push(Spouses { dexter, sinister })
+    couples.push(Couple { dexter, sinister })
   }
 
-  marriages
+  couples
 }
 
 // A child's parents are the spouses of its marriage.
-spec fn Draft.is_origin_of(self, origin: Origin, at: Int, marriages: [Spouses]) -> Bool {
+spec fn Draft.is_origin_of(self, origin: Origin, at: Int, couples: [Couple]) -> Bool {
   if not 0 <= at < @people.size { return false }
   match @people[at].descent {
     :unarmed => origin is :unarmed
@@ -63,19 +64,19 @@ spec fn Draft.is_origin_of(self, origin: Origin, at: Int, marriages: [Spouses]) 
       and house < @houses.size
       and name_key(@houses[house].name) == name_key(name)
     :of_marriage(marriage) => origin is :child(birth)
-      and marriage < marriages.size
-      and birth.father == marriages[marriage].dexter
-      and birth.mother == marriages[marriage].sinister
+      and marriage < couples.size
+      and birth.father == couples[marriage].dexter
+      and birth.mother == couples[marriage].sinister
       and birth.father < @people.size
       and birth.mother < @people.size
       and @people[birth.father].sex != @people[birth.mother].sex
   }
 }
 
-fn Draft.link_origins(self, marriages: [Spouses]) -> List<Origin> {
+fn Draft.link_origins(self, couples: [Couple]) -> List<Origin> {
   claim if succeeds { result.size == @people.size }
   claim if succeeds {
-    every at in 0..result.size { @is_origin_of(result[at], at, marriages) }
+    every at in 0..result.size { @is_origin_of(result[at], at, couples) }
   }
 
   var origins = List<Origin>()
@@ -89,8 +90,8 @@ fn Draft.link_origins(self, marriages: [Spouses]) -> List<Origin> {
         origins.push(:founder(house))
       }
       :of_marriage(marriage) => {
-        father = marriages[marriage].dexter
-        mother = marriages[marriage].sinister
+        father = couples[marriage].dexter
+        mother = couples[marriage].sinister
         if @people[father].sex == @people[mother].sex {
           fail Mistake { line, message: "a child needs a father and a mother to inherit from" }
         }
@@ -130,11 +131,10 @@ fn Draft.link(self) -> Realm {
   claim if succeeds { has_sound_births(result.people) }
   claim if succeeds { family.are_in_order(result.marriages) }
 
-  couples = @link_marriages()
+  couples = @link_couples()
   origins = @link_origins(couples)
   generations = @count_generations(origins)
   dates = @link_dates(couples, generations)
-  @check_marriage_order(couples)
   people = List.filled_by(@people.size, at => Person {
     name: @people[at].name,
     sex: @people[at].sex,
@@ -161,18 +161,16 @@ fn Draft.link(self) -> Realm {
 }
 
 spec fn Draft.is_linked_as(self, realm: Realm) -> Bool {
-  couples = realm.marriages.map(marriage => Spouses {
-    dexter: marriage.dexter,
-    sinister: marriage.sinister,
-  })
+  couples =
+    realm.marriages.map(marriage => Couple { dexter: marriage.dexter, sinister: marriage.sinister })
 
   realm.houses == @houses
     and realm.precedence == @precedence
     and realm.people.size == @people.size
-    and realm.marriages.size == @marriages.size
-    and (every at, couple in couples { @is_marriage_of(couple, @marriages[at]) })
+    and realm.marriages.size == @marriage_lines.size
+    and (every at, couple in couples { @is_marriage_of(couple, @marriage_lines[at]) })
     and (every at, marriage in realm.marriages {
-      is_as_written(marriage.married, @marriages[at].married)
+      is_as_written(marriage.married, @marriage_lines[at].married)
     })
     and every at, person in realm.people {
       person.name == @people[at].name
