@@ -76,23 +76,23 @@ pub fn marks_of(inheritance: Inheritance, person: Size) -> List<Mark> {
   marks
 }
 
-// Half of the smallest shield has room for this many side by side.
-const slots = 3
+// Half of the smallest shield has room for this many disks side by side.
+const most_disks = 3
 
 // The marks that a shield shows. If they don't all fit, a count of the older ones takes the first
-// slot. Without that count, four crescents would look like an elder brother's three.
+// disk. Without that count, four crescents would look like an elder brother's three.
 pub data MarkRow { older_count: Size, newest: List<Mark> }
 
 pub fn MarkRow.new(marks: [Mark]) -> MarkRow {
   claim result.older_count <= marks.size and result.newest == marks[result.older_count..]
-  claim result.slots_used() <= slots
+  claim result.disk_count() <= most_disks
   claim if not marks.is_empty() { not result.newest.is_empty() }
 
-  older_count = if marks.size <= slots { 0 } else { marks.size - (slots - 1) }
+  older_count = if marks.size <= most_disks { 0 } else { marks.size - (most_disks - 1) }
   MarkRow { older_count, newest: marks[older_count..] }
 }
 
-pub fn MarkRow.slots_used(self) -> Int {
+pub fn MarkRow.disk_count(self) -> Int {
   @newest.size + if @older_count > 0 { 1 } else { 0 }
 }
 

@@ -88,18 +88,17 @@ fn draw_mark_label(label: Str, spot: Spot) -> Html {
 }
 
 // Each mark is on a pale disk, so that it shows against any quarter.
-fn draw_marks(bearing: Bearing, marked: Disks) -> Html {
-  slots = bearing.marks.slots_used()
-  radius = marked.radius
+fn draw_marks(bearing: Bearing, disks: Disks) -> Html {
+  radius = disks.radius
   var parts = List<Html>()
-  for slot in 0..slots {
-    center = marked.center(slot, slots)
+  for at in 0..disks.count {
+    center = disks.center(at)
     parts.push("""
       <circle cx="{number(center.x)}" cy="{number(center.y)}" r="{number(radius)}" fill="{mark_ground}" stroke="{ink}"/>
       """)
 
     spot = Spot { center, radius: radius * 0.72, stretch: 1.0 }
-    mark = bearing.marks.newest.get(slot - (slots - bearing.marks.newest.size)) else {
+    mark = bearing.marks.newest.get(at - (disks.count - bearing.marks.newest.size)) else {
       parts.push(draw_mark_label("+{bearing.marks.older_count}", spot))
       continue
     }
@@ -130,7 +129,7 @@ pub fn draw_shield(herald: Herald, bearings: [Bearing]) -> Html {
 
   parts.push(outline(bearings.map(bearing => bearing.area), 2.6))
   for bearing in bearings {
-    if bearing.marked is some(marked) { parts.push(draw_marks(bearing, marked)) }
+    if bearing.disks is some(disks) { parts.push(draw_marks(bearing, disks)) }
   }
 
   Html.join(parts)

@@ -14,13 +14,13 @@ pub type Width = Int where 90 <= it <= 1000
 pub type Part = whole | dexter | sinister
 pub data Panel { house: Size, cell: Shape, design: Design }
 
-// `marked` is where the marks are drawn.
+// The marks are drawn on the disks.
 pub data Bearing {
   area: Shape,
   quartering: Quartering,
   panels: List<Panel>,
   marks: MarkRow,
-  marked: Disks?,
+  disks: Disks?,
 }
 
 // The panels start with the principal house, and hold just the houses that are shown. Those are the
@@ -40,30 +40,40 @@ spec fn Bearing.accounts_for(self, quarters: [Size], room: Room) -> Bool {
 }
 
 // The panel is in the compartment for its position, and is its own house's arms, refitted to that.
-spec fn Panel.is_fitted(self, at: Int, cells: [Shape], houses: [House], marked: Disks?) -> Bool {
+spec fn Panel.is_fitted(self, at: Int, cells: [Shape], houses: [House], disks: Disks?) -> Bool {
   0 <= at < cells.size
     and identical(@cell, cells[at])
     and @house < houses.size
-    and identical(@design, refitting.refit(houses[@house].blazon, @cell, marked))
+    and identical(@design, refitting.refit(houses[@house].blazon, @cell, disks))
 }
 
 spec fn Bearing.is_fitted(self, houses: [House]) -> Bool {
   every at, panel in @panels {
-    panel.is_fitted(at, compartments(@area, @panels.size), houses, @marked)
+    panel.is_fitted(at, compartments(@area, @panels.size), houses, @disks)
   }
 }
 
-// Marks are only drawn if they have a place.
+// There is a disk for each mark, and for any count of the older ones.
 spec fn Bearing.shows(self, marks: MarkRow) -> Bool {
-  @marks == marks and (marks.newest.size == 0 or @marked is not none)
+  @marks == marks
+    and (marks.newest.size == 0 or @disks is not none)
+    and (@disks?.count else 0) == marks.disk_count()
 }
 
 // `layouts[n]` has n compartments, for each n up to the room.
 data Space { area: Shape, room: Room, layouts: List<List<Shape>> }
 
+// How a shield or a half is divided, and how many disks are on it.
+data Plan { part: Part, compartments: Size, disk_count: Int }
+
+fn Plan.disks(self, width: Width) -> Disks? {
+  if @disk_count == 0 { return none }
+  Disks(@disk_count, area_of(@part, F64(width)), width, @compartments, is_half: @part is not :whole)
+}
+
 // All that a panel's design depends on. Relatives share most of their panels, and fitting emblems
 // is most of the work, so each design is only made once.
-data PanelKey { house: Size, part: Part, compartments: Room, position: Size, mark_slots: Int }
+data PanelKey { house: Size, plan: Plan, position: Size }
 
 // Designs a realm's shields at one width. Layouts and designs are the same in every year.
 pub type Herald {
@@ -88,12 +98,14 @@ spec fn Space.is_for(self, part: Part, width: Width, houses: Size) -> Bool {
 }
 
 spec fn PanelKey.has_design(self, design: Design, houses: [House], width: Width) -> Bool {
-  area = area_of(@part, F64(width))
-  cells = compartments(area, @compartments)
-  marked = disks_for(area, @part, @compartments, @mark_slots, width)
+  if @position >= @plan.compartments { return false }
+  cells = compartments(area_of(@plan.part, F64(width)), @plan.compartments)
   @house < houses.size
     and @position < cells.size
-    and identical(design, refitting.refit(houses[@house].blazon, cells[@position], marked))
+    and identical(
+      design,
+      refitting.refit(houses[@house].blazon, cells[@position], @plan.disks(width)),
+    )
 }
 
 pub fn area_of(part: Part, width: F64) -> Shape {
@@ -128,33 +140,26 @@ pub fn Herald.new(take realm: Realm, width: Width) -> Herald {
   Herald { realm, width, spaces }
 }
 
-// Marks sit side by side in the middle of the top edge.
-fn disks_for(area: Shape, part: Part, compartments: Int, slots: Int, width: Width) -> Disks? {
-  if slots == 0 { return none }
-  middle = area.span(across).at(0.5)
-  Disks(middle, slots, width, is_crowded: compartments > if part is :whole { 14 } else { 7 })
-}
-
 fn Herald.space(self, part: Part) -> read Space {
   @spaces.get(part) else panic("there is a space for every part")
 }
 
 fn Herald.panel(edit self, key: PanelKey) -> Panel {
-  spec area = area_of(key.part, F64(old @width))
+  require key.position < key.plan.compartments
+  spec area = area_of(key.plan.part, F64(old @width))
   claim result.house == key.house
   claim result.is_fitted(
     key.position,
-    compartments(area, key.compartments),
+    compartments(area, key.plan.compartments),
     @realm.houses,
-    disks_for(area, key.part, key.compartments, key.mark_slots, @width),
+    key.plan.disks(@width),
   )
   claim identical(self, Herald { ..old self, designs: @designs })
 
-  space = @space(key.part)
-  cell = space.layouts[key.compartments][key.position]
+  cell = @space(key.plan.part).layouts[key.plan.compartments][key.position]
   blazon = @realm.houses[key.house].blazon
-  marked = disks_for(space.area, key.part, key.compartments, key.mark_slots, @width)
-  design = @designs.get_or_insert_by(key, () => refitting.refit(blazon, cell, marked))
+  design =
+    @designs.get_or_insert_by(key, () => refitting.refit(blazon, cell, key.plan.disks(@width)))
   Panel { house: key.house, cell, design }
 }
 
@@ -166,20 +171,19 @@ fn Herald.bearing_of(edit self, quarters: [Size], marks: MarkRow, part: Part) ->
 
   area = @space(part).area
   chosen = Quartering(quarters, @space(part).room)
-  mark_slots = marks.slots_used()
-  count = chosen.placed.size
-  marked = disks_for(area, part, count, mark_slots, @width)
+  plan = Plan { part, compartments: chosen.placed.size, disk_count: marks.disk_count() }
+  disks = plan.disks(@width)
   var panels = List<Panel>()
   for position, house in chosen.placed {
     invariant panels.size == position
     invariant every at, panel in panels {
-      panel.is_fitted(at, compartments(area, count), @realm.houses, marked)
+      panel.is_fitted(at, compartments(area, plan.compartments), @realm.houses, disks)
     }
 
-    panels.push(@panel(PanelKey { house, part, compartments: count, position, mark_slots }))
+    panels.push(@panel(PanelKey { house, plan, position }))
   }
 
-  Bearing { area, quartering: chosen, panels, marks, marked }
+  Bearing { area, quartering: chosen, panels, marks, disks }
 }
 
 pub fn Herald.house_bearing(edit self, house: Size) -> Bearing {

@@ -24,7 +24,7 @@ test "a spouse's quarters and marks keep to their own half" {
     and is_near(bearing.area.span(across).length(), 90.0)
   expect bearing.panels.map(panel => panel.house) == [0, 1, 2]
   expect bearing.panels.all(panel => is_within(panel.cell, bearing.area))
-  expect bearing.marked is some(disks) and is_near(disks.span.at(0.5), low + 45.0)
+  expect bearing.disks is some(disks) and is_near(disks.span.at(0.5), low + 45.0)
 }
 
 test "a smaller space keeps fewer quarters, and always the most senior" {
@@ -41,9 +41,8 @@ test "a smaller space keeps fewer quarters, and always the most senior" {
 
 test "a full row of marks fits on half of the smallest shield" {
   marks = MarkRow(List.filled(9, cadency.Mark { added_by: 0, place: 2 }))
-  expect disks_for(area_of(:dexter, 90.0), :dexter, 1, marks.slots_used(), 90) is some(disks)
-    and 0.0 < disks.span.low
-    and disks.span.high < 45.0
+  plan = Plan { part: :dexter, compartments: 1, disk_count: marks.disk_count() }
+  expect plan.disks(90) is some(disks) and 0.0 < disks.span.low and disks.span.high < 45.0
 }
 
 test "someone with no arms has no panels" {
@@ -59,7 +58,7 @@ test "a design that's used again is the one that would have been made afresh" (s
       bearing = bearing_afterward(edit herald, person, part)
       for panel in bearing.panels {
         blazon = herald.realm.houses[panel.house].blazon
-        expect panel.design == refitting.refit(blazon, panel.cell, bearing.marked)
+        expect panel.design == refitting.refit(blazon, panel.cell, bearing.disks)
       }
     }
   }

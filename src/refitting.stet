@@ -32,9 +32,9 @@ pub type Simplification =
 
 pub data Design { layers: List<Layer>, spots: List<Spot>, simplifications: List<Simplification> }
 
-fn Spot.touches_marks(self, marks: Disks) -> Bool {
-  @center.y - @radius * @stretch < marks.depth()
-    and marks.span.low - @radius < @center.x < marks.span.high + @radius
+fn Spot.touches(self, disks: Disks) -> Bool {
+  @center.y - @radius * @stretch < disks.depth()
+    and disks.span.low - @radius < @center.x < disks.span.high + @radius
 }
 
 fn stripe_direction(pattern: Pattern, cell: Shape) -> Point {
@@ -240,8 +240,8 @@ fn readable_spots(emblems: Emblems, regions: [Shape], ordinary: Ordinary?) -> Li
   []
 }
 
-// `marked` has the disks of the shield's marks, which emblems stay clear of.
-pub fn refit(blazon: Blazon, cell: Shape, marked: Disks?) -> Design {
+// Emblems stay clear of the disks that the shield's marks are on.
+pub fn refit(blazon: Blazon, cell: Shape, disks: Disks?) -> Design {
   claim if blazon.emblems is some(emblems) {
     result.spots.all(spot => spot.radius >= min_radius(emblems.emblem))
   }
@@ -273,8 +273,8 @@ pub fn refit(blazon: Blazon, cell: Shape, marked: Disks?) -> Design {
 
   emblems = blazon.emblems else return design
   design.spots = readable_spots(emblems, regions, blazon.band?.ordinary)
-  if marked is some(marks) and design.spots.any(spot => spot.touches_marks(marks)) {
-    lowered = regions.map(region => region.after(down, marks.depth()))
+  if disks is some(row) and design.spots.any(spot => spot.touches(row)) {
+    lowered = regions.map(region => region.after(down, row.depth()))
     design.spots = readable_spots(emblems, lowered, blazon.band?.ordinary)
   }
 

@@ -14,7 +14,7 @@ fn design_of(description: Str, cell: Shape) -> Design {
 // Marks of the usual size reach this far down.
 const mark_depth = 16.0
 
-fn marks_over(span: Span) -> Disks { Disks { span, radius: 10.5 } }
+fn disks_over(span: Span) -> Disks { Disks { count: 1, span, radius: 10.5 } }
 
 // Returns the number of emblems in each row.
 fn rows_of(design: Design) -> List<Int> {
@@ -64,7 +64,7 @@ test "a mark above a fess doesn't cost the lion below it" {
   expect refit(
     arms,
     rectangle(90.0, 96.0),
-    marks_over(Span { low: 0.0, high: 40.0 }),
+    disks_over(Span { low: 0.0, high: 40.0 }),
   ).simplifications == [:fewer_emblems(:lion, 2, 1)]
 }
 
@@ -90,7 +90,7 @@ test "each emblem is kept down to its least size, and no further" {
 
 test "marks leave room for an emblem in the smallest compartment" {
   arms = blazon.parse("Or, {counted(each(Emblem.all), 1)} gules")
-  expect refit(arms, rectangle(40.0, 40.0), marks_over(Span { low: 0.0, high: 40.0 })).spots.size
+  expect refit(arms, rectangle(40.0, 40.0), disks_over(Span { low: 0.0, high: 40.0 })).spots.size
     == 1
 }
 
@@ -124,7 +124,7 @@ test "emblems are readable and accounted for, and clear of the edges, the marks 
   band = ordinary.map(kind => Band { ordinary: kind, tincture: :vert })
   marks = Span { low: 0.0, high: F64(width) / 2.0 }
   arms = Blazon { field: :plain(:gold), band, emblems: Emblems { ..emblems, is_on_band } }
-  design = refit(arms, cell, if has_marks { marks_over(marks) } else { none })
+  design = refit(arms, cell, if has_marks { disks_over(marks) } else { none })
 
   drawn = design.spots.size
   expect design.simplifications
@@ -171,7 +171,7 @@ test "each gap keeps as many of its own emblems as there are squares for, and ta
   ordinaries: List<Ordinary?> = [none, :fess, :pale, :cross, :chief, :bordure]
   band = each(ordinaries).map(ordinary => Band { ordinary, tincture: :vert })
   arms = Blazon { field: :plain(:gold), band, emblems: Emblems { ..emblems, is_on_band: false } }
-  spots = refit(arms, cell, if has_marks { marks_over(cell.span(across)) } else { none }).spots
+  spots = refit(arms, cell, if has_marks { disks_over(cell.span(across)) } else { none }).spots
   gaps: List<Shape> =
     band.map(it => bands.fit(it.ordinary, cell, is_carrying: false).gaps) else [cell]
   for at, gap in gaps {
@@ -191,7 +191,7 @@ test "the last emblem goes only if no gap has room for it" (
   cell = quartering.compartments(Shape.shield(180.0), cells)[Int(which) % cells]
   band = Band { ordinary: each(Ordinary.all), tincture: :vert }
   arms = Blazon { field: :plain(:gold), band, emblems: Emblems { ..emblems, is_on_band: false } }
-  if refit(arms, cell, marks_over(cell.span(across))).spots.is_empty() {
+  if refit(arms, cell, disks_over(cell.span(across))).spots.is_empty() {
     radius = least_radius(emblems.emblem) / fullness + 0.01
     gaps = bands.fit(band.ordinary, cell, is_carrying: false).gaps
     expect not gaps.any(gap => gap.after(down, mark_depth).holds_circle(radius))
