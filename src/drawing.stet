@@ -2,8 +2,9 @@
 import markup
 import ./blazon { Emblem, Tincture }
 import ./disks { Disks }
+import ./emblem_fitting { Spot }
 import ./marshalling { Bearing, Herald, Panel }
-import ./refitting { Layer, Spot }
+import ./refitting { Layer }
 import ./shape { Shape }
 
 // The pictures that shields refer to. A document has to include these once.

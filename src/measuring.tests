@@ -4,6 +4,10 @@ import ./shape { Point, Shape }
 
 pub fn is_near(a: F64, b: F64) -> Bool { (a - b).abs() < 0.01 }
 
+pub fn rectangle(width: F64, height: F64) -> Shape {
+  Shape { corners: [vec2(0.0, 0.0), vec2(width, 0.0), vec2(width, height), vec2(0.0, height)] }
+}
+
 // Returns how far a point is from the nearest edge, which is negative if it's outside.
 pub fn depth_in(shape: Shape, point: Point) -> F64 {
   var depth = F64.infinity()
