@@ -70,7 +70,11 @@ fn place(emblem: Emblem, regions: [Shape], shares: [Int], stretch: F64) -> List<
   })
 }
 
-fn Spot.prominence(self) -> F64 { @radius * @stretch.pow(0.4) }
+// With an exponent of 0.5, prominence would rank spots by their area. A little less counts against
+// the distortion, so a stretched emblem has to cover 3 to 6 percent more to be chosen.
+const stretch_exponent = 0.4
+
+fn Spot.prominence(self) -> F64 { @radius * @stretch.pow(stretch_exponent) }
 
 // Returns none if the emblems would be too small to read. Stretching never makes them wider.
 fn place_largest(emblem: Emblem, regions: [Shape], shares: [Int]) -> List<Spot>? {

@@ -1,6 +1,6 @@
 // Redraws a house's shield to suit one compartment, and simplifies what would be too small to read.
 import ./bands
-import ./blazon { Blazon, Count, Emblem, Pattern, Tincture }
+import ./blazon { Blazon, Count, Emblem, Field, Pattern, Tincture }
 import ./disks { Disks }
 import ./emblem_fitting { Spot, fit_emblems, min_radius }
 import ./shape { Shape }
@@ -15,22 +15,19 @@ pub type Simplification =
 
 pub data Design { layers: List<Layer>, spots: List<Spot>, simplifications: List<Simplification> }
 
-fn is_band_carrying(blazon: Blazon) -> Bool { blazon.emblems?.is_on_band else false }
-
-// Stripes are fitted below a chief or inside a bordure. Any other band lies over them.
-fn striped_area(blazon: Blazon, cell: Shape) -> Shape {
-  if blazon.band is some(band) and band.ordinary.is_at_edge {
-    return bands.fit(band.ordinary, cell, is_band_carrying(blazon)).gaps[0]
-  }
-
-  cell
+// Stripes are fitted to the one gap that a chief or a bordure leaves. Any other band lies over
+// them.
+spec fn striped_area(blazon: Blazon, cell: Shape) -> Shape {
+  band = blazon.band else return cell
+  if band.ordinary is not :chief | :bordure { return cell }
+  bands.fit(band.ordinary, cell, blazon.emblems?.is_on_band else false).gaps.first() else cell
 }
 
-fn Design.add_field(edit self, blazon: Blazon, cell: Shape) {
-  match blazon.field {
+// The first tincture fills the cell, and any stripes fill `area`.
+fn Design.add_field(edit self, field: Field, cell: Shape, area: Shape) {
+  match field {
     :plain(tincture) => @layers.push(Layer { tincture, shapes: [cell] })
     :striped(stripes) => {
-      area = striped_area(blazon, cell)
       count = readable_count(stripes, area)
       @layers.push(Layer { tincture: stripes.first, shapes: [cell] })
       @layers.push(Layer {
@@ -66,14 +63,19 @@ pub fn refit(blazon: Blazon, cell: Shape, disks: Disks?) -> Design {
   }
 
   var design = Design { layers: [], spots: [], simplifications: [] }
-  design.add_field(blazon, cell)
-
   var regions: List<Shape> = [cell]
   if blazon.band is some(band) {
-    is_carrying = is_band_carrying(blazon)
+    is_carrying = blazon.emblems?.is_on_band else false
     fitted = bands.fit(band.ordinary, cell, is_carrying)
+    design.add_field(
+      blazon.field,
+      cell,
+      if band.ordinary.is_at_edge { fitted.gaps[0] } else { cell },
+    )
     design.layers.push(Layer { tincture: band.tincture, shapes: fitted.pieces })
     regions = if is_carrying { fitted.pieces } else { fitted.gaps }
+  } else {
+    design.add_field(blazon.field, cell, cell)
   }
 
   emblems = blazon.emblems else return design
