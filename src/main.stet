@@ -34,6 +34,8 @@ data TraceOptions {
   year: Year?,  // trace the arms as they stood in this year, and not after everything in the file
 }
 
+// These are a roll's options too. A field's comment is its help, so each command needs its own
+// type.
 data ShieldOptions {
   out: cli.File?,  // save the shield here, in place of printing it
   // the width of the shield in pixels; a larger one has room for more quarters
@@ -61,7 +63,7 @@ table Trouble  | exit_code: u8 {
 
 data Failure { trouble: Trouble, message: Text }
 
-fn read_input(file: cli.FileOrDash) -> List<u8> {
+fn read_contents(file: cli.FileOrDash) -> List<u8> {
   io.reader_or_stdin(file.path()).read_all() catch e {
     fail Failure { trouble: :bad_argument, message: "{e}" }
   }
@@ -75,6 +77,15 @@ fn read_realm(contents: [u8]) -> Realm {
   }
 }
 
+// The family file. It has no path if it came on standard input.
+data Input { path: Path?, contents: List<u8>, realm: Realm }
+
+fn read_input(file: cli.FileOrDash) -> Input {
+  contents = read_contents(file)
+  realm = read_realm(contents)
+  Input { path: file.path(), contents, realm }
+}
+
 fn write_output(out: Path?, text: Str) {
   io.save_or_print(out, add => add(text)) catch e {
     fail Failure { trouble: :lost_output, message: "{e}" }
@@ -82,21 +93,23 @@ fn write_output(out: Path?, text: Str) {
 }
 
 // A pipe doesn't say which file it came from, so that file is known by its contents.
-fn is_family_file(output: Path, input: Path?, contents: [u8]) -> Bool {
-  if input is some(path) and io.is_same_file(path, output) { return true }
+fn Input.is_at(self, output: Path) -> Bool {
+  if @path is some(path) and io.is_same_file(path, output) { return true }
   stat = io.stat(output) else return false
-  stat.kind is :file and 0 < stat.size == contents.size and io.read(output) == contents
+  stat.kind is :file and 0 < stat.size == @contents.size and io.read(output) == @contents
 }
 
-fn refuse_family_file(out: Path?, file: cli.FileOrDash, contents: [u8]) {
-  output = out else return
-  is_input = is_family_file(output, file.path(), contents) catch e {
-    fail Failure { trouble: :lost_output, message: "{e}" }
-  }
-
+fn refuse_family_file(input: Input, output: Path) {
+  is_input = input.is_at(output) catch e { fail Failure { trouble: :lost_output, message: "{e}" } }
   if is_input {
     fail Failure { trouble: :bad_argument, message: "--out would replace the family file" }
   }
+}
+
+// A large picture takes long to draw, so a refusal comes first.
+fn write_picture(input: Input, out: Path?, draw: fn() -> Text) {
+  if out is some(output) { refuse_family_file(input, output) }
+  write_output(out, draw())
 }
 
 fn find_born(realm: Realm, name: Str, year: Int) -> Size {
@@ -113,30 +126,30 @@ fn find_born(realm: Realm, name: Str, year: Int) -> Size {
 }
 
 fn write_roll(file: cli.FileOrDash, options: RollOptions) {
-  contents = read_input(file)
-  realm = read_realm(contents)
-  out = options.out?.path()
-  refuse_family_file(out, file, contents)
-  write_output(out, roll.draw_roll(realm, options.size, options.year else years.afterward))
+  input = read_input(file)
+  year = options.year else years.afterward
+  write_picture(input, options.out?.path(), () => roll.draw_roll(input.realm, options.size, year))
 }
 
 fn print_trace(file: cli.FileOrDash, name: Str, options: TraceOptions) {
-  realm = read_realm(read_input(file))
+  realm = read_input(file).realm
   year = options.year else years.afterward
   write_output(none, tracing.trace_person(realm, find_born(realm, name, year), year))
 }
 
 fn write_shield(file: cli.FileOrDash, name: Str, options: ShieldOptions) {
-  contents = read_input(file)
-  realm = read_realm(contents)
+  input = read_input(file)
   year = options.year else years.afterward
-  person = find_born(realm, name, year)
-  out = options.out?.path()
-  refuse_family_file(out, file, contents)
-  shield = lone_shield.draw_alone(realm, person, options.size, year)
-  write_output(out, shield.svg)
-  if not shield.dropped.is_empty() {
-    io.print_error("arms: dropped for lack of room: {explaining.listed(shield.dropped)}")
+  person = find_born(input.realm, name, year)
+  var dropped = List<Text>()
+  write_picture(input, options.out?.path(), () => {
+    shield = lone_shield.draw_alone(input.realm, person, options.size, year)
+    dropped = shield.dropped
+    shield.svg
+  })
+
+  if not dropped.is_empty() {
+    io.print_error("arms: dropped for lack of room: {explaining.listed(dropped)}")
   }
 }
 
