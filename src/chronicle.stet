@@ -15,7 +15,7 @@ pub fn Arms.new(inheritance: Inheritance, at: Size) -> Arms {
 
 // All that's needed to draw and explain the shields of one year.
 pub type Scene {
-  pub readonly realm: Realm,
+  pub readonly realm: read Realm,
   pub readonly asked_year: Int,
   pub readonly inheritance: Inheritance,
   pub readonly places_by_birth: List<Places>,

@@ -14,7 +14,7 @@ const margin = 8.0
 // them.
 pub data LoneShield { svg: Text, dropped: List<Text> }
 
-pub fn draw_alone(take realm: Realm, person: Size, width: Width, asked_year: Int) -> LoneShield {
+pub fn draw_alone(realm: Realm, person: Size, width: Width, asked_year: Int) -> LoneShield {
   require realm.people[person].life.born.has_come(asked_year)
 
   inheritance = Inheritance(realm, realm.people[person].life.year_of_arms(asked_year))

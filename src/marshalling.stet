@@ -77,7 +77,7 @@ data PanelKey { house: Size, plan: Plan, position: Size }
 
 // Designs a realm's shields at one width. Layouts and designs are the same in every year.
 pub type Herald {
-  pub readonly realm: Realm,
+  pub readonly realm: read Realm,
   pub readonly width: Width,
   spaces: Map<Part, Space>,
   designs: Map<PanelKey, Design> = Map(),
@@ -121,9 +121,9 @@ fn room_for(part: Part, width: Width, houses: Size) -> Room {
   quartering.room_in(area_of(part, F64(width)), houses)
 }
 
-pub fn Herald.new(take realm: Realm, width: Width) -> Herald {
+pub fn Herald.new(realm: Realm, width: Width) -> Herald {
   require has_houses_below(realm.people, realm.houses.size)
-  claim result.realm == old realm and result.width == width
+  claim result.realm == realm and result.width == width
 
   spaces = Map.of(Part.all, part => {
     area = area_of(part, F64(width))

@@ -196,11 +196,7 @@ fn add_generations(edit page: Block, edit herald: Herald, asked_year: Int) {
   }
 }
 
-pub fn draw_roll(
-  take realm: Realm,
-  shield_width: Width,
-  asked_year: Int = years.afterward,
-) -> Text {
+pub fn draw_roll(realm: Realm, shield_width: Width, asked_year: Int = years.afterward) -> Text {
   var herald = Herald(realm, shield_width)
   title = herald.realm.title
   var page = paragraph(title, Style { size: 44.0, is_centered: true }, content_width(herald))
