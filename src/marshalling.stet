@@ -66,9 +66,10 @@ data Space { area: Shape, room: Room, layouts: List<List<Shape>> }
 // How a shield or a half is divided, and how many disks are on it.
 data Plan { part: Part, compartments: Size, disk_count: Int }
 
-fn Plan.disks(self, width: Width) -> Disks? {
+// `area` is the part's own, which callers already have.
+fn Plan.disks(self, area: Shape, width: Width) -> Disks? {
   if @disk_count == 0 { return none }
-  Disks(@disk_count, area_of(@part, F64(width)), width, @compartments, is_half: @part is not :whole)
+  Disks(@disk_count, area, width, @compartments, is_half: @part is not :whole)
 }
 
 // All that a panel's design depends on. Relatives share most of their panels, and fitting emblems
@@ -99,12 +100,13 @@ spec fn Space.is_for(self, part: Part, width: Width, houses: Size) -> Bool {
 
 spec fn PanelKey.has_design(self, design: Design, houses: [House], width: Width) -> Bool {
   if @position >= @plan.compartments { return false }
-  cells = compartments(area_of(@plan.part, F64(width)), @plan.compartments)
+  area = area_of(@plan.part, F64(width))
+  cells = compartments(area, @plan.compartments)
   @house < houses.size
     and @position < cells.size
     and identical(
       design,
-      refitting.refit(houses[@house].blazon, cells[@position], @plan.disks(width)),
+      refitting.refit(houses[@house].blazon, cells[@position], @plan.disks(area, width)),
     )
 }
 
@@ -152,14 +154,15 @@ fn Herald.panel(edit self, key: PanelKey) -> Panel {
     key.position,
     compartments(area, key.plan.compartments),
     @realm.houses,
-    key.plan.disks(@width),
+    key.plan.disks(area, @width),
   )
   claim identical(self, Herald { ..old self, designs: @designs })
 
-  cell = @space(key.plan.part).layouts[key.plan.compartments][key.position]
+  space = @space(key.plan.part)
+  cell = space.layouts[key.plan.compartments][key.position]
   blazon = @realm.houses[key.house].blazon
-  design =
-    @designs.get_or_insert_by(key, () => refitting.refit(blazon, cell, key.plan.disks(@width)))
+  disks = key.plan.disks(space.area, @width)
+  design = @designs.get_or_insert_by(key, () => refitting.refit(blazon, cell, disks))
   Panel { house: key.house, cell, design }
 }
 
@@ -172,7 +175,7 @@ fn Herald.bearing_of(edit self, quarters: [Size], marks: MarkRow, part: Part) ->
   area = @space(part).area
   chosen = Quartering(quarters, @space(part).room)
   plan = Plan { part, compartments: chosen.placed.size, disk_count: marks.disk_count() }
-  disks = plan.disks(@width)
+  disks = plan.disks(area, @width)
   var panels = List<Panel>()
   for position, house in chosen.placed {
     invariant panels.size == position

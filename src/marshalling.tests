@@ -42,7 +42,9 @@ test "a smaller space keeps fewer quarters, and always the most senior" {
 test "a full row of marks fits on half of the smallest shield" {
   marks = MarkRow(List.filled(9, cadency.Mark { added_by: 0, place: 2 }))
   plan = Plan { part: :dexter, compartments: 1, disk_count: marks.disk_count() }
-  expect plan.disks(90) is some(disks) and 0.0 < disks.span.low and disks.span.high < 45.0
+  expect plan.disks(area_of(:dexter, 90.0), 90) is some(disks)
+    and 0.0 < disks.span.low
+    and disks.span.high < 45.0
 }
 
 test "someone with no arms has no panels" {
