@@ -39,9 +39,7 @@ None.
 The family file:
 - Any of Unicode's line breaks ends a line, including a word processor's.
 - Names match whatever their case or spacing.
-- Two men or two women can marry, and the first named is on the left. They can't be given children,
-  since the rules need a father and a mother.
-- Two houses can't have the same arms. A band or an emblem can't have the tincture of a plain ground.
+- When two men or two women marry, the first named is on the left.
 - An impossible year is reported on the marriage's line if it concerns a spouse, and otherwise on
   the line of the person who is born or dies out of order. It's reported before any marriage that's
   written out of order.
@@ -53,8 +51,6 @@ Inheritance:
   Daughters count too.
 
 Shields:
-- A shield shows up to three marks, on its top edge. With more, it shows the newest two and a count
-  of the rest, which `trace` lists.
 - Compartments have about the same area, unless that would make the last row too small to read. Then
   they take the rows of a fuller shield, so the most junior may be the largest.
 - Four compartments are always two by two, so a half that's too narrow for that shows three at most.
@@ -76,6 +72,5 @@ The roll:
   that parent died with others.
 
 The commands:
-- `shield` never shows a spouse's half. What it simplifies is said only in the roll.
 - `--out` refuses to replace the family file, or an exact copy of it, even if it came through a pipe.
   `shield` reports an unknown or unborn person before that.

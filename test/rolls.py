@@ -1,6 +1,12 @@
 #!/usr/bin/env python3
-"""Reads the built program's SVG with a real XML parser: the example, odd names and a large tree."""
+"""Reads the built program's SVG with a real XML parser: the examples, odd names and a large tree."""
 from helpers import SVG, example, long_dynasty, read_svg, run, words_of_roll
+
+# This is the first roll in README.md.
+assert words_of_roll(example("varr.txt")).endswith(
+    "Tam Son of Aldric and Maud Quarters his father's arms with those of his mother, an heiress. "
+    "1. Varr, from Aldric. 2. Thorne, from the heiress Maud. Mark: a crescent as Aldric's second child."
+)
 
 ardenmere = example("ardenmere.txt")
 words = words_of_roll(ardenmere)
